@@ -1,0 +1,22 @@
+# Notes
+
+## Open questions about the spec
+
+- **What does the table see while it guesses?** The spec says that players see only the version
+  handed to them until the reveal, and also that the table guesses when a rumor comes home. Here the
+  version that comes home is handed to everyone, with its author's name. The opening sentence and
+  the versions in between stay hidden.
+- **Is there one reveal, or one for each rumor?** One, after the guesses on every rumor. An earlier
+  reveal would give away secret words and the order of the doors, and so the later answers.
+
+## Rules that must always hold
+
+1. My revision is accepted only if the fewest word insertions, deletions and replacements that make
+   it fit the allowance, and it's never refused for its edits when they do fit.
+2. Every word in a final rumor is credited to exactly one player: the one who put it there. Nobody
+   takes my word by passing it on.
+3. Until the reveal, I see only the version handed to me, and nobody else sees my secret words.
+4. A game has four to ten players. Every rumor stops once at every other door, and I get one
+   revision of it.
+5. A player who goes quiet or loses their connection can't hold up the street for good, and nobody
+   else can take their seat.
