@@ -1,0 +1,19 @@
+// The lines that a player can type.
+import unicode
+
+pub type Command = join(street: Text, name: Text) | look | help | quit
+
+pub fn parse(line: Str) -> Command? {
+  words = unicode.words(line)
+  verb = (try words.first()).lower_ascii()
+  match (verb[..], words[1..]) {
+    ("join", [street, name]) => :join(street, name)
+    ("look", []) => :look
+    ("help", []) => :help
+    ("quit", []) => :quit
+    else => none
+  }
+}
+
+expect parse("  JOIN Elm  Ann ") == :join("Elm", "Ann")
+expect parse(each("", "join Elm", "join Elm Ann Lee", "look out", "dance")) is none

@@ -1,0 +1,68 @@
+// Handles one connection: it sends what's in the client's outbox, and reads its commands.
+import net
+import shared_state
+import tasks
+import server/listener
+import ./command
+import ./street { ClientId }
+import ./town { Shared }
+
+const max_line_size = 4096
+
+// A connection may keep a street of the longest rumors in memory, along with a full outbox.
+pub const options: listener.Options = listener.Options {
+  idle_timeout: 1h,
+  shutdown_timeout: 4s,
+  files_per_connection: 0,
+  memory_per_connection: 1 << 20,
+  limits: tasks.Limits { cpu: :per_slice(10s), memory: 16 << 20 },
+}
+
+// However the connection ends, even in a panic, its Guest is dropped, and that runs the cleanup.
+unique type Guest { client: ClientId } cleanup disconnect(client)
+
+fn disconnect(client: ClientId) {
+  shared_state.change(Shared, (state, tx) => state.disconnect(edit tx, client))
+}
+
+pub fn handle_connection(edit connection: listener.Connection) {
+  guest = Guest { client: shared_state.change(Shared, (state, _) => state.connect()) }
+  loop {
+    outbox = shared_state.change(Shared, (state, _) => state.take_outbox(guest.client))
+    connection.send(outbox.text)
+    if outbox.is_last { return }
+
+    connection.mark_idle()
+    line = connection.read_line_or(
+      max_line_size,
+      town.output_for(guest.client),
+      () => shared_state.read(Shared, state => state.has_output(guest.client)),
+    ) else continue
+
+    if run_line(guest.client, line) is some(complaint) { connection.send("! {complaint}\n") }
+  }
+}
+
+// Returns what was wrong with the line, if anything was.
+fn run_line(client: ClientId, line: [u8]) -> Text? {
+  text = line.utf8() else return "That line isn't UTF-8."
+  if text.is_blank() { return none }
+  order = command.parse(text) else return "I didn't catch that. Type help for the commands."
+  shared_state.change(Shared, (state, tx) => state.obey(edit tx, client, order)) catch refusal {
+    return refusal.message
+  }
+
+  none
+}
+
+pub fn send_goodbye(socket: net.Conn, reason: listener.EndReason) {
+  goodbye = match reason {
+    :full => "! The server is full. Try again later.\n"
+    :idle => "! You've been quiet for too long. Goodbye.\n"
+    :draining => "! The server is shutting down. Goodbye.\n"
+    :too_long => "! That line is too long. Goodbye.\n"
+    :stopped(_) | :closed | :aborted => return
+  }
+
+  _ = Net.write(socket, goodbye)
+}

@@ -1,0 +1,104 @@
+// The state that all connections share: the streets, and an outbox for each client. A change runs
+// on a draft, so if it fails or panics, the state stays as it was.
+import shared_state { SharedState, Table, Tx, Visitor }
+import tasks
+import ./command { Command }
+import ./names { name_key }
+import ./screens
+import ./street { ClientId, Refusal, Street }
+
+// A client that falls further behind than this is disconnected.
+const max_outbox_size = 256 << 10
+const output_added = tasks.Notify.new()
+
+pub shared port Shared = SharedState<Town>
+
+// What a client has yet to be sent. If `is_last` is set, its connection ends after that.
+pub data Outbox { text: Text = "", is_last: Bool = false }
+
+// `address` is the key of the street that the client is on.
+data Client { outbox: Outbox = Outbox {}, address: Text? = none }
+
+// A street lasts only while a client is on it, so the limit on connections limits the streets too.
+pub type Town {
+  streets: Table<Text, Street> = Table(),
+  clients: Table<ClientId, Client> = Table(),
+  connection_count: Int = 0,
+}
+
+fn Town.visit_tables(edit self, edit visitor: Visitor) {
+  @streets.visit(edit visitor)
+  @clients.visit(edit visitor)
+}
+
+pub fn new() -> SharedState<Town> { shared_state.new(Town {}, Town.visit_tables) }
+
+pub fn Town.connect(edit self) -> ClientId {
+  @connection_count += 1
+  client = ClientId(@connection_count)
+  @clients.put(client, Client { outbox: Outbox { text: screens.welcome } })
+  client
+}
+
+pub fn Town.disconnect(edit self, edit tx: Tx, client: ClientId) {
+  if @clients.at(client).address is some(address) {
+    @change_street(edit tx, address, street => street.leave(client))
+  }
+
+  @clients.remove(client)
+}
+
+pub fn Town.obey(edit self, edit tx: Tx, client: ClientId, command: Command) {
+  match command {
+    :join(street_name, name) => @join(edit tx, client, street_name, name)
+    :look => @change_street(edit tx, @address_of(client), street => street.look(client))
+    :help => @tell(edit tx, client, screens.help)
+    :quit => @dismiss(edit tx, client, "Goodbye.\n")
+  }
+}
+
+fn Town.join(edit self, edit tx: Tx, client: ClientId, street_name: Str, name: Str) {
+  if @clients.at(client).address is not none { fail Refusal.already_joined }
+  address = name_key(street_name)
+  if not @streets.has(address) { @streets.put(address, Street.new(street_name)) }
+  @change_street(edit tx, address, street => street.join(client, name))
+  @clients.at_to_edit(client).address = address
+}
+
+fn Town.address_of(self, client: ClientId) -> Text {
+  @clients.at(client).address else fail Refusal.not_joined
+}
+
+// Every change to a street goes through here, so that its mail is delivered.
+fn Town.change_street<E>(edit self, edit tx: Tx, address: Str, change: fn(edit Street) fails E)
+    fails E {
+  edit changed = @streets.at_to_edit(address)
+  change(edit changed)
+  mail = changed.take_mail()
+  if changed.is_deserted() { @streets.remove(address) }
+  for letter in mail { @tell(edit tx, letter.to, letter.text) }
+}
+
+fn Town.tell(edit self, edit tx: Tx, client: ClientId, text: Str) {
+  edit outbox = @clients.at_to_edit(client).outbox
+  if outbox.is_last { return }
+  outbox.is_last = outbox.text.size + text.size > max_outbox_size
+  outbox.text.add(if outbox.is_last { "You fell too far behind.\n" } else { text })
+  tx.wake_all(output_for(client))
+}
+
+// Ends a client's connection, with a last message.
+fn Town.dismiss(edit self, edit tx: Tx, client: ClientId, text: Str) {
+  @tell(edit tx, client, text)
+  @clients.at_to_edit(client).outbox.is_last = true
+}
+
+// This is woken when something is added to the client's outbox.
+pub fn output_for(client: ClientId) -> tasks.Notify { output_added.derive(Int(client)) }
+
+pub fn Town.has_output(self, client: ClientId) -> Bool { @clients.at(client).outbox.text != "" }
+
+pub fn Town.take_outbox(edit self, client: ClientId) -> Outbox {
+  edit outbox = @clients.at_to_edit(client).outbox
+  Outbox { text: replace(edit outbox.text, ""), is_last: outbox.is_last }
+}
