@@ -20,3 +20,12 @@
    revision of it.
 5. A player who goes quiet or loses their connection can't hold up the street for good, and nobody
    else can take their seat.
+
+## Other rules
+
+- A name of a player or a street is 1 to 20 letters, digits, hyphens or underscores, in any script.
+  Case is ignored when names are compared.
+- A word is what lies between spaces, in lower case, without invisible characters, and without the
+  punctuation or symbols at its ends. So "mother-in-law" is one word, and "Goat!" is "goat".
+- A rumor has 1 to 60 words, of at most 64 bytes each.
+- A connection is closed after an hour of silence, or when it's 256 KB behind in reading.

@@ -1,0 +1,40 @@
+// Turns what a player types into words. A rumor is spoken, so it has no capitals, and no
+// punctuation around its words. Changing those is then neither an edit nor a way to send a signal.
+import unicode
+
+pub const max_words = 60
+pub const max_word_size = 64
+
+pub table SentenceError | message: Str {
+  no_words              | "A rumor needs at least one word."
+  too_many_words        | "A rumor can have at most 60 words."
+  word_too_long         | "One of those words is too long."
+  unprintable           | "That has a character that can't be shown. Type it without the arrow keys."
+}
+
+pub fn parse(text: Str) -> List<Text> fails SentenceError {
+  claim if succeeds { 1 <= result.size <= max_words }
+
+  var words = List<Text>()
+  for typed in unicode.words(text) {
+    word = spoken(typed)
+    if not word.char_list().all(unicode.is_printable) { fail SentenceError.unprintable }
+    if word.size > max_word_size { fail SentenceError.word_too_long }
+    if not word.is_empty() { words.push(word) }
+  }
+
+  if words.is_empty() { fail SentenceError.no_words }
+  if words.size > max_words { fail SentenceError.too_many_words }
+  words
+}
+
+// Returns the form in which a word is kept, shown and compared. It's empty for bare punctuation.
+pub fn spoken(typed: Str) -> Text {
+  var visible = ""
+  for char in typed.chars {
+    if not unicode.is_default_ignorable(char) { visible.push_char(char) }
+  }
+
+  folded = unicode.nfc(unicode.lower(visible.replace("’", "'")))
+  unicode.trim_where(folded, unicode.is_punctuation_or_symbol)
+}

@@ -1,0 +1,20 @@
+expect parse("The Mayor, I hear... keeps a \"GOAT\"!")
+  == ["the", "mayor", "i", "hear", "keeps", "a", "goat"]
+
+expect parse("don’t  -- tell\tmy mother-in-law") == ["don't", "tell", "my", "mother-in-law"]
+
+// Words that look the same are the same, however they were typed.
+expect parse(each("café", "CAFÉ", "cafe\u{301}", "ca\u{200b}fé", "\u{202e}café")) == ["café"]
+expect parse("two\u{a0}words") == ["two", "words"]
+
+expect parse(each("", "  ", "?! ...")) fails :no_words
+expect parse("up \u{1b}[A arrow") fails :unprintable
+expect parse("a ".repeat(60)).size == 60
+expect parse("a ".repeat(61)) fails :too_many_words
+expect parse("a".repeat(64)).size == 1
+expect parse("a".repeat(65)) fails :word_too_long
+
+test "a sentence that's typed back as it was shown has the same words" (text: Text) {
+  words = parse(text) catch _ { return }
+  expect parse(words.join(" ")) == words
+}
