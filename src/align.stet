@@ -35,6 +35,7 @@ pub spec fn kept(steps: [Step]) -> Int { steps.count(step => step is :keep(_)) }
 // not by two replacements, which would take "pickle" from whoever planted it.
 pub fn align(before: [Text], after: [Text]) -> List<Step> {
   claim turns_into(result, before, after)
+  claim if before == after { edits(result) == 0 }
   claim every other: List<Step> {
     if turns_into(other, before, after) {
       edits(result) <= edits(other)
@@ -42,6 +43,7 @@ pub fn align(before: [Text], after: [Text]) -> List<Step> {
     }
   }
 
+  proof no_change_is_free(before, after, before.size)
   prove every other: List<Step> {
     if turns_into(other, before, after) {
       is_no_worse(best(before, after, before.size, after.size), other)

@@ -51,3 +51,11 @@ proof fn none_is_better(before: [Text], after: [Text], i: Int, j: Int, steps: [S
     :delete(_) => none_is_better(before, after, i - 1, j, earlier)
   }
 }
+
+proof fn no_change_is_free(before: [Text], after: [Text], i: Int) {
+  require 0 <= i <= before.size
+  claim if before == after { best(before, after, i, i).edits <= 0 }
+  decreases i
+
+  if i > 0 { no_change_is_free(before, after, i - 1) }
+}
