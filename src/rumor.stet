@@ -78,6 +78,14 @@ pub fn Rumor.revise(edit self, words: [Text]) fails TooManyEdits {
   @versions.push(Version { words: copy words, steps })
 }
 
+// Adds the next door's version, with no edits.
+pub fn Rumor.pass_on(edit self) {
+  claim @versions.size == old @versions.size + 1 and @allowance == old @allowance
+  claim @credits == old @credits
+
+  @revise(copy @latest()) catch _ { panic("an unchanged rumor fits any allowance") }
+}
+
 // A word that's kept has the credit that it had, and a word that's put in is credited to `door`.
 pub spec fn follows(now: [Credit], was: [Credit], steps: [Step], door: Int) -> Bool {
   every at in 0..steps.size {

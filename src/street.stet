@@ -1,5 +1,6 @@
 // One table of players: who lives on the street, and what each of them is told.
 import ./names { is_name, name_key }
+import ./refusal { Refusal }
 import ./screens
 
 const max_players = 10
@@ -9,14 +10,6 @@ pub type ClientId = distinct Int
 
 // Text that's on its way to a connection.
 pub data Letter { to: ClientId, text: Text }
-
-pub table Refusal | message: Str {
-  bad_name        | "A name is 1 to 20 letters, digits, hyphens or underscores."
-  name_taken      | "Someone on that street has that name already."
-  street_full     | "That street is full. It has room for ten."
-  already_joined  | "You're on a street already."
-  not_joined      | "First type: join STREET YOURNAME"
-}
 
 data Resident { name: Text, client: ClientId }
 

@@ -4,8 +4,9 @@ import shared_state { SharedState, Table, Tx, Visitor }
 import tasks
 import ./command { Command }
 import ./names { name_key }
+import ./refusal { Refusal }
 import ./screens
-import ./street { ClientId, Refusal, Street }
+import ./street { ClientId, Street }
 
 // A client that falls further behind than this is disconnected.
 const max_outbox_size = 256 << 10

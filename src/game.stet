@@ -1,0 +1,144 @@
+// The rules of one game. It's played in rounds, and in each of them all the players act at once.
+// The rumors and the secrets are private to this module, which gives them out only through `view`.
+import random
+import ./deck
+import ./refusal { Refusal }
+import ./route { Route }
+import ./rumor { Rumor }
+
+pub const min_players = 4
+pub const max_players = 10
+
+pub type Round = writing | passing(door: Size) | over
+
+// All that one player may know in a round.
+pub type View = blank_page | doorstep(door: Size, heard: List<Text>, secrets: List<Text>) | over
+
+// `rumors` is indexed by author, and `secrets` and `is_done` by player.
+pub type Game {
+  pub readonly allowance: Size,
+  pub readonly round: Round,
+  pub readonly is_done: List<Bool>,
+  route: Route,
+  rumors: List<Rumor>,
+  secrets: List<List<Text>>,
+}
+  claim min_players <= @is_done.size <= max_players
+  claim @route.size() == @is_done.size
+    and @rumors.size == @is_done.size
+    and @secrets.size == @is_done.size
+  claim every rumor in @rumors { rumor.allowance == @allowance }
+  claim if @round is :passing(door) { 1 <= door < @is_done.size }
+
+  // The rumors move in step, and each gets exactly one version from each door.
+  claim every author, rumor in @rumors {
+    rumor.versions.size == match @round {
+      :writing => 1
+      :passing(door) => if @is_done[@route.teller(author, door)] { door + 1 } else { door }
+      :over => @is_done.size
+    }
+  }
+
+pub fn Game.new(player_count: Size, allowance: Size, edit rng: random.Rng) -> Game {
+  claim fails == not (min_players <= player_count <= max_players)
+  claim if succeeds {
+    result.allowance == allowance and result.size() == player_count
+  }
+
+  if player_count < min_players { fail Refusal.too_few_players }
+  if player_count > max_players { fail Refusal.street_full }
+  Game {
+    allowance,
+    round: :writing,
+    is_done: List.filled(player_count, false),
+    route: Route.new(player_count, edit rng),
+    rumors: deck.deal_spare_rumors(player_count, edit rng)
+      .map(words => Rumor.new(words, allowance)),
+    secrets: deck.deal_secrets(player_count, edit rng),
+  }
+}
+
+pub fn Game.size(self) -> Size { @is_done.size }
+
+pub fn Game.view(self, player: Size) -> View {
+  require player < @size()
+  claim if @round is :writing { result == :blank_page }
+
+  // At a door, a player sees their own secrets, and the version from the door before theirs.
+  claim if @round is :passing(door) {
+    every author, rumor in @rumors {
+      if @route.teller(author, door) == player {
+        result == :doorstep(door, rumor.versions[door - 1].words, @secrets[player])
+      }
+    }
+  }
+
+  match @round {
+    :writing => :blank_page
+    :passing(door) => {
+      handed = @rumors[@route.author_at(player, door)].versions[door - 1]
+      :doorstep(door, handed.words, @secrets[player])
+    }
+    :over => :over
+  }
+}
+
+// Starts the player's own rumor, or revises the one at their door. Either ends their turn.
+pub fn Game.say(edit self, player: Size, words: [Text]) {
+  require player < @size()
+  claim if fails { identical(self, old self) }
+  claim if (old @is_done)[player] { fails }
+
+  // The player changes the rumor that they were handed, and no other.
+  claim if succeeds and @round is :passing(door) {
+    every author, rumor in @rumors {
+      if @route.teller(author, door) == player {
+        rumor.latest() == words
+      } else {
+        identical(rumor, (old @rumors)[author])
+      }
+    }
+  }
+
+  if @is_done[player] { fail Refusal.already_done }
+  match @round {
+    :writing => @rumors[player] = Rumor.new(words, @allowance)
+    :passing(door) => @rumors[@route.author_at(player, door)].revise(words)
+    :over => fail Refusal.nothing_to_say
+  }
+
+  @is_done[player] = true
+}
+
+// Ends the player's turn as things stand. A rumor at their door goes on unchanged, and if they
+// haven't written one, they keep the spare that they were dealt.
+pub fn Game.pass(edit self, player: Size) {
+  require player < @size()
+  claim @round == old @round and @is_done == (old @is_done).with_item_at(player, true)
+
+  if @is_done[player] { return }
+  if @round is :passing(door) { @rumors[@route.author_at(player, door)].pass_on() }
+  @is_done[player] = true
+}
+
+// Passes for everyone who hasn't finished, and begins the next round.
+pub fn Game.end_round(edit self) {
+  for player in 0..@size() {
+    invariant @size() == (old self).size() and @round == old @round
+    invariant every earlier in 0..player { @is_done[earlier] }
+
+    @pass(player)
+  }
+
+  (next, nobody) = (@next_round(), List.filled(@size(), false))
+  @round = next
+  @is_done = nobody
+}
+
+fn Game.next_round(self) -> Round {
+  match @round {
+    :writing => :passing(1)
+    :passing(door) => if door + 1 < @size() { :passing(door + 1) } else { :over }
+    :over => :over
+  }
+}

@@ -1,0 +1,53 @@
+import ./rumor { TooManyEdits }
+
+fn words(text: Str) -> List<Text> { text.words().map(word => copy word) }
+
+// A game at its first door, in which player 2's rumor is "from 2", and so on.
+fn written_game(player_count: Size) -> Game {
+  var rng = random.new(7), game = Game.new(player_count, 2, edit rng)
+  for player in 0..player_count { game.say(player, words("from {player}")) }
+  game.end_round()
+  game
+}
+
+fn Game.heard(self, player: Size) -> List<Text> {
+  :doorstep(_, heard, _) = @view(player) else panic("the player isn't at a door")
+  heard
+}
+
+test "a game needs four to ten players" {
+  expect written_game(3) fails Refusal.too_few_players
+  expect written_game(11) fails Refusal.street_full
+}
+
+test "every rumor goes through everybody else's hands once" {
+  player_count = each(4..=10)
+  var game = written_game(player_count)
+  while game.round is :passing(_) {
+    for player in 0..player_count { game.say(player, game.heard(player) + words("{player}")) }
+    game.end_round()
+  }
+
+  for author, rumor in game.rumors {
+    expect rumor.latest()[1] == "{author}"
+    expect rumor.latest()[1..].sorted() == List.filled_by(player_count, player => "{player}")
+  }
+}
+
+test "a refused revision can be tried again, and an accepted one is final" {
+  var game = written_game(4)
+  heard = game.heard(0)
+  expect game.say(0, heard + words("a b c")) fails TooManyEdits { .. }
+  game.say(0, heard + words("a b"))
+  expect game.say(0, heard + words("a b c")) fails Refusal.already_done
+  expect game.heard(0) == heard
+}
+
+test "silent players start spare rumors, and pass them on unchanged" {
+  var rng = random.new(7), game = Game.new(4, 2, edit rng)
+  for _ in 0..4 { game.end_round() }
+  for rumor in game.rumors {
+    expect rumor.versions.size == 4 and rumor.latest().size >= 8
+    expect rumor.credits.all(credit => credit.door == 0)
+  }
+}

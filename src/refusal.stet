@@ -1,0 +1,12 @@
+// Why a command wasn't carried out, and what the player is told.
+
+pub table Refusal | message: Str {
+  bad_name        | "A name is 1 to 20 letters, digits, hyphens or underscores."
+  name_taken      | "Someone on that street has that name already."
+  street_full     | "That street is full. It has room for ten."
+  already_joined  | "You're on a street already."
+  not_joined      | "First type: join STREET YOURNAME"
+  too_few_players | "A game takes at least four players."
+  already_done    | "You've had your turn. Type look to see who we're waiting for."
+  nothing_to_say  | "There's no rumor at your door just now."
+}
