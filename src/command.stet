@@ -1,13 +1,16 @@
 // The lines that a player can type.
 import unicode
 
-pub type Command = join(street: Text, name: Text) | look | help | quit
+pub type Command = join(street: Text, name: Text) | start | say(Text) | done | look | help | quit
 
 pub fn parse(line: Str) -> Command? {
   words = unicode.words(line)
   verb = (try words.first()).lower_ascii()
   match (verb[..], words[1..]) {
     ("join", [street, name]) => :join(street, name)
+    ("start", []) => :start
+    ("say", rest) => :say(rest.join(" "))
+    ("done" | "pass", []) => :done
     ("look", []) => :look
     ("help", []) => :help
     ("quit", []) => :quit
@@ -16,4 +19,5 @@ pub fn parse(line: Str) -> Command? {
 }
 
 expect parse("  JOIN Elm  Ann ") == :join("Elm", "Ann")
+expect parse("say It's  true!") == :say("It's true!")
 expect parse(each("", "join Elm", "join Elm Ann Lee", "look out", "dance")) is none

@@ -4,17 +4,21 @@ import cli
 import net
 import tasks
 import server/listener
+import ./street { HouseRules }
 import ./talk
 import ./town { Shared }
 
+type Allowance = Int where 1 <= it <= 10
+
 data Options is cli.Cli {
-  listen: net.Address,  // where players connect
+  listen: net.Address,   // where players connect
+  edits: Allowance = 2,  // how many word edits a player may make at each door
 }
 
 // The exit code is 2 for a bad option, and 1 for any other failure.
 fn main() {
-  Options { listen: address } = cli.read<Options>("next-door")
-  with Shared = town.new() {
+  Options { listen: address, edits } = cli.read<Options>("next-door")
+  with Shared = town.new(HouseRules { allowance: edits }) {
     has_listened = listener.serve(
       address.host,
       address.port,

@@ -3,8 +3,10 @@ import tasks
 import server/scenarios { checkpoint, close, send_sigterm, write_bytes }
 import ./screens
 
-fn with_server(scenario: fn()) {
-  scenarios.run(main, settings: ["--listen", "127.0.0.1:8090"], scenario)
+const four: List<Text> = ["Ann", "Bob", "Cat", "Dan"]
+
+fn with_server(flags: [Str] = [], scenario: fn()) {
+  scenarios.run(main, settings: flags + ["--listen", "127.0.0.1:8090"], scenario)
 }
 
 // Sends text on the named connection, which stays open, and returns what arrives at once.
@@ -16,6 +18,26 @@ fn receive(connection: Str) -> Text { send(connection, "") }
 
 // Joins Elm on a new connection that's named after the player, and returns the answer.
 fn join(name: Str) -> Text { send(name, "join Elm {name}\n").trim_prefix(screens.welcome) }
+
+fn start_game(players: [Text]) {
+  for name in players { _ = join(name) }
+  _ = send(players[0], "start\n")
+  for name in players { _ = receive(name) }
+}
+
+// Starts a game of four, and plays up to the first door. Ann's rumor is "Ann has a goat", and so
+// on.
+fn reach_first_door() {
+  start_game(four)
+  for name in four { _ = send(name, "say {name} has a goat.\n") }
+  for name in four { _ = receive(name) }
+}
+
+// The rumor that the player's screen shows.
+fn heard_by(name: Str) -> Text {
+  line = send(name, "look\n").lines().last_where(line => line.starts_with("    "))
+  (line else panic("{name} sees no rumor")).trim()
+}
 
 test "neighbors see each other move in and out" with scenarios {
   with_server(() => {
@@ -69,5 +91,64 @@ test "a shutdown says goodbye, and doesn't wait for an idle player" with scenari
     expect since.exit_codes() == [0]
     expect checkpoint().at - since.at < 1000
     expect receive("Ann") == "! The server is shutting down. Goodbye.\n"
+  })
+}
+
+test "a game starts with four, and then nobody else can join" with scenarios {
+  with_server(() => {
+    for name in four[..3] { _ = join(name) }
+    expect send("Cat", "start\n") == "! A game takes at least four players.\n"
+    expect send("Cat", "say hello\n").starts_with("! The game hasn't started.")
+    _ = join("Dan")
+    expect send("Dan", "start\n").starts_with("Dan starts the game.\n\n=== Start a rumor ===\n")
+    expect receive("Ann").contains("=== Start a rumor ===")
+    expect send("Ann", "start\n").starts_with("! A game is under way")
+    expect join("Eve").starts_with("! A game is under way")
+  })
+}
+
+test "a revision over the allowance is explained, and can be tried again" with scenarios {
+  with_server(() => {
+    reach_first_door()
+    author = heard_by("Ann").trim_suffix(" has a goat")
+    expect send("Ann", "say {author} had a wet goat suit\n")
+      == "! That's 3 edits, and you may make 2: {author} [has -> had] a [+wet] goat [+suit]\n"
+    expect send("Ann", "say ...\n") == "! A rumor needs at least one word.\n"
+    expect send("Ann", "say {author} HAS a wet goat suit!\n")
+      == "You whisper: {author} has a wet goat suit\nWaiting for Bob, Cat, Dan.\n"
+    expect send("Ann", "say {author} has a goat\n").starts_with("! You've had your turn.")
+    for name in four[1..] { expect receive(name) == "" }
+
+    for name in four[1..] { _ = send(name, "pass\n") }
+    expect four.count(name => heard_by(name) == "{author} has a wet goat suit") == 1
+  })
+}
+
+test "--edits sets the allowance" with scenarios {
+  with_server(["--edits", "1"], () => {
+    reach_first_door()
+    expect send("Ann", "say {heard_by("Ann")} or two\n")
+      .starts_with("! That's 2 edits, and you may make 1")
+  })
+}
+
+test "players who answer at once all move on by one door" with scenarios {
+  with_server(() => {
+    reach_first_door()
+    heard = four.map(name => heard_by(name))
+    _ = simulate(only: [], () => tasks.map_index(4, i => send(four[i], "say {heard[i]} too\n")))
+    expect four.map(name => heard_by(name)).sorted() == heard.map(text => "{text} too").sorted()
+    for name in four { expect send(name, "look\n").contains("=== Door 2 of 3 ===") }
+  })
+}
+
+test "nobody waits for a player who has left" with scenarios {
+  with_server(() => {
+    reach_first_door()
+    for name in four[..3] { _ = send(name, "pass\n") }
+    close("Dan")
+    screen = receive("Ann")
+    expect screen.starts_with("Dan is away.") and screen.contains("=== Door 2 of 3 ===")
+    expect send("Ann", "pass\n") == "Waiting for Bob, Cat.\n"
   })
 }

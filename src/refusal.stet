@@ -7,6 +7,8 @@ pub table Refusal | message: Str {
   already_joined  | "You're on a street already."
   not_joined      | "First type: join STREET YOURNAME"
   too_few_players | "A game takes at least four players."
+  game_under_way  | "A game is under way on that street. Wait for it to end."
+  no_game         | "The game hasn't started. Type start when everyone's here."
   already_done    | "You've had your turn. Type look to see who we're waiting for."
   nothing_to_say  | "There's no rumor at your door just now."
 }

@@ -35,7 +35,7 @@ pub type Rumor {
     @credits.count(credit => credit.door == door) <= @allowance
   }
 
-pub data TooManyEdits { steps: List<Step> }
+pub data TooManyEdits { steps: List<Step>, allowance: Size }
 
 pub fn Rumor.new(words: [Text], allowance: Size) -> Rumor {
   claim result.versions.size == 1 and result.latest() == words and result.allowance == allowance
@@ -73,7 +73,7 @@ pub fn Rumor.revise(edit self, words: [Text]) fails TooManyEdits {
   claim if words == (old self).latest() { succeeds and @credits == old @credits }
 
   steps = align(@latest(), words)
-  if edit_count(steps) > @allowance { fail TooManyEdits { steps } }
+  if edit_count(steps) > @allowance { fail TooManyEdits { steps, allowance: @allowance } }
   @credits = carry(@credits, steps, @versions.size)
   @versions.push(Version { words: copy words, steps })
 }

@@ -1,9 +1,12 @@
 // One table of players: who lives on the street, and what each of them is told.
+import random
+import ./game { Game, max_players }
 import ./names { is_name, name_key }
 import ./refusal { Refusal }
 import ./screens
 
-const max_players = 10
+// The rules that whoever runs the server can choose.
+pub data HouseRules { allowance: Size }
 
 // Identifies a connection.
 pub type ClientId = distinct Int
@@ -11,22 +14,31 @@ pub type ClientId = distinct Int
 // Text that's on its way to a connection.
 pub data Letter { to: ClientId, text: Text }
 
-data Resident { name: Text, client: ClientId }
+// A resident with no client has lost their connection, and keeps their seat until the game ends.
+data Resident { name: Text, client: ClientId? }
 
-pub type Street { name: Text, residents: List<Resident> = [], mail: List<Letter> = [] }
+// During a game, a resident's position in `residents` is their number as a player.
+pub type Street {
+  name: Text,
+  rules: HouseRules,
+  residents: List<Resident> = [],
+  game: Game? = none,
+  mail: List<Letter> = [],
+}
 
-pub fn Street.new(name: Str) -> Street {
+pub fn Street.new(name: Str, rules: HouseRules) -> Street {
   if not is_name(name) { fail Refusal.bad_name }
-  Street { name }
+  Street { name, rules }
 }
 
 // Returns what the residents have been told since the last call.
 pub fn Street.take_mail(edit self) -> List<Letter> { replace(edit @mail, []) }
 
-pub fn Street.is_deserted(self) -> Bool { @residents.is_empty() }
+pub fn Street.is_deserted(self) -> Bool { @residents.all(resident => resident.client is none) }
 
 pub fn Street.join(edit self, client: ClientId, name: Str) {
   if not is_name(name) { fail Refusal.bad_name }
+  if @game is not none { fail Refusal.game_under_way }
   if @resident_named(name) is not none { fail Refusal.name_taken }
   if @residents.size >= max_players { fail Refusal.street_full }
   @residents.push(Resident { name, client })
@@ -34,11 +46,81 @@ pub fn Street.join(edit self, client: ClientId, name: Str) {
 }
 
 pub fn Street.leave(edit self, client: ClientId) {
-  gone = @residents.remove(@resident_at(client))
-  @tell_everyone("{gone.name} moves out. {@lobby()}")
+  player = @resident_at(client)
+  if @game is none {
+    gone = @residents.remove(player)
+    return @tell_everyone("{gone.name} moves out. {@lobby()}")
+  }
+
+  @residents[player].client = none
+  @tell_everyone("{@residents[player].name} is away. We'll play on without them.\n")
+  if @awaited().is_empty() { @end_round() }
 }
 
-pub fn Street.look(edit self, client: ClientId) { @tell(@resident_at(client), @lobby()) }
+pub fn Street.start(edit self, client: ClientId, edit rng: random.Rng) {
+  if @game is not none { fail Refusal.game_under_way }
+  @game = Game.new(@residents.size, @rules.allowance, edit rng)
+  @tell_everyone("{@residents[@resident_at(client)].name} starts the game.\n")
+  @begin_round()
+}
+
+pub fn Street.say(edit self, client: ClientId, words: [Text]) {
+  player = @resident_at(client)
+  edit playing = @game else fail Refusal.no_game
+  playing.say(player, words)
+  @tell(player, screens.said(words))
+  @after_turn(player)
+}
+
+pub fn Street.pass(edit self, client: ClientId) {
+  player = @resident_at(client)
+  edit playing = @game else fail Refusal.no_game
+  playing.pass(player)
+  @after_turn(player)
+}
+
+pub fn Street.look(edit self, client: ClientId) {
+  player = @resident_at(client)
+  @tell(player, @screen_for(player))
+  if @game is not none { @tell(player, screens.waiting_for(@awaited())) }
+}
+
+fn Street.after_turn(edit self, player: Size) {
+  awaited = @awaited()
+  if awaited.is_empty() { @end_round() } else { @tell(player, screens.waiting_for(awaited)) }
+}
+
+// The names of the players who are here and haven't finished the round.
+fn Street.awaited(self) -> List<Text> {
+  playing = @game else return []
+  var awaited = List<Text>()
+  for player, resident in @residents {
+    if resident.client is not none and not playing.is_done[player] { awaited.push(resident.name) }
+  }
+
+  awaited
+}
+
+fn Street.begin_round(edit self) {
+  for player in 0..@residents.size { @tell(player, @screen_for(player)) }
+}
+
+fn Street.end_round(edit self) {
+  edit playing = @game else panic("a round ended outside a game")
+  playing.end_round()
+  is_over = playing.round is :over
+  @begin_round()
+  if is_over {
+    @game = none
+    @residents.retain(resident => resident.client is not none)
+    @tell_everyone(@lobby())
+  }
+}
+
+fn Street.screen_for(self, player: Size) -> Text {
+  playing = @game else return @lobby()
+  screens.round(playing.view(player), @names(), playing.allowance)
+}
 
 fn Street.lobby(self) -> Text { screens.lobby(@name, @names()) }
 
@@ -54,7 +136,7 @@ fn Street.resident_at(self, client: ClientId) -> Size {
 }
 
 fn Street.tell(edit self, player: Size, text: Str) {
-  @mail.push(Letter { to: @residents[player].client, text })
+  if @residents[player].client is some(client) { @mail.push(Letter { to: client, text }) }
 }
 
 fn Street.tell_everyone(edit self, text: Str) {

@@ -4,6 +4,10 @@ import shared_state
 import tasks
 import server/listener
 import ./command
+import ./refusal { Refusal }
+import ./rumor { TooManyEdits }
+import ./screens
+import ./sentence { SentenceError }
 import ./street { ClientId }
 import ./town { Shared }
 
@@ -48,8 +52,12 @@ fn run_line(client: ClientId, line: [u8]) -> Text? {
   text = line.utf8() else return "That line isn't UTF-8."
   if text.is_blank() { return none }
   order = command.parse(text) else return "I didn't catch that. Type help for the commands."
-  shared_state.change(Shared, (state, tx) => state.obey(edit tx, client, order)) catch refusal {
-    return refusal.message
+  shared_state.change(Shared, (state, tx) => state.obey(edit tx, client, order)) catch failure {
+    return match failure {
+      Refusal(reason) => reason.message
+      SentenceError(reason) => reason.message
+      TooManyEdits(revision) => screens.too_many_edits(revision.steps, revision.allowance)
+    }
   }
 
   none

@@ -1,12 +1,15 @@
 // The state that all connections share: the streets, and an outbox for each client. A change runs
 // on a draft, so if it fails or panics, the state stays as it was.
+import clock { random_id }
+import random
 import shared_state { SharedState, Table, Tx, Visitor }
 import tasks
 import ./command { Command }
 import ./names { name_key }
 import ./refusal { Refusal }
 import ./screens
-import ./street { ClientId, Street }
+import ./sentence
+import ./street { ClientId, HouseRules, Street }
 
 // A client that falls further behind than this is disconnected.
 const max_outbox_size = 256 << 10
@@ -22,6 +25,7 @@ data Client { outbox: Outbox = Outbox {}, address: Text? = none }
 
 // A street lasts only while a client is on it, so the limit on connections limits the streets too.
 pub type Town {
+  rules: HouseRules,
   streets: Table<Text, Street> = Table(),
   clients: Table<ClientId, Client> = Table(),
   connection_count: Int = 0,
@@ -32,7 +36,9 @@ fn Town.visit_tables(edit self, edit visitor: Visitor) {
   @clients.visit(edit visitor)
 }
 
-pub fn new() -> SharedState<Town> { shared_state.new(Town {}, Town.visit_tables) }
+pub fn new(rules: HouseRules) -> SharedState<Town> {
+  shared_state.new(Town { rules }, Town.visit_tables)
+}
 
 pub fn Town.connect(edit self) -> ClientId {
   @connection_count += 1
@@ -52,6 +58,16 @@ pub fn Town.disconnect(edit self, edit tx: Tx, client: ClientId) {
 pub fn Town.obey(edit self, edit tx: Tx, client: ClientId, command: Command) {
   match command {
     :join(street_name, name) => @join(edit tx, client, street_name, name)
+    :start => {
+      var rng = random.new(random_id(Int.max_value()))
+      @change_street(edit tx, @address_of(client), street => street.start(client, edit rng))
+    }
+    :say(text) => @change_street(
+      edit tx,
+      @address_of(client),
+      street => street.say(client, sentence.parse(text)),
+    )
+    :done => @change_street(edit tx, @address_of(client), street => street.pass(client))
     :look => @change_street(edit tx, @address_of(client), street => street.look(client))
     :help => @tell(edit tx, client, screens.help)
     :quit => @dismiss(edit tx, client, "Goodbye.\n")
@@ -61,7 +77,7 @@ pub fn Town.obey(edit self, edit tx: Tx, client: ClientId, command: Command) {
 fn Town.join(edit self, edit tx: Tx, client: ClientId, street_name: Str, name: Str) {
   if @clients.at(client).address is not none { fail Refusal.already_joined }
   address = name_key(street_name)
-  if not @streets.has(address) { @streets.put(address, Street.new(street_name)) }
+  if not @streets.has(address) { @streets.put(address, Street.new(street_name, @rules)) }
   @change_street(edit tx, address, street => street.join(client, name))
   @clients.at_to_edit(client).address = address
 }
