@@ -34,3 +34,4 @@
 - A player who passes instead of writing a rumor gets a spare one, which counts as theirs.
 - Nobody waits for a player who's away. Their rumors go on unchanged, and they move out when the game
   ends. A street disappears, game and all, when its last connection closes.
+- A player may guess once about a word of a rumor, and can't name themselves or its author.

@@ -1,7 +1,15 @@
 // The lines that a player can type.
 import unicode
 
-pub type Command = join(street: Text, name: Text) | start | say(Text) | done | look | help | quit
+pub type Command =
+  | join(street: Text, name: Text)
+  | start
+  | say(Text)
+  | guess(word: Text, name: Text)
+  | done
+  | look
+  | help
+  | quit
 
 pub fn parse(line: Str) -> Command? {
   words = unicode.words(line)
@@ -10,6 +18,7 @@ pub fn parse(line: Str) -> Command? {
     ("join", [street, name]) => :join(street, name)
     ("start", []) => :start
     ("say", rest) => :say(rest.join(" "))
+    ("guess", [word, name]) => :guess(word, name)
     ("done" | "pass", []) => :done
     ("look", []) => :look
     ("help", []) => :help

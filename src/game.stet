@@ -8,11 +8,19 @@ import ./rumor { Rumor }
 
 pub const min_players = 4
 pub const max_players = 10
+pub const guesses_each = 2  // for each rumor
 
-pub type Round = writing | passing(door: Size) | over
+pub type Round = writing | passing(door: Size) | guessing(author: Size) | over
 
 // All that one player may know in a round.
-pub type View = blank_page | doorstep(door: Size, heard: List<Text>, secrets: List<Text>) | over
+pub type View =
+  | blank_page
+  | doorstep(door: Size, heard: List<Text>, secrets: List<Text>)
+  | homecoming(author: Size, words: List<Text>)
+  | over
+
+// A guess that `suspect` put `word` into the rumor that `author` started.
+pub data Guess { guesser: Size, author: Size, word: Text, suspect: Size }
 
 // `rumors` is indexed by author, and `secrets` and `is_done` by player.
 pub type Game {
@@ -22,6 +30,7 @@ pub type Game {
   route: Route,
   rumors: List<Rumor>,
   secrets: List<List<Text>>,
+  guesses: List<Guess> = [],
 }
   claim min_players <= @is_done.size <= max_players
   claim @route.size() == @is_done.size
@@ -29,13 +38,14 @@ pub type Game {
     and @secrets.size == @is_done.size
   claim every rumor in @rumors { rumor.allowance == @allowance }
   claim if @round is :passing(door) { 1 <= door < @is_done.size }
+  claim if @round is :guessing(author) { author < @is_done.size }
 
   // The rumors move in step, and each gets exactly one version from each door.
   claim every author, rumor in @rumors {
     rumor.versions.size == match @round {
       :writing => 1
       :passing(door) => if @is_done[@route.teller(author, door)] { door + 1 } else { door }
-      :over => @is_done.size
+      :guessing(_) | :over => @is_done.size
     }
   }
 
@@ -73,12 +83,18 @@ pub fn Game.view(self, player: Size) -> View {
     }
   }
 
+  // While the table guesses, it sees only the version that came home.
+  claim if @round is :guessing(author) {
+    result == :homecoming(author, @rumors[author].versions[@size() - 1].words)
+  }
+
   match @round {
     :writing => :blank_page
     :passing(door) => {
       handed = @rumors[@route.author_at(player, door)].versions[door - 1]
       :doorstep(door, handed.words, @secrets[player])
     }
+    :guessing(author) => :homecoming(author, copy @rumors[author].latest())
     :over => :over
   }
 }
@@ -104,10 +120,27 @@ pub fn Game.say(edit self, player: Size, words: [Text]) {
   match @round {
     :writing => @rumors[player] = Rumor.new(words, @allowance)
     :passing(door) => @rumors[@route.author_at(player, door)].revise(words)
-    :over => fail Refusal.nothing_to_say
+    :guessing(_) | :over => fail Refusal.nothing_to_say
   }
 
   @is_done[player] = true
+}
+
+// Records a guess about the rumor that has come home. A player's last guess ends their turn.
+pub fn Game.guess(edit self, guesser: Size, word: Str, suspect: Size) {
+  require guesser < @size() and suspect < @size()
+  claim if fails { identical(self, old self) }
+
+  :guessing(author) = @round else fail Refusal.nothing_to_guess
+  if @is_done[guesser] { fail Refusal.already_done }
+  if not @rumors[author].latest().has(word) { fail Refusal.no_such_word }
+  if suspect == guesser or suspect == author { fail Refusal.not_a_suspect }
+
+  // With a second try at one word, a player could just name both suspects in a game of four.
+  earlier = @guesses.filter(guess => guess.guesser == guesser and guess.author == author)
+  if earlier.any(guess => guess.word == word) { fail Refusal.guessed_already }
+  @guesses.push(Guess { guesser, author, word, suspect })
+  @is_done[guesser] = earlier.size + 1 >= guesses_each
 }
 
 // Ends the player's turn as things stand. A rumor at their door goes on unchanged, and if they
@@ -138,7 +171,8 @@ pub fn Game.end_round(edit self) {
 fn Game.next_round(self) -> Round {
   match @round {
     :writing => :passing(1)
-    :passing(door) => if door + 1 < @size() { :passing(door + 1) } else { :over }
+    :passing(door) => if door + 1 < @size() { :passing(door + 1) } else { :guessing(0) }
+    :guessing(author) => if author + 1 < @size() { :guessing(author + 1) } else { :over }
     :over => :over
   }
 }

@@ -33,6 +33,14 @@ fn reach_first_door() {
   for name in four { _ = receive(name) }
 }
 
+fn pass_rounds(count: Size) {
+  for _ in 0..count {
+    for name in four { _ = send(name, "pass\n") }
+  }
+
+  for name in four { _ = receive(name) }
+}
+
 // The rumor that the player's screen shows.
 fn heard_by(name: Str) -> Text {
   line = send(name, "look\n").lines().last_where(line => line.starts_with("    "))
@@ -150,5 +158,21 @@ test "nobody waits for a player who has left" with scenarios {
     screen = receive("Ann")
     expect screen.starts_with("Dan is away.") and screen.contains("=== Door 2 of 3 ===")
     expect send("Ann", "pass\n") == "Waiting for Bob, Cat.\n"
+  })
+}
+
+test "the table guesses about each rumor in turn" with scenarios {
+  with_server(() => {
+    reach_first_door()
+    pass_rounds(3)
+    for name in four { expect heard_by(name) == "ann has a goat" }
+    expect send("Bob", "guess goat Eve\n").starts_with("! Nobody here has that name.")
+    expect send("Bob", "guess Goat! cat\n") == "You suspect Cat of \"goat\".\n"
+    expect send("Bob", "guess has Dan\n")
+      == "You suspect Dan of \"has\".\nWaiting for Ann, Cat, Dan.\n"
+    expect receive("Cat") == ""
+
+    for name in ["Ann", "Cat", "Dan"] { _ = send(name, "done\n") }
+    expect receive("Bob").contains("=== Bob's rumor comes home (2 of 4) ===\n    bob has a goat\n")
   })
 }

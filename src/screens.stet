@@ -1,6 +1,6 @@
 // The text that players read. Each screen ends with a newline.
 import ./align { Step }
-import ./game { View, min_players }
+import ./game { View, guesses_each, min_players }
 import ./rumor { edit_count }
 
 pub const welcome = """
@@ -16,6 +16,7 @@ pub const help = """
     join STREET NAME   move into a street, which is built if it's new
     start              begin a game, once four to ten have joined
     say SENTENCE       start your rumor, or pass on your version of another
+    guess WORD NAME    say who put a word into a rumor that has come home
     done               end your turn (pass works too)
     look               see where things stand
     help               see this page
@@ -47,6 +48,14 @@ pub fn round(view: View, names: [Text], allowance: Size) -> Text {
       Type: say THE WHOLE SENTENCE, your way. Or type: pass
 
       """
+    :homecoming(author, words) => """
+      {heading("{names[author]}'s rumor comes home ({author + 1} of {names.size})")}
+          {words.join(" ")}
+      Who slipped in which word? You have {guesses_each} guesses.
+      Neighbors: {names.filter(name => name != names[author]).join(", ")}
+      Type: guess WORD NAME. Or type: done
+
+      """
     :over => "{heading("The end")}\n"
   }
 }
@@ -54,6 +63,8 @@ pub fn round(view: View, names: [Text], allowance: Size) -> Text {
 fn heading(title: Str) -> Text { "\n=== {title} ===" }
 
 pub fn said(words: [Text]) -> Text { "You whisper: {words.join(" ")}\n" }
+
+pub fn guessed(word: Str, name: Str) -> Text { "You suspect {name} of \"{word}\".\n" }
 
 pub fn waiting_for(names: [Text]) -> Text { "Waiting for {names.join(", ")}.\n" }
 

@@ -72,6 +72,16 @@ pub fn Street.say(edit self, client: ClientId, words: [Text]) {
   @after_turn(player)
 }
 
+pub fn Street.guess(edit self, client: ClientId, word: Str, name: Str) {
+  (player, named) = (@resident_at(client), @resident_named(name))
+  edit playing = @game else fail Refusal.no_game
+  suspect = named else fail Refusal.no_such_player
+  playing.guess(player, word, suspect)
+  is_done = playing.is_done[player]
+  @tell(player, screens.guessed(word, @residents[suspect].name))
+  if is_done { @after_turn(player) }
+}
+
 pub fn Street.pass(edit self, client: ClientId) {
   player = @resident_at(client)
   edit playing = @game else fail Refusal.no_game

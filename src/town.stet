@@ -67,6 +67,10 @@ pub fn Town.obey(edit self, edit tx: Tx, client: ClientId, command: Command) {
       @address_of(client),
       street => street.say(client, sentence.parse(text)),
     )
+    :guess(typed, name) => {
+      word = sentence.spoken(typed)
+      @change_street(edit tx, @address_of(client), street => street.guess(client, word, name))
+    }
     :done => @change_street(edit tx, @address_of(client), street => street.pass(client))
     :look => @change_street(edit tx, @address_of(client), street => street.look(client))
     :help => @tell(edit tx, client, screens.help)
