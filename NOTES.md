@@ -35,3 +35,8 @@
 - Nobody waits for a player who's away. Their rumors go on unchanged, and they move out when the game
   ends. A street disappears, game and all, when its last connection closes.
 - A player may guess once about a word of a rumor, and can't name themselves or its author.
+- A secret word that one player plants twice in a rumor scores as a secret once, and then as an
+  ordinary word. A guess about a word that's there twice is right if it's right of either copy.
+- If several ways to make a revision have the fewest edits, the one that keeps the most words decides
+  the credit. When a word is doubled or undoubled, the earlier copy is the one that's kept.
+- A word that's moved, or dropped and later put back, is credited to whoever put it in last.

@@ -100,11 +100,14 @@ fn next_row(above: [Cost], before: [Text], after: [Text], i: Size) -> List<Cost>
 // Returns steps that turn `before[..i]` into `after[..j]` at the best cost. It tries a deletion and
 // an insertion first, so when a word is doubled or undoubled, the earlier copy is the one that's
 // kept.
+// allow(deep-input): it goes one level deeper for each word, and a rumor has at most 60.
 fn trace_back(costs: [List<Cost>], before: [Text], after: [Text], i: Size, j: Size) -> List<Step> {
   proved require i <= before.size and j <= after.size and costs.size == before.size + 1
   proved require every row in 0..costs.size { is_best_row(costs[row], before, after, row) }
   claim turns_into(result, before[..i], after[..j])
   claim edits(result) == costs[i][j].edits and kept(result) == costs[i][j].kept
+  claim terminates
+  decreases i + j
 
   if i == 0 and j == 0 { return [] }
   if i > 0 and costs[i][j] == costs[i - 1][j].after_edit() {

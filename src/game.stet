@@ -5,6 +5,7 @@ import ./deck
 import ./refusal { Refusal }
 import ./route { Route }
 import ./rumor { Rumor }
+import ./scoring { Guess }
 
 pub const min_players = 4
 pub const max_players = 10
@@ -18,9 +19,6 @@ pub type View =
   | doorstep(door: Size, heard: List<Text>, secrets: List<Text>)
   | homecoming(author: Size, words: List<Text>)
   | over
-
-// A guess that `suspect` put `word` into the rumor that `author` started.
-pub data Guess { guesser: Size, author: Size, word: Text, suspect: Size }
 
 // `rumors` is indexed by author, and `secrets` and `is_done` by player.
 pub type Game {

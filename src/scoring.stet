@@ -1,0 +1,66 @@
+// The points for one rumor that has come home.
+import ./rumor { Rumor }
+
+pub const points_for_word = 1
+pub const points_for_secret = 3
+pub const points_for_door = 1
+pub const points_for_guess = 2
+
+// A guess that `suspect` put `word` into the rumor that `author` started.
+pub data Guess { guesser: Size, author: Size, word: Text, suspect: Size }
+
+// An author's own words score nothing, or the longest opening sentence would win.
+pub type Origin = opening | added | secret(doors_survived: Size)
+
+// A word of the final rumor, and the player who is credited with it.
+pub data Survivor { word: Text, player: Size, origin: Origin }
+
+pub data Verdict { guess: Guess, is_right: Bool }
+pub data Tally { survivors: List<Survivor>, verdicts: List<Verdict> }
+
+// `tellers` has the player at each of the rumor's doors, and `secrets` has each player's words.
+pub fn tally(rumor: Rumor, tellers: [Size], secrets: [List<Text>], guesses: [Guess]) -> Tally {
+  require tellers.size == rumor.versions.size
+
+  // Each word of the final rumor goes to exactly one player: the one at the door where it came in.
+  claim result.survivors.map(survivor => survivor.word) == rumor.latest()
+  claim every at, survivor in result.survivors {
+    survivor.player == tellers[rumor.credits[at].door]
+  }
+
+  survivors = List.filled_by(rumor.credits.size, at => {
+    credit = rumor.credits[at]
+    player = tellers[credit.door]
+    Survivor { word: credit.word, player, origin: origin_of(rumor, at, secrets[player]) }
+  })
+
+  verdicts = guesses.map(guess => Verdict { guess, is_right: is_right(guess, survivors) })
+  Tally { survivors, verdicts }
+}
+
+// A secret word that's planted twice in one rumor counts as a secret only the first time.
+fn origin_of(rumor: Rumor, at: Size, secrets: [Text]) -> Origin {
+  credit = rumor.credits[at]
+  if credit.door == 0 { return :opening }
+  if not secrets.has(credit.word) or rumor.credits[..at].has(credit) { return :added }
+  :secret(rumor.versions.size - 1 - credit.door)
+}
+
+// If the rumor has the word more than once, any of them will do.
+fn is_right(guess: Guess, survivors: [Survivor]) -> Bool {
+  survivors.any(survivor => survivor.word == guess.word and survivor.player == guess.suspect)
+}
+
+pub fn Origin.points(self) -> Int {
+  match self {
+    :opening => 0
+    :added => points_for_word
+    :secret(doors_survived) => points_for_secret + points_for_door * doors_survived
+  }
+}
+
+pub fn Tally.points_of(self, player: Size) -> Int {
+  planted = @survivors.filter(survivor => survivor.player == player)
+  right_guesses = @verdicts.count(verdict => verdict.is_right and verdict.guess.guesser == player)
+  planted.sum(survivor => survivor.origin.points()) + points_for_guess * right_guesses
+}
