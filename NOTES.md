@@ -40,3 +40,4 @@
 - If several ways to make a revision have the fewest edits, the one that keeps the most words decides
   the credit. When a word is doubled or undoubled, the earlier copy is the one that's kept.
 - A word that's moved, or dropped and later put back, is credited to whoever put it in last.
+- Players who tie for the highest score all win. Each game starts from no points.

@@ -4,21 +4,30 @@ import random
 import ./deck
 import ./refusal { Refusal }
 import ./route { Route }
-import ./rumor { Rumor }
-import ./scoring { Guess }
+import ./rumor { Rumor, Version }
+import ./scoring { Guess, Tally }
 
 pub const min_players = 4
 pub const max_players = 10
 pub const guesses_each = 2  // for each rumor
 
-pub type Round = writing | passing(door: Size) | guessing(author: Size) | over
+pub type Round =
+  | writing
+  | passing(door: Size)
+  | guessing(author: Size)
+  | revealing(author: Size)
+  | over
 
 // All that one player may know in a round.
 pub type View =
   | blank_page
   | doorstep(door: Size, heard: List<Text>, secrets: List<Text>)
   | homecoming(author: Size, words: List<Text>)
-  | over
+  | reveal_of(story: Story, scores: List<Int>)
+  | final_scores(scores: List<Int>, secrets: List<List<Text>>)
+
+// A rumor's full history. `tellers` has the player who made each version.
+pub data Story { author: Size, tellers: List<Size>, versions: List<Version>, tally: Tally }
 
 // `rumors` is indexed by author, and `secrets` and `is_done` by player.
 pub type Game {
@@ -36,14 +45,14 @@ pub type Game {
     and @secrets.size == @is_done.size
   claim every rumor in @rumors { rumor.allowance == @allowance }
   claim if @round is :passing(door) { 1 <= door < @is_done.size }
-  claim if @round is :guessing(author) { author < @is_done.size }
+  claim if @round is :guessing(author) | :revealing(author) { author < @is_done.size }
 
   // The rumors move in step, and each gets exactly one version from each door.
   claim every author, rumor in @rumors {
     rumor.versions.size == match @round {
       :writing => 1
       :passing(door) => if @is_done[@route.teller(author, door)] { door + 1 } else { door }
-      :guessing(_) | :over => @is_done.size
+      :guessing(_) | :revealing(_) | :over => @is_done.size
     }
   }
 
@@ -86,6 +95,17 @@ pub fn Game.view(self, player: Size) -> View {
     result == :homecoming(author, @rumors[author].versions[@size() - 1].words)
   }
 
+  // The reveal has every version, and credits each final word to whoever had the rumor at the door
+  // where that word came in.
+  claim if @round is :revealing(author) {
+    result is :reveal_of(story, _)
+      and story.versions == @rumors[author].versions
+      and story.tally.survivors.map(survivor => survivor.word) == @rumors[author].latest()
+      and every at, survivor in story.tally.survivors {
+        survivor.player == @route.teller(author, @rumors[author].credits[at].door)
+      }
+  }
+
   match @round {
     :writing => :blank_page
     :passing(door) => {
@@ -93,8 +113,27 @@ pub fn Game.view(self, player: Size) -> View {
       :doorstep(door, handed.words, @secrets[player])
     }
     :guessing(author) => :homecoming(author, copy @rumors[author].latest())
-    :over => :over
+    :revealing(author) => {
+      (tellers, versions) = (@tellers(author), @rumors[author].versions)
+      :reveal_of(Story { author, tellers, versions, tally: @tally(author) }, @scores(author + 1))
+    }
+    :over => :final_scores(@scores(@size()), @secrets)
   }
+}
+
+fn Game.tellers(self, author: Size) -> List<Size> {
+  List.filled_by(@size(), door => @route.teller(author, door))
+}
+
+fn Game.tally(self, author: Size) -> Tally {
+  guesses = @guesses.filter(guess => guess.author == author)
+  scoring.tally(@rumors[author], @tellers(author), @secrets, guesses)
+}
+
+// Each player's points from the first `rumor_count` rumors.
+fn Game.scores(self, rumor_count: Size) -> List<Int> {
+  tallies = List.filled_by(rumor_count, author => @tally(author))
+  List.filled_by(@size(), player => tallies.sum(tally => tally.points_of(player)))
 }
 
 // Starts the player's own rumor, or revises the one at their door. Either ends their turn.
@@ -118,7 +157,7 @@ pub fn Game.say(edit self, player: Size, words: [Text]) {
   match @round {
     :writing => @rumors[player] = Rumor.new(words, @allowance)
     :passing(door) => @rumors[@route.author_at(player, door)].revise(words)
-    :guessing(_) | :over => fail Refusal.nothing_to_say
+    :guessing(_) | :revealing(_) | :over => fail Refusal.nothing_to_say
   }
 
   @is_done[player] = true
@@ -170,7 +209,8 @@ fn Game.next_round(self) -> Round {
   match @round {
     :writing => :passing(1)
     :passing(door) => if door + 1 < @size() { :passing(door + 1) } else { :guessing(0) }
-    :guessing(author) => if author + 1 < @size() { :guessing(author + 1) } else { :over }
+    :guessing(author) => if author + 1 < @size() { :guessing(author + 1) } else { :revealing(0) }
+    :revealing(author) => if author + 1 < @size() { :revealing(author + 1) } else { :over }
     :over => :over
   }
 }

@@ -176,3 +176,64 @@ test "the table guesses about each rumor in turn" with scenarios {
     expect receive("Bob").contains("=== Bob's rumor comes home (2 of 4) ===\n    bob has a goat\n")
   })
 }
+
+// The secret words on the player's screen.
+fn secrets_of(name: Str) -> List<Text> {
+  (_, rest) = send(name, "look\n").cut_text("Your secret words: ")
+  (rest else panic("{name} sees no secrets")).lines()[0].split_text(", ").map(word => copy word)
+}
+
+// Has whoever holds Ann's rumor revise it, while the others pass. Returns that player's name.
+fn revise_anns_rumor(revision: fn(Str) -> Text) -> Text {
+  holder = four.first_where(name => heard_by(name).starts_with("ann ")) else panic("it's lost")
+  _ = send(holder, "say {revision(holder)}\n")
+  for name in four.filter(name => name != holder) { _ = send(name, "pass\n") }
+  holder
+}
+
+test "a whole game ends with each history, the scores and a new lobby" with scenarios {
+  with_server(() => {
+    reach_first_door()
+    var secret = ""
+    first = revise_anns_rumor(holder => {
+      secret = secrets_of(holder)[0]
+      "ann has a {secret} goat"
+    })
+
+    second = revise_anns_rumor(_ => "ann has a {secret} goat")
+    third = revise_anns_rumor(_ => "ann stole {secret} goat")
+    _ = send("Ann", "guess stole {third}\nguess {secret} {second}\n")
+    for name in four[1..] { _ = send(name, "done\n") }
+    pass_rounds(3)
+
+    expect send("Bob", "look\n") == """
+
+      === The truth about Ann's rumor (1 of 4) ===
+        Ann  ann has a goat
+        {first}  ann has a [+{secret}] goat
+        {second}  (passed it on)
+        {third}  ann [has -> stole] [-a] {secret} goat
+      Who gets the credit:
+        Ann      ann
+        {third}  +1  stole
+        {first}  +5  {secret}  (a secret word, and it got past 2 doors!)
+        Ann      goat
+      Guesses:
+        Ann  +2  rightly suspected {third} of "stole"
+        Ann      wrongly suspected {second} of "{secret}"
+      Scores: {first} 5, Ann 2, {third} 1, {second} 0
+      When you've read it, type: done
+      Waiting for Ann, Bob, Cat, Dan.
+
+      """
+
+    pass_rounds(3)
+    for name in four[1..] { _ = send(name, "done\n") }
+    ending = send("Ann", "done\n")
+    expect ending.contains("=== Final scores ===\n  {first}  5  (secret words: {secret}, ")
+    expect ending.contains("\n{first} is the talk of the street!\n\nOn Elm: Ann, Bob, Cat, Dan.")
+
+    _ = join("Eve")
+    expect send("Eve", "start\n").contains("=== Start a rumor ===")
+  })
+}

@@ -1,7 +1,9 @@
 // The text that players read. Each screen ends with a newline.
+import unicode
 import ./align { Step }
-import ./game { View, guesses_each, min_players }
+import ./game { Story, View, guesses_each, min_players }
 import ./rumor { edit_count }
+import ./scoring { Origin, Survivor, Verdict, points_for_guess }
 
 pub const welcome = """
   HEARD IT NEXT DOOR
@@ -12,6 +14,16 @@ pub const welcome = """
   """
 
 pub const help = """
+  Everyone starts a rumor, and gets three secret words. The rumors go from door
+  to door, in a secret order. At your door you may add, drop or replace a few
+  words. Capitals and punctuation don't count. When the rumors come home, the
+  table guesses who slipped in what, and then all is revealed.
+
+  Points
+    1   for a word of yours that comes home in someone else's rumor, or
+    3   if it's one of your secret words, and 1 more for each door it got past
+    2   for a right guess
+
   Commands
     join STREET NAME   move into a street, which is built if it's new
     start              begin a game, once four to ten have joined
@@ -56,8 +68,101 @@ pub fn round(view: View, names: [Text], allowance: Size) -> Text {
       Type: guess WORD NAME. Or type: done
 
       """
-    :over => "{heading("The end")}\n"
+    :reveal_of(story, scores) => """
+      {heading("The truth about {names[story.author]}'s rumor ({story.author + 1} of {names.size})")}
+      {history(story, names)}
+      Who gets the credit:
+      {credits(story.tally.survivors, names)}
+      {verdicts(story.tally.verdicts, names)}
+      Scores: {ranked(scores).map(player => "{names[player]} {scores[player]}").join(", ")}
+      When you've read it, type: done
+
+      """
+    :final_scores(scores, secrets) => """
+      {heading("Final scores")}
+      {standings(scores, secrets, names)}
+      {winners(scores, names)}
+
+
+      """
   }
+}
+
+fn history(story: Story, names: [Text]) -> Text {
+  var rows = List<List<Text>>()
+  for door, version in story.versions {
+    telling = if door == 0 {
+      version.words.join(" ")
+    } else if edit_count(version.steps) == 0 {
+      "(passed it on)"
+    } else {
+      marked_up(version.steps)
+    }
+
+    rows.push([names[story.tellers[door]], telling])
+  }
+
+  columns(rows)
+}
+
+// The final rumor, read downward. A run of the author's own words shares one row.
+fn credits(survivors: [Survivor], names: [Text]) -> Text {
+  var rows = List<List<Text>>()
+  for run in survivors.chunks_by(survivor => survivor.origin is :opening) {
+    if run[0].origin is :opening {
+      rows.push([names[run[0].player], "", run.map(survivor => survivor.word).join(" ")])
+      continue
+    }
+
+    for Survivor { word, player, origin } in run {
+      rows.push([names[player], "+{origin.points()}", word + secret_note(origin)])
+    }
+  }
+
+  columns(rows)
+}
+
+fn secret_note(origin: Origin) -> Text {
+  match origin {
+    :opening | :added => ""
+    :secret(0) => "  (a secret word!)"
+    :secret(doors) => "  (a secret word, and it got past {doors.with_noun("door", "doors")}!)"
+  }
+}
+
+fn verdicts(all: [Verdict], names: [Text]) -> Text {
+  if all.is_empty() { return "Nobody guessed." }
+  rows: List<List<Text>> = all.map(Verdict { guess, is_right } => [
+    names[guess.guesser],
+    if is_right { "+{points_for_guess}" } else { "" },
+    "{if is_right { "rightly" } else { "wrongly" }} suspected {names[guess.suspect]} of \"{guess.word}\"",
+  ])
+
+  "Guesses:\n{columns(rows)}"
+}
+
+fn standings(scores: [Int], secrets: [List<Text>], names: [Text]) -> Text {
+  columns(ranked(scores).map(player => [
+    names[player],
+    "{scores[player]}",
+    "(secret words: {secrets[player].join(", ")})",
+  ]))
+}
+
+fn winners(scores: [Int], names: [Text]) -> Text {
+  best =
+    ranked(scores).filter(player => scores[player] == scores.max()).map(player => names[player])
+  if best is [winner] { return "{winner} is the talk of the street!" }
+  "It's a tie! {best.join(" and ")} are the talk of the street."
+}
+
+// The players, from the highest score to the lowest.
+fn ranked(scores: [Int]) -> List<Size> {
+  List.filled_by(scores.size, player => Size(player)).sorted_by(player => -scores[player])
+}
+
+fn columns(rows: [List<Text>]) -> Text {
+  unicode.format_table(rows, []).lines().map(line => "  {line}").join("\n")
 }
 
 fn heading(title: Str) -> Text { "\n=== {title} ===" }
