@@ -9,16 +9,19 @@ import ./talk
 import ./town { Shared }
 
 type Allowance = Int where 1 <= it <= 10
+type RoundSeconds = Int where 20 <= it <= 1800
 
 data Options is cli.Cli {
-  listen: net.Address,   // where players connect
-  edits: Allowance = 2,  // how many word edits a player may make at each door
+  listen: net.Address,          // where players connect
+  edits: Allowance = 2,         // how many word edits a player may make at each door
+  seconds: RoundSeconds = 120,  // the time limit for each round
 }
 
 // The exit code is 2 for a bad option, and 1 for any other failure.
 fn main() {
-  Options { listen: address, edits } = cli.read<Options>("next-door")
-  with Shared = town.new(HouseRules { allowance: edits }) {
+  Options { listen: address, edits, seconds } = cli.read<Options>("next-door")
+  rules = HouseRules { allowance: edits, round_time: Duration.from_seconds(seconds) }
+  with Shared = town.new(rules) {
     has_listened = listener.serve(
       address.host,
       address.port,
@@ -26,6 +29,7 @@ fn main() {
       port => Console.line("listening on {address.line_with_port(port)}"),
       connection => talk.handle_connection(edit connection),
       talk.send_goodbye,
+      background: town.keep_time,
     )
     if not has_listened { tasks.quit(1) }
   }

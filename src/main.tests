@@ -1,6 +1,6 @@
 // These tests run the real main on a simulated network and clock.
 import tasks
-import server/scenarios { checkpoint, close, send_sigterm, write_bytes }
+import server/scenarios { checkpoint, close, send_sigterm, wait, write_bytes }
 import ./screens
 
 const four: List<Text> = ["Ann", "Bob", "Cat", "Dan"]
@@ -108,7 +108,9 @@ test "a game starts with four, and then nobody else can join" with scenarios {
     expect send("Cat", "start\n") == "! A game takes at least four players.\n"
     expect send("Cat", "say hello\n").starts_with("! The game hasn't started.")
     _ = join("Dan")
-    expect send("Dan", "start\n").starts_with("Dan starts the game.\n\n=== Start a rumor ===\n")
+    expect send("Dan", "start\n").starts_with(
+      "Dan starts the game. A round lasts 120 seconds at most.\n\n=== Start a rumor ===\n"
+    )
     expect receive("Ann").contains("=== Start a rumor ===")
     expect send("Ann", "start\n").starts_with("! A game is under way")
     expect join("Eve").starts_with("! A game is under way")
@@ -235,5 +237,37 @@ test "a whole game ends with each history, the scores and a new lobby" with scen
 
     _ = join("Eve")
     expect send("Eve", "start\n").contains("=== Start a rumor ===")
+  })
+}
+
+test "a slow player is warned, and then the rumor goes on without them" with scenarios {
+  with_server(["--seconds", "60"], () => {
+    reach_first_door()
+    held = heard_by("Dan")
+    for name in four[..3] { _ = send(name, "pass\n") }
+    wait(40s)
+    expect receive("Dan") == ""
+    wait(10s)
+    expect receive("Dan") == "15 seconds left.\n" and receive("Ann") == ""
+    wait(5s)
+    expect receive("Dan") == ""
+    wait(7s)
+    for name in four {
+      expect receive(name).starts_with("Time's up.\n\n=== Door 2 of 3 ===")
+    }
+
+    expect four.count(name => heard_by(name) == held) == 1
+  })
+}
+
+test "a game in which nobody types anything still ends" with scenarios {
+  with_server(["--seconds", "20"], () => {
+    start_game(four)
+    wait(5m)
+    transcript = receive("Ann")
+    expect transcript.count("Time's up.") == 12
+    expect transcript.contains("It's a tie! Ann and Bob and Cat and Dan are")
+    wait(5m)
+    expect receive("Ann") == ""
   })
 }

@@ -6,7 +6,13 @@ import ./refusal { Refusal }
 import ./screens
 
 // The rules that whoever runs the server can choose.
-pub data HouseRules { allowance: Size }
+pub data HouseRules { allowance: Size, round_time: Duration }
+
+// The players who haven't finished are warned when this much of a round is left.
+const warning_time = 15s
+
+// What the clock will do next in a round.
+type Alarm = warn(at: MonotonicTime) | end_round(at: MonotonicTime)
 
 // Identifies a connection.
 pub type ClientId = distinct Int
@@ -23,6 +29,7 @@ pub type Street {
   rules: HouseRules,
   residents: List<Resident> = [],
   game: Game? = none,
+  alarm: Alarm? = none,
   mail: List<Letter> = [],
 }
 
@@ -60,7 +67,10 @@ pub fn Street.leave(edit self, client: ClientId) {
 pub fn Street.start(edit self, client: ClientId, edit rng: random.Rng) {
   if @game is not none { fail Refusal.game_under_way }
   @game = Game.new(@residents.size, @rules.allowance, edit rng)
-  @tell_everyone("{@residents[@resident_at(client)].name} starts the game.\n")
+  starter = @residents[@resident_at(client)].name
+  @tell_everyone(
+    "{starter} starts the game. A round lasts {@rules.round_time.seconds()} seconds at most.\n"
+  )
   @begin_round()
 }
 
@@ -92,39 +102,61 @@ pub fn Street.pass(edit self, client: ClientId) {
 pub fn Street.look(edit self, client: ClientId) {
   player = @resident_at(client)
   @tell(player, @screen_for(player))
-  if @game is not none { @tell(player, screens.waiting_for(@awaited())) }
+  if @game is not none { @tell(player, @waiting_line()) }
+}
+
+pub fn Street.is_alarm_due(self, now: MonotonicTime) -> Bool {
+  @alarm is some(:warn(at) | :end_round(at)) and at <= now
+}
+
+// Warns the slow players, or ends the round, if it's time to.
+pub fn Street.check_alarm(edit self, now: MonotonicTime) {
+  if not @is_alarm_due(now) { return }
+  if @alarm is some(:warn(at)) {
+    @alarm = :end_round(at + warning_time)
+    for player in @awaited() { @tell(player, "{warning_time.seconds()} seconds left.\n") }
+  } else {
+    @tell_everyone("Time's up.\n")
+    @end_round()
+  }
 }
 
 fn Street.after_turn(edit self, player: Size) {
-  awaited = @awaited()
-  if awaited.is_empty() { @end_round() } else { @tell(player, screens.waiting_for(awaited)) }
+  if @awaited().is_empty() { @end_round() } else { @tell(player, @waiting_line()) }
 }
 
-// The names of the players who are here and haven't finished the round.
-fn Street.awaited(self) -> List<Text> {
+// The players who are here and haven't finished the round.
+fn Street.awaited(self) -> List<Size> {
   playing = @game else return []
-  var awaited = List<Text>()
+  var awaited = List<Size>()
   for player, resident in @residents {
-    if resident.client is not none and not playing.is_done[player] { awaited.push(resident.name) }
+    if resident.client is not none and not playing.is_done[player] { awaited.push(player) }
   }
 
   awaited
 }
 
+fn Street.waiting_line(self) -> Text {
+  screens.waiting_for(@awaited().map(player => @residents[player].name))
+}
+
 fn Street.begin_round(edit self) {
+  @alarm = :warn(Clock.monotonic() + @rules.round_time - warning_time)
   for player in 0..@residents.size { @tell(player, @screen_for(player)) }
 }
 
 fn Street.end_round(edit self) {
   edit playing = @game else panic("a round ended outside a game")
   playing.end_round()
-  is_over = playing.round is :over
-  @begin_round()
-  if is_over {
-    @game = none
-    @residents.retain(resident => resident.client is not none)
-    @tell_everyone(@lobby())
-  }
+  if playing.round is :over { @end_game() } else { @begin_round() }
+}
+
+fn Street.end_game(edit self) {
+  for player in 0..@residents.size { @tell(player, @screen_for(player)) }
+  @game = none
+  @alarm = none
+  @residents.retain(resident => resident.client is not none)
+  @tell_everyone(@lobby())
 }
 
 fn Street.screen_for(self, player: Size) -> Text {

@@ -86,6 +86,32 @@ fn Town.join(edit self, edit tx: Tx, client: ClientId, street_name: Str, name: S
   @clients.at_to_edit(client).address = address
 }
 
+// Runs the rounds' clocks until it's canceled.
+pub fn keep_time() {
+  while tasks.sleep(1s) is :woke {
+    now = Clock.monotonic()
+    due = shared_state.read(
+      Shared,
+      town => town.streets.keys_where((_, street) => street.is_alarm_due(now)),
+    )
+    for address in due {
+      // A panic on one street mustn't end every other street's game.
+      tasks.isolated(() => {
+        shared_state.change(Shared, (town, tx) => town.check_alarm(edit tx, address, now))
+      }) catch why {
+        Log.line("a street's clock failed: {why}")
+      }
+    }
+  }
+}
+
+fn Town.check_alarm(edit self, edit tx: Tx, address: Str, now: MonotonicTime) {
+  // Its last resident may have left since the alarm was found to be due.
+  if @streets.has(address) {
+    @change_street(edit tx, address, street => street.check_alarm(now))
+  }
+}
+
 fn Town.address_of(self, client: ClientId) -> Text {
   @clients.at(client).address else fail Refusal.not_joined
 }
