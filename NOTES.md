@@ -41,3 +41,5 @@
   the credit. When a word is doubled or undoubled, the earlier copy is the one that's kept.
 - A word that's moved, or dropped and later put back, is credited to whoever put it in last.
 - Players who tie for the highest score all win. Each game starts from no points.
+- A seat's key takes it over even from a connection that's still open. A wrong key closes the
+  connection that sent it.

@@ -3,6 +3,7 @@ import unicode
 
 pub type Command =
   | join(street: Text, name: Text)
+  | rejoin(street: Text, key: Text)
   | start
   | say(Text)
   | guess(word: Text, name: Text)
@@ -16,6 +17,7 @@ pub fn parse(line: Str) -> Command? {
   verb = (try words.first()).lower_ascii()
   match (verb[..], words[1..]) {
     ("join", [street, name]) => :join(street, name)
+    ("rejoin", [street, key]) => :rejoin(street, key)
     ("start", []) => :start
     ("say", rest) => :say(rest.join(" "))
     ("guess", [word, name]) => :guess(word, name)

@@ -271,3 +271,60 @@ test "a game in which nobody types anything still ends" with scenarios {
     expect receive("Ann") == ""
   })
 }
+
+// Starts a game of four, and returns the line that takes Dan's seat.
+fn start_with_dans_key() -> Text {
+  (_, line) = join("Dan").cut_text("connect again and type: ")
+  start_game(four[..3])
+  _ = receive("Dan")
+  line else panic("Dan got no key")
+}
+
+test "a player who was cut off comes back to the same door and secrets" with scenarios {
+  with_server(() => {
+    rejoin = start_with_dans_key()
+    pass_rounds(1)
+    screen = send("Dan", "look\n")
+    close("Dan")
+    expect receive("Ann").starts_with("Dan is away.")
+    expect join("Dan").starts_with("! A game is under way")
+    expect send("Dan", rejoin) == "Dan is back.\n{screen}"
+    expect send("Ann", "pass\n") == "Dan is back.\nWaiting for Dan, Bob, Cat.\n"
+  })
+}
+
+test "a wrong key takes no seat, and closes the connection" with scenarios {
+  with_server(() => {
+    rejoin = start_with_dans_key()
+    key = rejoin.trim().trim_prefix("rejoin Elm ")
+    expect send("Ann", rejoin) == "! You're on a street already.\n"
+    for line in ["rejoin Elm {"0".repeat(32)}", "rejoin Elm {key[..31]}", "rejoin Oak {key}"] {
+      reply = write_bytes(line, "{line}\nlook\n", 1s)
+      expect reply.bytes() == screens.welcome + "! That key opens no door there. Goodbye.\n"
+      expect reply.is_closed()
+    }
+
+    expect receive("Dan") == ""
+  })
+}
+
+test "of several connections with one key, just one keeps the seat" with scenarios {
+  with_server(() => {
+    rejoin = start_with_dans_key()
+    replies = simulate(only: [], () => tasks.map_index(3, i => write_bytes("new-{i}", rejoin, 1s)))
+    expect replies.count(reply => not reply.is_closed()) == 1
+    reply = write_bytes("Dan", "", 1s)
+    expect reply.bytes() == "You've rejoined from somewhere else. Goodbye.\n" and reply.is_closed()
+    expect receive("Ann") == "Dan is back.\n".repeat(3)
+  })
+}
+
+test "a player who's still away at the end moves out" with scenarios {
+  with_server(["--seconds", "20"], () => {
+    rejoin = start_with_dans_key()
+    close("Dan")
+    wait(5m)
+    expect receive("Ann").ends_with("On Elm: Ann, Bob, Cat. We need 1 more.\n")
+    expect send("Dan", rejoin).ends_with("! That key opens no door there. Goodbye.\n")
+  })
+}

@@ -26,6 +26,7 @@ pub const help = """
 
   Commands
     join STREET NAME   move into a street, which is built if it's new
+    rejoin STREET KEY  take your seat back, if you were cut off during a game
     start              begin a game, once four to ten have joined
     say SENTENCE       start your rumor, or pass on your version of another
     guess WORD NAME    say who put a word into a rumor that has come home
@@ -40,6 +41,10 @@ pub fn lobby(street: Str, names: [Text]) -> Text {
   missing = min_players - names.size
   advice = if missing > 0 { "We need {missing} more." } else { "Type start when everyone's here." }
   "On {street}: {names.join(", ")}. {advice}\n"
+}
+
+pub fn door_key(street: Str, key: Str) -> Text {
+  "If you're cut off during a game, connect again and type: rejoin {street} {key}\n"
 }
 
 // Shows a player the round that's being played.

@@ -1,5 +1,7 @@
 // One table of players: who lives on the street, and what each of them is told.
+import codec
 import random
+import sha256
 import ./game { Game, max_players }
 import ./names { is_name, name_key }
 import ./refusal { Refusal }
@@ -21,7 +23,8 @@ pub type ClientId = distinct Int
 pub data Letter { to: ClientId, text: Text }
 
 // A resident with no client has lost their connection, and keeps their seat until the game ends.
-data Resident { name: Text, client: ClientId? }
+// Whoever knows the `key` can take the seat.
+data Resident { name: Text, key: Text, client: ClientId? }
 
 // During a game, a resident's position in `residents` is their number as a player.
 pub type Street {
@@ -48,8 +51,22 @@ pub fn Street.join(edit self, client: ClientId, name: Str) {
   if @game is not none { fail Refusal.game_under_way }
   if @resident_named(name) is not none { fail Refusal.name_taken }
   if @residents.size >= max_players { fail Refusal.street_full }
-  @residents.push(Resident { name, client })
+  key = codec.hex(Random.bytes(16))
+  @residents.push(Resident { name, key, client })
   @tell_everyone("{name} moves in. {@lobby()}")
+  @tell(@resident_at(client), screens.door_key(@name, key))
+}
+
+pub fn Street.has_key(self, key: Str) -> Bool { @resident_with_key(key) is not none }
+
+// Gives a seat to a new connection, and returns the one that had it. There may still be one, since
+// the server can be slow to notice that a connection is dead.
+pub fn Street.rejoin(edit self, client: ClientId, key: Str) -> ClientId? {
+  player = @resident_with_key(key) else panic("the key wasn't checked")
+  displaced = replace(edit @residents[player].client, client)
+  @tell_everyone("{@residents[player].name} is back.\n")
+  @look(client)
+  displaced
 }
 
 pub fn Street.leave(edit self, client: ClientId) {
@@ -170,6 +187,10 @@ fn Street.names(self) -> List<Text> { @residents.map(resident => resident.name) 
 
 fn Street.resident_named(self, name: Str) -> Size? {
   @residents.find_where(resident => name_key(resident.name) == name_key(name))
+}
+
+fn Street.resident_with_key(self, key: Str) -> Size? {
+  @residents.find_where(resident => sha256.constant_time_eq(resident.key, key))
 }
 
 fn Street.resident_at(self, client: ClientId) -> Size {

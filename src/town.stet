@@ -58,6 +58,7 @@ pub fn Town.disconnect(edit self, edit tx: Tx, client: ClientId) {
 pub fn Town.obey(edit self, edit tx: Tx, client: ClientId, command: Command) {
   match command {
     :join(street_name, name) => @join(edit tx, client, street_name, name)
+    :rejoin(street_name, key) => @rejoin(edit tx, client, street_name, key)
     :start => {
       var rng = random.new(random_id(Int.max_value()))
       @change_street(edit tx, @address_of(client), street => street.start(client, edit rng))
@@ -84,6 +85,22 @@ fn Town.join(edit self, edit tx: Tx, client: ClientId, street_name: Str, name: S
   if not @streets.has(address) { @streets.put(address, Street.new(street_name, @rules)) }
   @change_street(edit tx, address, street => street.join(client, name))
   @clients.at_to_edit(client).address = address
+}
+
+fn Town.rejoin(edit self, edit tx: Tx, client: ClientId, street_name: Str, key: Str) {
+  if @clients.at(client).address is not none { fail Refusal.already_joined }
+  address = name_key(street_name)
+  if not (@streets.get(address) is some(found) and found.has_key(key)) {
+    return @dismiss(edit tx, client, "! That key opens no door there. Goodbye.\n")
+  }
+
+  var displaced: ClientId? = none
+  @change_street(edit tx, address, street => { displaced = street.rejoin(client, key) })
+  @clients.at_to_edit(client).address = address
+  if displaced is some(other) {
+    @clients.at_to_edit(other).address = none
+    @dismiss(edit tx, other, "You've rejoined from somewhere else. Goodbye.\n")
+  }
 }
 
 // Runs the rounds' clocks until it's canceled.
