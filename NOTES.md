@@ -28,7 +28,8 @@
 - A word is what lies between spaces, in lower case, without invisible characters, and without the
   punctuation or symbols at its ends. So "mother-in-law" is one word, and "Goat!" is "goat".
 - A rumor has 1 to 60 words, of at most 64 bytes each.
-- A connection is closed after an hour of silence, or when it's 256 KB behind in reading.
+- A connection is closed after an hour of silence, after a line of over 4096 bytes, or when it's
+  256 KB behind in reading.
 - Any player on a street can start its game. Nobody can join until that game is over.
 - An accepted sentence is final. A refused one costs nothing.
 - A player who passes instead of writing a rumor gets a spare one, which counts as theirs.

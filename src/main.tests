@@ -328,3 +328,12 @@ test "a player who's still away at the end moves out" with scenarios {
     expect send("Dan", rejoin).ends_with("! That key opens no door there. Goodbye.\n")
   })
 }
+
+test "a line that's too long closes only its own connection" with scenarios {
+  with_server(() => {
+    reach_first_door()
+    reply = write_bytes("Dan", "say {"a".repeat(5000)}\n", 1s)
+    expect reply.bytes() == "! That line is too long. Goodbye.\n" and reply.is_closed()
+    expect receive("Ann").starts_with("Dan is away.")
+  })
+}

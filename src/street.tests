@@ -1,0 +1,103 @@
+// Plays generated games, and reads everybody's mail for anything that they shouldn't know. Every
+// version of a rumor is a single word that no other version has, such as "mark7".
+import ./sentence
+
+type Action = revise | overreach | pass | guess | look | reconnect | drop_out
+type PlayerCount = Int where 4 <= it <= 10
+type Pick = Int where 0 <= it < 10
+
+// What the test knows about the versions, from the commands that it sent.
+data Marks {
+  count: Int = 0,
+  // These were said in this round, and the Size is the player who said each.
+  fresh: Map<Text, Size> = Map(),
+  // These have been replaced, and the Round is when.
+  replaced: Map<Text, game.Round> = Map(),
+  // The one version that each player has been shown in this round.
+  shown: Map<Size, Text> = Map(),
+}
+
+fn Street.round(self) -> game.Round { @game?.round else :over }
+
+fn Street.secrets_of(self, player: Size) -> List<Text> {
+  if @game?.view(player) is some(:doorstep(_, _, secrets)) { secrets } else { [] }
+}
+
+fn Street.act(edit self, edit marks: Marks, player: Size, action: Action) {
+  client = ClientId(player)
+  if @residents[player].client is none or action is :reconnect {
+    _ = @rejoin(client, copy @residents[player].key)
+    return
+  }
+
+  match action {
+    :revise => {
+      marks.count += 1
+      (mark, round) = ("mark{marks.count}", @round())
+      @say(client, [mark]) catch _ { return }
+      marks.fresh[mark] = player
+      if marks.shown.get(player) is some(heard) { marks.replaced[heard] = round }
+    }
+    :overreach => if @round() is not :writing {
+      @say(client, ["a", "b", "c"]) catch _ {}
+    }
+    :pass => if @round() is not :writing { @pass(client) }
+    :guess => @guess(client, marks.shown.get(player) else "none", "P1") catch _ {}
+    :look | :reconnect => @look(client)
+    :drop_out => @leave(client)
+  }
+}
+
+fn expect_no_leak(round: game.Round, edit marks: Marks, secrets: [List<Text>], letter: Letter) {
+  reader = Size(Int(letter.to))
+  for word in letter.text.words().map(word => sentence.spoken(word)) {
+    for owner, hand in secrets { expect owner == reader or not hand.has(word) }
+    if not word.starts_with("mark") { continue }
+    if marks.fresh.get(word) is some(speaker) {
+      expect speaker == reader
+      continue
+    }
+
+    expect round is not :writing
+    expect (marks.replaced.get(word) else round) == round
+    expect (marks.shown.get(reader) else word) == word
+    marks.shown[reader] = word
+    if round is :passing(_) { expect marks.shown.values().count(seen => seen == word) == 1 }
+  }
+}
+
+test "until the reveal, mail has only the reader's own version and secrets" (
+  seed: Int,
+  player_count: PlayerCount,
+  actions: List<(Pick, Action)>,
+) {
+  var street = Street.new("Elm", HouseRules { allowance: 2, round_time: 60s })
+  var rng = random.new(seed), marks = Marks {}
+  for player in 0..player_count { street.join(ClientId(player), "P{player}") }
+  street.start(ClientId(0), edit rng)
+  _ = street.take_mail()
+  for player in 0..player_count { street.act(edit marks, player, :revise) }
+  secrets = List.filled_by(player_count, player => street.secrets_of(player))
+
+  var round: game.Round = :writing, turn = 0
+  while street.round() is not :revealing(_) {
+    for letter in street.take_mail() {
+      // A new round's mail begins with its first heading.
+      if street.round() != round and letter.text.starts_with("\n===") {
+        round = street.round()
+        marks.fresh.clear()
+        marks.shown.clear()
+      }
+
+      expect_no_leak(round, edit marks, secrets, letter)
+    }
+
+    turn += 1
+    if turn % 12 == 0 or actions.is_empty() {
+      street.check_alarm(Clock.monotonic() + 1h)
+    } else {
+      (pick, action) = actions[turn % actions.size]
+      street.act(edit marks, (pick + turn / actions.size) % player_count, action)
+    }
+  }
+}
