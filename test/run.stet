@@ -1,25 +1,90 @@
-// A short check of the built server, on real sockets.
+// Plays the largest games on the built server, over real sockets: ten full streets at once, whose
+// rumors have 60 words of 64 bytes, and whose players replace ten of them at every door.
 import exec
 import net
 import settings
 
+const street_count = 10
+const street_size = 10
+const allowance = 10
+
+type Player { number: Int, socket: net.Conn, unread: Text = "" }
+
+fn Player.send(self, line: Str) { @socket.add("{line}\n".bytes) }
+
+// Returns all that arrives before `end`, and skips `end` too.
+fn Player.read_to(edit self, end: Str) -> Text {
+  while not @unread.contains(end) {
+    @unread.add((@socket.next() else panic("the server hung up")).utf8_lossy())
+  }
+
+  (before, after) = @unread.cut_text(end)
+  (passed, rest) = (copy before, copy (after else ""))
+  @unread = rest
+  passed
+}
+
+fn long_word(label: Str) -> Text { label.pad_end(64, 'x') }
+
+fn pass_rumor(edit player: Player, door: Int) {
+  _ = player.read_to("Have you heard?\n")
+  var words = player.read_to("\n").words().map(word => copy word)
+  for i in 0..allowance { words[door * 5 + i] = long_word("door{door}word{i}") }
+  player.send("say {words.join(" ")}")
+}
+
+fn play(port: net.Port) {
+  var players = List<Player>()
+  for number in 0..street_count * street_size {
+    var player = Player { number, socket: net.connect("127.0.0.1", port) }
+    player.send("join street{number / street_size} player{number}")
+    _ = player.read_to("player{number} moves in")
+    if number % street_size == street_size - 1 { player.send("start") }
+    players.push(player)
+  }
+
+  for edit player in players {
+    _ = player.read_to("=== Start a rumor ===")
+    player.send("say {List.filled_by(60, i => long_word("by{player.number}word{i}")).join(" ")}")
+  }
+
+  for door in 1..street_size {
+    for edit player in players { pass_rumor(edit player, door) }
+  }
+
+  for _ in 0..street_size {
+    for edit player in players {
+      _ = player.read_to("Type: guess")
+      player.send("done")
+    }
+  }
+
+  for _ in 0..street_size {
+    for edit player in players {
+      if player.read_to("When you've read it").count("] ") != 9 * allowance {
+        panic("a history doesn't show every edit")
+      }
+
+      player.send("done")
+    }
+  }
+
+  // Each door overwrites half of the words from the door before, so a player keeps five words from
+  // each of eight doors, and all ten from the last.
+  for edit player in players {
+    _ = player.read_to("=== Final scores ===")
+    if player.read_to("It's a tie!").count("  50  ") != street_size { panic("wrong scores") }
+  }
+}
+
 fn main() {
   program = Env.get("PROGRAM") else panic("PROGRAM isn't set")
   port = settings.port("PORT") else panic("PORT isn't set")
-  command = exec.any_program(program, ["--listen", "127.0.0.1:{port}"])
+  command = exec.any_program(program, ["--listen", "127.0.0.1:{port}", "--edits", "{allowance}"])
   :started(server) = exec.start(command, exec.Start { output: :pipe, error: :inherit })
     else panic("the server didn't start")
   if Exec.stream(server, :output)?.next() is none { panic("the server didn't start") }
 
-  var clients = List<net.Conn>()
-  for _ in 0..100 { clients.push(net.connect("127.0.0.1", port)) }
-  for i, client in clients { client.add("join street{i / 10} player{i}\n".bytes) }
-  for i, client in clients {
-    var heard = ""
-    while not heard.contains("player{i} moves in") {
-      heard.add((client.next() else panic("the server hung up")).utf8_lossy())
-    }
-  }
-
+  play(port)
   if exec.stop(server, :term, 10s) is not :exited(0) { panic("the server didn't stop cleanly") }
 }
