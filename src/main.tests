@@ -181,7 +181,7 @@ test "the table guesses about each rumor in turn" with scenarios {
 
 // The secret words on the player's screen.
 fn secrets_of(name: Str) -> List<Text> {
-  (_, rest) = send(name, "look\n").cut_text("Your secret words: ")
+  (_, rest) = send(name, "look\n").cut_text("Secret words to slip in: ")
   (rest else panic("{name} sees no secrets")).lines()[0].split_text(", ").map(word => copy word)
 }
 
@@ -266,7 +266,7 @@ test "a game in which nobody types anything still ends" with scenarios {
     wait(5m)
     transcript = receive("Ann")
     expect transcript.count("Time's up.") == 12
-    expect transcript.contains("It's a tie! Ann and Bob and Cat and Dan are")
+    expect transcript.contains("It's a tie! Ann, Bob, Cat and Dan are")
     wait(5m)
     expect receive("Ann") == ""
   })

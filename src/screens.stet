@@ -53,14 +53,14 @@ pub fn round(view: View, names: [Text], allowance: Size) -> Text {
     :blank_page => """
       {heading("Start a rumor")}
       Make up some gossip. About ten words works well.
-      Type: say YOUR SENTENCE
+      Type: say YOUR SENTENCE. Or, for a ready-made one, type: pass
 
       """
     :doorstep(door, heard, secrets) => """
       {heading("Door {door} of {names.size - 1}")}
       Knock knock. Have you heard?
           {heard.join(" ")}
-      Your secret words: {secrets.join(", ")}
+      Secret words to slip in: {secrets.join(", ")}
       You may add, drop or replace {allowance.with_noun("word", "words")} in all.
       Type: say THE WHOLE SENTENCE, your way. Or type: pass
 
@@ -158,7 +158,7 @@ fn winners(scores: [Int], names: [Text]) -> Text {
   best =
     ranked(scores).filter(player => scores[player] == scores.max()).map(player => names[player])
   if best is [winner] { return "{winner} is the talk of the street!" }
-  "It's a tie! {best.join(" and ")} are the talk of the street."
+  "It's a tie! {best[..best.size - 1].join(", ")} and {best[best.size - 1]} are the talk of the street."
 }
 
 // The players, from the highest score to the lowest.
