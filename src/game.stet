@@ -1,6 +1,7 @@
 // The rules of one game. It's played in rounds, and in each of them all the players act at once.
 // The rumors and the secrets are private to this module, which gives them out only through `view`.
 import random
+import ./align { Step, edits, turns_into }
 import ./deck
 import ./refusal { Refusal }
 import ./route { Route }
@@ -140,7 +141,16 @@ fn Game.scores(self, rumor_count: Size) -> List<Int> {
 pub fn Game.say(edit self, player: Size, words: [Text]) {
   require player < @size()
   claim if fails { identical(self, old self) }
+  claim @round == old @round
   claim if (old @is_done)[player] { fails }
+
+  // A player's revision is refused only if they've had their turn, or it can't fit the allowance.
+  claim if fails and not @is_done[player] and @round is :passing(door) {
+    handed = @rumors[@route.author_at(player, door)].versions[door - 1].words
+    every steps: List<Step> {
+      if turns_into(steps, handed, words) { edits(steps) > @allowance }
+    }
+  }
 
   // The player changes the rumor that they were handed, and no other.
   claim if succeeds and @round is :passing(door) {
