@@ -28,7 +28,7 @@ pub type View =
   | final_scores(scores: List<Int>, secrets: List<List<Text>>)
 
 // A rumor's full history. `tellers` has the player who made each version.
-pub data Story { author: Size, tellers: List<Size>, versions: List<Version>, tally: Tally }
+pub data Story { author: Size, tellers: List<Size>, versions: List<Frozen<Version>>, tally: Tally }
 
 // `rumors` is indexed by author, and `secrets` and `is_done` by player.
 pub type Game {

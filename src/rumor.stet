@@ -8,9 +8,10 @@ pub data Version { words: List<Text>, steps: List<Step> }
 // A word, and the door at which it came into the rumor.
 pub data Credit { word: Text, door: Size }
 
+// Every command copies its street, so the versions are shared between the copies.
 pub type Rumor {
   pub readonly allowance: Size,
-  pub readonly versions: List<Version>,
+  pub readonly versions: List<Frozen<Version>>,
   pub readonly credits: List<Credit>,
 }
   claim @versions.size >= 1
@@ -42,7 +43,7 @@ pub fn Rumor.new(words: [Text], allowance: Size) -> Rumor {
 
   Rumor {
     allowance,
-    versions: [Version { words: copy words, steps: [] }],
+    versions: [Frozen.of(Version { words: copy words, steps: [] })],
     credits: words.map(word => Credit { word, door: 0 }),
   }
 }
@@ -62,7 +63,8 @@ pub fn Rumor.revise(edit self, words: [Text]) fails TooManyEdits {
 
   claim @allowance == old @allowance
   claim if succeeds {
-    @versions == old @versions + [Version { words, steps: align((old self).latest(), words) }]
+    @versions
+      == old @versions + [Frozen.of(Version { words, steps: align((old self).latest(), words) })]
   }
 
   claim if succeeds {
@@ -75,7 +77,7 @@ pub fn Rumor.revise(edit self, words: [Text]) fails TooManyEdits {
   steps = align(@latest(), words)
   if edit_count(steps) > @allowance { fail TooManyEdits { steps, allowance: @allowance } }
   @credits = carry(@credits, steps, @versions.size)
-  @versions.push(Version { words: copy words, steps })
+  @versions.push(Frozen.of(Version { words: copy words, steps }))
 }
 
 // Adds the next door's version, with no edits.

@@ -18,7 +18,7 @@ pub const options: listener.Options = listener.Options {
   idle_timeout: 1h,
   shutdown_timeout: 4s,
   files_per_connection: 0,
-  memory_per_connection: 1 << 20,
+  memory_per_connection: 3 << 20,
   limits: tasks.Limits { cpu: :per_slice(10s), memory: 16 << 20 },
 }
 
