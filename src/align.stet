@@ -71,12 +71,7 @@ fn best_costs(before: [Text], after: [Text]) -> List<List<Cost>> {
   claim every i in 0..result.size { is_best_row(result[i], before, after, i) }
 
   var rows: List<List<Cost>> = [List.filled_by(after.size + 1, j => Cost { edits: j, kept: 0 })]
-  for i in 0..before.size {
-    invariant rows.size == i + 1
-    invariant every done in 0..rows.size { is_best_row(rows[done], before, after, done) }
-
-    rows.push(next_row(rows[i], before, after, i))
-  }
+  for i in 0..before.size { rows.push(next_row(rows[i], before, after, i)) }
 
   rows
 }
@@ -88,6 +83,8 @@ fn next_row(above: [Cost], before: [Text], after: [Text], i: Size) -> List<Cost>
   var row: List<Cost> = [Cost { edits: i + 1, kept: 0 }]
   for j, word in after {
     invariant row.size == j + 1
+
+    // Each cell is what the recurrence in `best` says it is.
     invariant every done in 0..row.size { is_same(row[done], best(before, after, i + 1, done)) }
 
     paired = if before[i] == word { above[j].after_keep() } else { above[j].after_edit() }

@@ -204,7 +204,6 @@ pub fn Game.pass(edit self, player: Size) {
 // Passes for everyone who hasn't finished, and begins the next round.
 pub fn Game.end_round(edit self) {
   for player in 0..@size() {
-    invariant @size() == (old self).size() and @round == old @round
     invariant every earlier in 0..player { @is_done[earlier] }
 
     @pass(player)

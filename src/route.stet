@@ -13,11 +13,7 @@ pub fn Route.new(player_count: Size, edit rng: random.Rng) -> Route {
 
   in_order: List<Size> = List.filled_by(player_count, player => Size(player))
   var route = Route { ring: in_order, places: in_order }
-  for place in 1..player_count {
-    invariant route.size() == player_count
-
-    route.swap(place, rng.below(place + 1))
-  }
+  for place in 1..player_count { route.swap(place, rng.below(place + 1)) }
 
   route
 }

@@ -118,9 +118,6 @@ fn carry(credits: [Credit], steps: [Step], door: Size) -> List<Credit> {
   var carried = List<Credit>(), from: Size = 0
   for at, step in steps {
     invariant from == source(steps[..at]).size and from <= credits.size
-    invariant carried.map(credit => credit.word) == target(steps[..at])
-    invariant follows(carried, credits, steps[..at], door)
-    invariant every credit in carried { credit.door == door or credits.has(credit) }
     invariant every other: Int {
       carried.count(credit => credit.door == other)
         <= credits[..from].count(credit => credit.door == other)
