@@ -35,6 +35,7 @@
 - A player who passes instead of writing a rumor gets a spare one, which counts as theirs.
 - Nobody waits for a player who's away. Their rumors go on unchanged, and they move out when the game
   ends. A street disappears, game and all, when its last connection closes.
+- Guesses are about the words that came home, so nobody is asked who dropped one.
 - A player may guess once about a word of a rumor, and can't name themselves or its author.
 - A secret word that one player plants twice in a rumor scores as a secret once, and then as an
   ordinary word. A guess about a word that's there twice is right if it's right of either copy.

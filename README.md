@@ -61,4 +61,4 @@ tests run the server on a simulated network, with players acting at once, and re
 generated games for leaks. test/run.stet plays ten of the largest games at once on the built server.
 
 Indexes and arithmetic that aren't proved safe are checked at run time. If such a check fails in a
-command, that connection ends and the game stays as it was.
+command, that command is undone and its connection ends.
