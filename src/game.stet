@@ -19,6 +19,20 @@ pub type Round =
   | revealing(author: Size)
   | over
 
+// The order of the rounds: the writing, each door, the guesses on each rumor, and only then each
+// rumor's reveal.
+pub spec fn rounds_before(round: Round, player_count: Int) -> Int {
+  match round {
+    :writing => 0
+    :passing(door) => door
+    :guessing(author) => player_count + author
+    :revealing(author) => 2 * player_count + author
+    :over => 3 * player_count
+  }
+}
+
+pub spec fn is_revealed(round: Round) -> Bool { round is :revealing(_) | :over }
+
 // All that one player may know in a round.
 pub type View =
   | blank_page
@@ -57,11 +71,22 @@ pub type Game {
     }
   }
 
+  claim every method except [end_round] { @round == old @round }
+
+  // Nobody who has seen a reveal can still change a rumor or make a guess.
+  claim every method {
+    if is_revealed(old @round) {
+      is_revealed(@round) and identical(@rumors, old @rumors) and @guesses == old @guesses
+    }
+  }
+
 pub fn Game.new(player_count: Size, allowance: Size, edit rng: random.Rng) -> Game {
   claim fails == not (min_players <= player_count <= max_players)
   claim if succeeds {
     result.allowance == allowance and result.size() == player_count
   }
+
+  claim if succeeds { result.round is :writing and not result.is_done.has(true) }
 
   if player_count < min_players { fail Refusal.too_few_players }
   if player_count > max_players { fail Refusal.street_full }
@@ -141,7 +166,6 @@ fn Game.scores(self, rumor_count: Size) -> List<Int> {
 pub fn Game.say(edit self, player: Size, words: [Text]) {
   require player < @size()
   claim if fails { identical(self, old self) }
-  claim @round == old @round
   claim if (old @is_done)[player] { fails }
 
   // A player's revision is refused only if they've had their turn, or it can't fit the allowance.
@@ -194,7 +218,7 @@ pub fn Game.guess(edit self, guesser: Size, word: Str, suspect: Size) {
 // haven't written one, they keep the spare that they were dealt.
 pub fn Game.pass(edit self, player: Size) {
   require player < @size()
-  claim @round == old @round and @is_done == (old @is_done).with_item_at(player, true)
+  claim @is_done == (old @is_done).with_item_at(player, true)
 
   if @is_done[player] { return }
   if @round is :passing(door) { @rumors[@route.author_at(player, door)].pass_on() }
@@ -203,6 +227,15 @@ pub fn Game.pass(edit self, player: Size) {
 
 // Passes for everyone who hasn't finished, and begins the next round.
 pub fn Game.end_round(edit self) {
+  // No round is skipped or played twice, and everybody has a turn in each.
+  claim if old @round is :over {
+    @round is :over
+  } else {
+    rounds_before(@round, @size()) == rounds_before(old @round, @size()) + 1
+  }
+
+  claim not @is_done.has(true)
+
   for player in 0..@size() {
     invariant every earlier in 0..player { @is_done[earlier] }
 

@@ -72,3 +72,16 @@ test "a player has two guesses at each rumor, about different words and other pl
   game.guess(1, "indeed", 3)
   expect not game.is_done[1]
 }
+
+test "the reveal waits for every door, and for the guesses on every rumor" {
+  var game = written_game(4), rounds = List<Round>()
+  for _ in 0..13 {
+    rounds.push(game.round)
+    game.end_round()
+  }
+
+  expect rounds[..3] == [:passing(1), :passing(2), :passing(3)]
+  expect rounds[3..7] == [:guessing(0), :guessing(1), :guessing(2), :guessing(3)]
+  expect rounds[7..11] == [:revealing(0), :revealing(1), :revealing(2), :revealing(3)]
+  expect rounds[11..] == [:over, :over]
+}
