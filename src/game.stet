@@ -1,11 +1,11 @@
 // The rules of one game. It's played in rounds, and in each of them all the players act at once.
 // The rumors and the secrets are private to this module, which gives them out only through `view`.
 import random
-import ./align { Step, edits, turns_into }
+import ./align { Step, align, edits, turns_into }
 import ./deck
 import ./refusal { Refusal }
 import ./route { Route }
-import ./rumor { Rumor, Version }
+import ./rumor { Rumor, Version, follows }
 import ./scoring { Guess, Tally }
 
 pub const min_players = 4
@@ -71,7 +71,25 @@ pub type Game {
     }
   }
 
+  // What was dealt lasts the whole game.
+  claim every method {
+    @secrets == old @secrets and identical(@route, old @route) and @allowance == old @allowance
+  }
+
   claim every method except [end_round] { @round == old @round }
+  claim every method except [guess] { @guesses == old @guesses }
+
+  // Only saying something changes a rumor's words, or who is credited with them.
+  claim every method except [say] {
+    every author, rumor in @rumors { reads_the_same(rumor, (old @rumors)[author]) }
+  }
+
+  // Once a rumor has left home, its history is only ever added to.
+  claim every method {
+    if old @round is not :writing {
+      every author, rumor in @rumors { (old @rumors)[author].versions.is_prefix_of(rumor.versions) }
+    }
+  }
 
   // Nobody who has seen a reveal can still change a rumor or make a guess.
   claim every method {
@@ -79,6 +97,10 @@ pub type Game {
       is_revealed(@round) and identical(@rumors, old @rumors) and @guesses == old @guesses
     }
   }
+
+pub spec fn reads_the_same(a: Rumor, b: Rumor) -> Bool {
+  a.latest() == b.latest() and a.credits == b.credits and a.versions[0] == b.versions[0]
+}
 
 pub fn Game.new(player_count: Size, allowance: Size, edit rng: random.Rng) -> Game {
   claim fails == not (min_players <= player_count <= max_players)
@@ -166,7 +188,19 @@ fn Game.scores(self, rumor_count: Size) -> List<Int> {
 pub fn Game.say(edit self, player: Size, words: [Text]) {
   require player < @size()
   claim if fails { identical(self, old self) }
-  claim if (old @is_done)[player] { fails }
+  claim if (old @is_done)[player] or @round is not (:writing | :passing(_)) { fails }
+  claim if succeeds { @is_done == (old @is_done).with_item_at(player, true) }
+
+  // An opening sentence is always accepted, and becomes the player's own rumor.
+  claim if @round is :writing and not (old @is_done)[player] {
+    succeeds and every author, rumor in @rumors {
+      if author == player {
+        rumor.latest() == words
+      } else {
+        identical(rumor, (old @rumors)[author])
+      }
+    }
+  }
 
   // A player's revision is refused only if they've had their turn, or it can't fit the allowance.
   claim if fails and not @is_done[player] and @round is :passing(door) {
@@ -180,7 +214,10 @@ pub fn Game.say(edit self, player: Size, words: [Text]) {
   claim if succeeds and @round is :passing(door) {
     every author, rumor in @rumors {
       if @route.teller(author, door) == player {
+        was = (old @rumors)[author]
         rumor.latest() == words
+          and rumor.versions.size == door + 1
+          and follows(rumor.credits, was.credits, align(was.latest(), words), door)
       } else {
         identical(rumor, (old @rumors)[author])
       }
@@ -201,6 +238,7 @@ pub fn Game.say(edit self, player: Size, words: [Text]) {
 pub fn Game.guess(edit self, guesser: Size, word: Str, suspect: Size) {
   require guesser < @size() and suspect < @size()
   claim if fails { identical(self, old self) }
+  claim identical(@rumors, old @rumors)
 
   :guessing(author) = @round else fail Refusal.nothing_to_guess
   if @is_done[guesser] { fail Refusal.already_done }
@@ -238,6 +276,10 @@ pub fn Game.end_round(edit self) {
 
   for player in 0..@size() {
     invariant every earlier in 0..player { @is_done[earlier] }
+    invariant every author, rumor in @rumors {
+      reads_the_same(rumor, (old @rumors)[author])
+        and (old @rumors)[author].versions.is_prefix_of(rumor.versions)
+    }
 
     @pass(player)
   }

@@ -83,7 +83,8 @@ pub fn Rumor.revise(edit self, words: [Text]) fails TooManyEdits {
 // Adds the next door's version, with no edits.
 pub fn Rumor.pass_on(edit self) {
   claim @versions.size == old @versions.size + 1 and @allowance == old @allowance
-  claim @credits == old @credits
+  claim @credits == old @credits and @latest() == (old self).latest()
+  claim (old @versions).is_prefix_of(@versions)
 
   @revise(copy @latest()) catch _ { panic("an unchanged rumor fits any allowance") }
 }
