@@ -6,7 +6,7 @@ import ./deck
 import ./refusal { Refusal }
 import ./route { Route }
 import ./rumor { Rumor, Version, follows }
-import ./scoring { Guess, Tally }
+import ./scoring { Guess, Tally, names_planter }
 
 pub const min_players = 4
 pub const max_players = 10
@@ -154,6 +154,23 @@ pub fn Game.view(self, player: Size) -> View {
       }
   }
 
+  // The history names the author, and the player who had the rumor at each door.
+  claim if @round is :revealing(author) {
+    result is :reveal_of(story, _)
+      and story.author == author
+      and story.tellers.size == @size()
+      and every door, teller in story.tellers { teller == @route.teller(author, door) }
+  }
+
+  // It judges every guess that was made about this rumor, and no other.
+  claim if @round is :revealing(author) {
+    result is :reveal_of(story, _)
+      and story.tally.verdicts.map(verdict => verdict.guess) == @guesses_about(author)
+      and every verdict in story.tally.verdicts {
+        verdict.is_right == names_planter(verdict.guess, @rumors[author], story.tellers)
+      }
+  }
+
   match @round {
     :writing => :blank_page
     :passing(door) => {
@@ -167,6 +184,10 @@ pub fn Game.view(self, player: Size) -> View {
     }
     :over => :final_scores(@scores(@size()), @secrets)
   }
+}
+
+spec fn Game.guesses_about(self, author: Int) -> [Guess] {
+  @guesses.filter(guess => guess.author == author)
 }
 
 fn Game.tellers(self, author: Size) -> List<Size> {

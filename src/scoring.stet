@@ -18,6 +18,13 @@ pub data Survivor { word: Text, player: Size, origin: Origin }
 pub data Verdict { guess: Guess, is_right: Bool }
 pub data Tally { survivors: List<Survivor>, verdicts: List<Verdict> }
 
+// The suspect had the rumor at a door where the word came in to stay.
+pub spec fn names_planter(guess: Guess, rumor: Rumor, tellers: [Size]) -> Bool {
+  any credit in rumor.credits {
+    credit.word == guess.word and tellers.get(credit.door) == guess.suspect
+  }
+}
+
 // `tellers` has the player at each of the rumor's doors, and `secrets` has each player's words.
 pub fn tally(rumor: Rumor, tellers: [Size], secrets: [List<Text>], guesses: [Guess]) -> Tally {
   require tellers.size == rumor.versions.size
@@ -26,6 +33,11 @@ pub fn tally(rumor: Rumor, tellers: [Size], secrets: [List<Text>], guesses: [Gue
   claim result.survivors.map(survivor => survivor.word) == rumor.latest()
   claim every at, survivor in result.survivors {
     survivor.player == tellers[rumor.credits[at].door]
+  }
+
+  claim result.verdicts.map(verdict => verdict.guess) == guesses
+  claim every verdict in result.verdicts {
+    verdict.is_right == names_planter(verdict.guess, rumor, tellers)
   }
 
   survivors = List.filled_by(rumor.credits.size, at => {
