@@ -6,7 +6,7 @@ import ./deck
 import ./refusal { Refusal }
 import ./route { Route }
 import ./rumor { Rumor, Version, follows }
-import ./scoring { Guess, Tally, names_planter }
+import ./scoring { Guess, Tally, names_planter, points_earned, worth }
 
 pub const min_players = 4
 pub const max_players = 10
@@ -171,6 +171,17 @@ pub fn Game.view(self, player: Size) -> View {
       }
   }
 
+  // The running total has the rumors that have been revealed, and the final one has them all.
+  claim if @round is :revealing(author) {
+    result is :reveal_of(_, scores) and @are_scores_after(scores, author + 1)
+  }
+
+  claim if @round is :over {
+    result is :final_scores(scores, secrets)
+      and @are_scores_after(scores, @size())
+      and secrets == @secrets
+  }
+
   match @round {
     :writing => :blank_page
     :passing(door) => {
@@ -190,17 +201,34 @@ spec fn Game.guesses_about(self, author: Int) -> [Guess] {
   @guesses.filter(guess => guess.author == author)
 }
 
+// What a player earns from one author's rumor.
+spec fn Game.points_from(self, author: Int, player: Int) -> Int {
+  if not (0 <= author < @size()) { return 0 }
+  tellers = range_list(0, @size()).map(door => @route.teller(author, door))
+  points_earned(@rumors[author], tellers, @secrets, @guesses_about(author), player)
+}
+
+spec fn Game.are_scores_after(self, scores: [Int], rumor_count: Int) -> Bool {
+  scores.size == @size() and every player, score in scores {
+    score == range_list(0, rumor_count).sum(author => @points_from(author, player))
+  }
+}
+
 fn Game.tellers(self, author: Size) -> List<Size> {
   List.filled_by(@size(), door => @route.teller(author, door))
 }
 
 fn Game.tally(self, author: Size) -> Tally {
+  claim every player in 0..@size() { worth(result, player) == @points_from(author, player) }
+
   guesses = @guesses.filter(guess => guess.author == author)
   scoring.tally(@rumors[author], @tellers(author), @secrets, guesses)
 }
 
 // Each player's points from the first `rumor_count` rumors.
 fn Game.scores(self, rumor_count: Size) -> List<Int> {
+  claim @are_scores_after(result, rumor_count)
+
   tallies = List.filled_by(rumor_count, author => @tally(author))
   List.filled_by(@size(), player => tallies.sum(tally => tally.points_of(player)))
 }

@@ -25,6 +25,50 @@ pub spec fn names_planter(guess: Guess, rumor: Rumor, tellers: [Size]) -> Bool {
   }
 }
 
+// What the word at this place in the final rumor is worth, by README.md's table. The numbers are
+// written out, so that a slip in the constants doesn't change the claims too.
+pub spec fn word_points(rumor: Rumor, at: Int, secrets: [Text]) -> Int {
+  claim result >= 0
+
+  credit = rumor.credits.get(at) else return 0
+  if credit.door == 0 { return 0 }
+  is_first_copy = every earlier in 0..at { rumor.credits[earlier] != credit }
+  later_doors = rumor.versions.size - 1 - credit.door
+  if secrets.has(credit.word) and is_first_copy { 3 + later_doors } else { 1 }
+}
+
+// All that one player earns from one rumor.
+pub spec fn points_earned(
+  rumor: Rumor,
+  tellers: [Size],
+  secrets: [List<Text>],
+  guesses: [Guess],
+  player: Int,
+) -> Int {
+  // A reveal never lowers a score.
+  claim result >= 0
+
+  for_words = range_list(0, rumor.credits.size).sum(at => {
+    is_theirs = rumor.credits.get(at) is some(credit)
+      and tellers.get(credit.door) is some(teller)
+      and teller == player
+    if is_theirs { word_points(rumor, at, secrets.get(player) else []) } else { 0 }
+  })
+
+  right_guesses =
+    guesses.count(guess => guess.guesser == player and names_planter(guess, rumor, tellers))
+  for_words + 2 * right_guesses
+}
+
+// What a tally gives one player.
+pub spec fn worth(tally: Tally, player: Int) -> Int {
+  tally.survivors.sum(survivor => if survivor.player == player {
+    survivor.origin.points()
+  } else {
+    0
+  }) + 2 * tally.verdicts.count(verdict => verdict.is_right and verdict.guess.guesser == player)
+}
+
 // `tellers` has the player at each of the rumor's doors, and `secrets` has each player's words.
 pub fn tally(rumor: Rumor, tellers: [Size], secrets: [List<Text>], guesses: [Guess]) -> Tally {
   require tellers.size == rumor.versions.size
@@ -38,6 +82,14 @@ pub fn tally(rumor: Rumor, tellers: [Size], secrets: [List<Text>], guesses: [Gue
   claim result.verdicts.map(verdict => verdict.guess) == guesses
   claim every verdict in result.verdicts {
     verdict.is_right == names_planter(verdict.guess, rumor, tellers)
+  }
+
+  claim every at, survivor in result.survivors {
+    survivor.origin.points() == word_points(rumor, at, secrets[survivor.player])
+  }
+
+  claim every player: Size {
+    worth(result, player) == points_earned(rumor, tellers, secrets, guesses, player)
   }
 
   survivors = List.filled_by(rumor.credits.size, at => {
@@ -72,6 +124,8 @@ pub fn Origin.points(self) -> Int {
 }
 
 pub fn Tally.points_of(self, player: Size) -> Int {
+  claim result == worth(self, player)
+
   planted = @survivors.filter(survivor => survivor.player == player)
   right_guesses = @verdicts.count(verdict => verdict.is_right and verdict.guess.guesser == player)
   planted.sum(survivor => survivor.origin.points()) + points_for_guess * right_guesses
