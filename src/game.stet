@@ -71,6 +71,18 @@ pub type Game {
     }
   }
 
+  // Nobody gets more than two guesses at a rumor, or any before it has come home.
+  claim every guess in @guesses {
+    rounds_before(:guessing(guess.author), @is_done.size) <= rounds_before(@round, @is_done.size)
+  }
+
+  claim every player, is_done in @is_done {
+    every author in 0..@is_done.size {
+      may_guess = @round == :guessing(author) and not is_done
+      guesses_by(@guesses, player, author).size <= if may_guess { 1 } else { 2 }
+    }
+  }
+
   // What was dealt lasts the whole game.
   claim every method {
     @secrets == old @secrets and identical(@route, old @route) and @allowance == old @allowance
@@ -100,6 +112,10 @@ pub type Game {
 
 pub spec fn reads_the_same(a: Rumor, b: Rumor) -> Bool {
   a.latest() == b.latest() and a.credits == b.credits and a.versions[0] == b.versions[0]
+}
+
+pub spec fn guesses_by(guesses: [Guess], guesser: Int, author: Int) -> [Guess] {
+  guesses.filter(guess => guess.guesser == guesser and guess.author == author)
 }
 
 pub fn Game.new(player_count: Size, allowance: Size, edit rng: random.Rng) -> Game {
@@ -288,6 +304,24 @@ pub fn Game.guess(edit self, guesser: Size, word: Str, suspect: Size) {
   require guesser < @size() and suspect < @size()
   claim if fails { identical(self, old self) }
   claim identical(@rumors, old @rumors)
+  claim if @round is not :guessing(_) { fails }
+
+  // Every fair guess is accepted, and no other.
+  claim if @round is :guessing(author) {
+    succeeds
+      == (not (old @is_done)[guesser]
+        and @rumors[author].latest().has(word)
+        and suspect != guesser
+        and suspect != author
+        and every guess in guesses_by(old @guesses, guesser, author) { guess.word != word })
+  }
+
+  // It's recorded as it was made, and only the second one ends the turn.
+  claim if succeeds and @round is :guessing(author) {
+    is_second = guesses_by(@guesses, guesser, author).size == 2
+    @guesses == old @guesses + [Guess { guesser, author, word, suspect }]
+      and @is_done == (old @is_done).with_item_at(guesser, is_second)
+  }
 
   :guessing(author) = @round else fail Refusal.nothing_to_guess
   if @is_done[guesser] { fail Refusal.already_done }
