@@ -1,11 +1,13 @@
 // The rules of one game. It's played in rounds, and in each of them all the players act at once.
 // The rumors and the secrets are private to this module, which gives them out only through `view`.
+part proofs/secrecy
+
 import random
 import ./align { Step, align, edits, turns_into }
 import ./deck
 import ./refusal { Refusal }
 import ./route { Route }
-import ./rumor { Rumor, Version, follows }
+import ./rumor { Rumor, TooManyEdits, Version, follows }
 import ./scoring { Guess, Tally, names_planter, points_earned, worth }
 
 pub const min_players = 4

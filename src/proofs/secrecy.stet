@@ -1,0 +1,87 @@
+// Until the reveal, nothing that's hidden from a player makes a difference to what the game tells
+// them. Nothing calls this code, and `stet prove` proves it for every pair of games.
+part of game
+
+// Everything that a player can do to a game. Add a case for each new method that takes a player.
+pub type Move = say(List<Text>) | guess(word: Text, suspect: Size) | pass
+
+// The answer to a move, with all that a refusal carries.
+type Answer = accepted | refused(Refusal) | too_many_edits(TooManyEdits)
+
+// The two games agree on what this player may know. They may differ in the order of the doors, in
+// the other players' secrets and guesses, and in every version but the one that's been handed over.
+// This doesn't call `view`, or a leak there would change the rule along with the code.
+pub spec fn look_alike(a: Game, b: Game, player: Size) -> Bool {
+  player < a.size()
+    and a.size() == b.size()
+    and a.allowance == b.allowance
+    and a.round == b.round
+    and a.is_done == b.is_done
+    and match a.round {
+      :writing => true
+      :passing(door) => a.secrets[player] == b.secrets[player]
+        and a.rumors[a.route.author_at(player, door)].versions[door - 1].words
+          == b.rumors[b.route.author_at(player, door)].versions[door - 1].words
+      :guessing(author) => a.rumors[author].latest() == b.rumors[author].latest()
+        and guesses_by(a.guesses, player, author) == guesses_by(b.guesses, player, author)
+      :revealing(_) | :over => false
+    }
+}
+
+pub proof fn hidden_things_change_no_view(a: Game, b: Game, player: Size) {
+  require look_alike(a, b, player)
+  claim a.view(player) == b.view(player)
+}
+
+// The games still look alike afterward, so a series of moves finds out no more than one does.
+pub fn hidden_things_change_no_answer(
+  edit a: Game,
+  edit b: Game,
+  player: Size,
+  move: Move,
+) -> ProofOnly<Bool> fails nothing {
+  proved require look_alike(a, b, player)
+  claim result
+
+  (in_a, in_b) = (answer_to(edit a, player, move), answer_to(edit b, player, move))
+  proof_only(in_a == in_b and look_alike(a, b, player))
+}
+
+// All that a player learns from somebody else's move is whether it ended that player's turn.
+pub fn another_players_move_shows_nothing(
+  edit game: Game,
+  player: Size,
+  other: Size,
+  move: Move,
+) -> ProofOnly<Bool> fails nothing {
+  proved require player < game.size() and other < game.size() and other != player
+  proved require not is_revealed(game.round)
+  claim result
+
+  before = copy game
+  _ = answer_to(edit game, other, move)
+  proof_only(
+    game.view(player) == before.view(player)
+      and game.is_done == before.is_done.with_item_at(other, game.is_done[other])
+      and every author in 0..game.size() {
+        guesses_by(game.guesses, player, author) == guesses_by(before.guesses, player, author)
+      }
+  )
+}
+
+fn answer_to(edit game: Game, player: Size, move: Move) -> Answer {
+  {
+    match move {
+      :say(words) => game.say(player, words)
+      :guess(word, suspect) => game.guess(player, word, suspect)
+      :pass => game.pass(player)
+    }
+  } catch failure {
+    return match failure {
+      Refusal(reason) => :refused(reason)
+      TooManyEdits(revision) => :too_many_edits(revision)
+    }
+  }
+
+  :accepted
+}
