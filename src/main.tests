@@ -338,45 +338,31 @@ test "a line that's too long closes only its own connection" with scenarios {
   })
 }
 
-// The line of the player's screen that begins with `start`.
-fn line_on_screen(name: Str, start: Str) -> Text {
-  send(name, "look\n").lines().first_where(line => line.starts_with(start))
-    else panic("{name}'s screen has no such line")
-}
-
 test "scores add up over the reveals, and a guess counts for one rumor only" with scenarios {
   with_server(() => {
     reach_first_door()
-    pass_rounds(2)
-
-    // Dan puts the same word in one rumor that Cat puts in another, and Ann and Bob pass.
-    (dans, cats) = (heard_by("Dan"), heard_by("Cat"))
-    _ = send("Dan", "say {dans} too\n")
-    _ = send("Cat", "say {cats} too\n")
-    for name in four[..2] { _ = send(name, "pass\n") }
-
-    // Ann suspects Dan both times, and so is right once.
-    for name in four {
-      if heard_by(name).ends_with("too") { _ = send("Ann", "guess too Dan\n") }
-      pass_rounds(1)
+    for _ in 0..3 {
+      _ = send("Dan", "say {heard_by("Dan")} too\n")
+      for name in four[..3] { _ = send(name, "pass\n") }
     }
 
-    var totals = List.filled(4, 0)
-    for author in four {
-      opening = "{author.lower_ascii()} has a goat"
-      if opening == dans {
-        totals[0] += 2
-        totals[3] += 1
-      }
+    // Dan's word is in three rumors. Ann catches it in the first, and Bob in the third.
+    _ = send("Ann", "guess too Dan\n")
+    pass_rounds(2)
+    _ = send("Bob", "guess too Dan\n")
+    pass_rounds(2)
 
-      if opening == cats { totals[2] += 1 }
-      shown = line_on_screen("Bob", "Scores: ")
-      for player, name in four { expect shown.contains("{name} {totals[player]}") }
-      if author != "Dan" { pass_rounds(1) }
+    for scores in [
+      "Ann 2, Dan 1, Bob 0, Cat 0",
+      "Ann 2, Dan 2, Bob 0, Cat 0",
+      "Dan 3, Ann 2, Bob 2, Cat 0",
+    ] {
+      expect send("Cat", "look\n").contains("\nScores: {scores}\n")
+      pass_rounds(1)
     }
 
     for name in four[1..] { _ = send(name, "done\n") }
     standings = send("Ann", "done\n").lines().filter(line => line.contains("(secret words: "))
-    expect standings.map(line => copy line[..8]) == ["  Ann  2", "  Cat  1", "  Dan  1", "  Bob  0"]
+    expect standings.map(line => copy line[..8]) == ["  Dan  3", "  Ann  2", "  Bob  2", "  Cat  0"]
   })
 }
