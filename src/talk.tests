@@ -1,0 +1,196 @@
+// Plays one game in two worlds that differ in all that's hidden from one player, the snoop: the
+// keys, the order of the doors, the secret words, the versions that don't reach the snoop, and what
+// the others guess or have refused. Until the reveal, the snoop must read the same text in both.
+import clock { FakeRandom }
+import random { Rng }
+import ./street { HouseRules }
+
+type PlayerCount = Int where 4 <= it <= 10
+
+const rules = HouseRules { allowance: 2, round_time: 20s }
+const common_words: List<Text> = ["red", "wet", "goat", "hat"]
+
+// The players of Elm, and all that each has read. They type lines as a connection would.
+type Party { clients: List<ClientId> = [], pages: List<Text> = [] }
+
+fn connect() -> ClientId { shared_state.change(Shared, (state, _) => state.connect()) }
+
+fn Party.start(player_count: Size) -> Party {
+  var party = Party {}
+  for player in 0..player_count {
+    party.clients.push(connect())
+    party.pages.push("")
+    party.must_send(player, "join Elm P{player}")
+  }
+
+  party.must_send(0, "start")
+  party
+}
+
+fn Party.read(edit self, player: Size) {
+  outbox = shared_state.change(Shared, (state, _) => state.take_outbox(@clients[player]))
+  @pages[player].add(outbox.text)
+}
+
+// Returns whether the line was accepted.
+fn Party.send(edit self, player: Size, line: Str) -> Bool {
+  complaint = run_line(@clients[player], line)
+  @read(player)
+  if complaint is some(text) { @pages[player].add("! {text}\n") }
+  complaint is none
+}
+
+fn Party.must_send(edit self, player: Size, line: Str) { expect @send(player, line) }
+
+// The rest of the line on which the player first read `label`.
+fn Party.read_after(edit self, player: Size, label: Str) -> Text {
+  @read(player)
+  (_, rest) = @pages[player].cut_text(label)
+  (rest else panic("P{player} never read {label}")).lines()[0]
+}
+
+fn Party.key(edit self, player: Size) -> Text { @read_after(player, "type: rejoin Elm ") }
+
+fn Party.reconnect(edit self, player: Size) {
+  key = @key(player)
+  disconnect(@clients[player])
+  @clients[player] = connect()
+  @must_send(player, "rejoin Elm {key}")
+}
+
+// What one world deals. The doors are in a ring, so the same `neighbor` always hands to the snoop.
+data Deal { seed: u64, neighbor: Size, hands: List<List<Text>> }
+
+// Finds out a world's deal by playing it as far as the first door.
+fn rehearse(seed: u64, player_count: Size, snoop: Size) -> Deal {
+  with Shared = town.new(rules), Random = FakeRandom { seed } {
+    var party = Party.start(player_count), hands = List<List<Text>>()
+    for player in 0..player_count { party.must_send(player, "say {player}") }
+    for player in 0..player_count {
+      hand = party.read_after(player, "Secret words to slip in: ")
+      hands.push(hand.split_text(", ").map(word => copy word))
+    }
+
+    neighbor = party.read_after(snoop, "Have you heard?\n    ").to_int() else panic("no author")
+    Deal { seed, neighbor, hands }
+  }
+}
+
+fn pick(edit rng: Rng, words: [Text]) -> Text { words[rng.below(words.size)] }
+
+// Any two of these are within two edits of each other, and more than that from `far_fetched`.
+fn gossip(edit rng: Rng, words: [Text]) -> Text {
+  var text = "they say"
+  for _ in 0..rng.below(3) { text.add(" {pick(edit rng, words)}") }
+  text
+}
+
+const far_fetched = "they say red wet goat hat twice"
+
+// `shown` draws what's the same in both worlds, and `hidden` draws what isn't. `probes` are the
+// words that the snoop asks about.
+type World { party: Party, deal: Deal, snoop: Size, probes: List<Text>, shown: Rng, hidden: Rng }
+
+fn World.size(self) -> Size { @party.clients.size }
+
+// Someone may reconnect as a round begins. Returns the order in which the players take their turns.
+fn World.begin_round(edit self) -> List<Size> {
+  if @shown.chance(0.3) { @party.reconnect(@shown.below(@size())) }
+  var order = List.filled_by(@size(), player => Size(player))
+  @shown.shuffle(edit order)
+  order
+}
+
+fn World.wait_for_clock(edit self) { _ = tasks.sleep(rules.round_time + 2s) }
+
+// Plays the writing round, which is door 0, or a later door. Every rumor leaves the last as `home`.
+fn World.play_door(edit self, door: Size, home: Str) {
+  is_last = door == @size() - 1
+  is_midway = door > 0 and not is_last
+  snoop_dawdles = is_midway and @shown.chance(0.2)
+  for_snoop = gossip(edit @shown, common_words)
+  for player in @begin_round() {
+    @party.must_send(@snoop, "look")
+    if door > 0 { expect not @party.send(@snoop, "say {far_fetched}") }
+    if door > 0 and player != @snoop and @hidden.chance(0.3) {
+      expect not @party.send(player, "say {far_fetched}")
+    }
+
+    if player == @snoop and snoop_dawdles { continue }
+    line = if is_last {
+      "say {home}"
+    } else if player == @snoop {
+      "say {gossip(edit @shown, common_words)}"
+    } else if player == @deal.neighbor {
+      "say {for_snoop}"
+    } else if is_midway and @hidden.chance(0.3) {
+      "pass"
+    } else {
+      "say {gossip(edit @hidden, common_words + @deal.hands[player])}"
+    }
+
+    @party.must_send(player, line)
+  }
+
+  if snoop_dawdles { @wait_for_clock() }
+}
+
+// Tries up to four guesses about words that came home, and ends the player's turn.
+fn Party.guess(edit self, player: Size, home: [Text], edit rng: Rng) {
+  var accepted = 0
+  for _ in 0..rng.below(5) {
+    line = "guess {pick(edit rng, home)} P{rng.below(@clients.size)}"
+    if @send(player, line) { accepted += 1 }
+    if accepted == 2 { return }
+  }
+
+  @must_send(player, "done")
+}
+
+fn World.play_guesses(edit self, home: Str) {
+  words = sentence.parse(home)
+  order = @begin_round()
+  for probe in @probes.filter(probe => not words.has(probe)) {
+    expect not @party.send(@snoop, "guess {probe} P{@shown.below(@size())}")
+  }
+
+  for player in order {
+    @party.must_send(@snoop, "look")
+    if player == @snoop {
+      @party.guess(player, words, edit @shown)
+    } else {
+      @party.guess(player, words, edit @hidden)
+    }
+  }
+}
+
+// Returns all that the snoop reads before the reveal, apart from their own key and secret words.
+fn read_by(snoop: Size, deal: Deal, probes: List<Text>, script: Int) -> Text {
+  with Shared = town.new(rules), Random = FakeRandom { seed: deal.seed } {
+    party = Party.start(deal.hands.size)
+    (shown, hidden) = (random.new(script), random.new(deal.seed))
+    var world = World { party, deal, snoop, probes, shown, hidden }
+    home = gossip(edit world.shown, common_words)
+    tasks.cancel_when(() => {
+      for door in 0..world.size() { world.play_door(door, home) }
+      for _ in 0..world.size() { world.play_guesses(home) }
+    }, town.keep_time)
+
+    key = world.party.key(snoop)
+    (before, after) = world.party.pages[snoop].cut_text("=== The truth about P0's rumor")
+    expect after is not none
+    before.replace(key, "KEY").replace(deal.hands[snoop].join(", "), "HAND")
+  }
+}
+
+test "until the reveal, nothing that a player reads depends on what's hidden from them" (
+  seed: u32,
+  script: Int,
+  player_count: PlayerCount,
+) {
+  snoop = script.floor_mod(player_count)
+  deals = [u64(seed), u64(seed) + 1].map(world => rehearse(world, player_count, snoop))
+  probes = common_words + deals.flat_map(deal => deal.hands.flat_map(hand => copy hand))
+  expect deals[0].hands != deals[1].hands
+  expect read_by(snoop, deals[0], probes, script) == read_by(snoop, deals[1], probes, script)
+}
