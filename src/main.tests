@@ -366,3 +366,30 @@ test "scores add up over the reveals, and a guess counts for one rumor only" wit
     expect standings.map(line => copy line[..8]) == ["  Dan  3", "  Ann  2", "  Bob  2", "  Cat  0"]
   })
 }
+
+// Returns what a game of four deals: each player's secret words, and the spare rumor that each is
+// handed at the first door. Then it plays that game to its end.
+fn deal_next_game() -> (List<List<Text>>, List<Text>) {
+  _ = send("Ann", "start\n")
+  pass_rounds(1)
+  dealt = (four.map(name => secrets_of(name)), four.map(name => heard_by(name)))
+  pass_rounds(11)
+  dealt
+}
+
+test "the next game has other secrets and spare rumors, even after a restart" with scenarios {
+  with_server(() => {
+    for name in four { _ = join(name) }
+    var deals: List<(List<List<Text>>, List<Text>)> = [deal_next_game(), deal_next_game()]
+    scenarios.kill()
+    scenarios.start([])
+    for name in four {
+      close(name)
+      _ = join(name)
+    }
+
+    deals.push(deal_next_game())
+    expect Set.of(deals.map(deal => deal.0)).size == 3
+    expect Set.of(deals.map(deal => deal.1)).size == 3
+  })
+}

@@ -194,3 +194,10 @@ test "until the reveal, nothing that a player reads depends on what's hidden fro
   expect deals[0].hands != deals[1].hands
   expect read_by(snoop, deals[0], probes, script) == read_by(snoop, deals[1], probes, script)
 }
+
+// The clock and the count of connections are the same in each of these, so neither can be the seed.
+test "the system's random numbers decide the secret words and the order of the doors" {
+  deals = List.filled_by(40, seed => rehearse(u64(seed), 4, 0))
+  expect Set.of(deals.map(deal => deal.hands)).size == 40
+  expect Set.of(deals.map(deal => deal.neighbor)) == Set.of([1, 2, 3])
+}

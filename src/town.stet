@@ -56,6 +56,15 @@ pub fn Town.disconnect(edit self, edit tx: Tx, client: ClientId) {
 }
 
 pub fn Town.obey(edit self, edit tx: Tx, client: ClientId, command: Command) {
+  // Each game is dealt from a seed of its own, which the system draws from all of its range.
+  claim before random.new(seed) {
+    last random_id(Int.max_value()) returned drawn and seed == drawn
+  }
+
+  claim before Street.start(_, _, rng) {
+    last random.new(_) returned fresh and identical(rng, fresh)
+  }
+
   match command {
     :join(street_name, name) => @join(edit tx, client, street_name, name)
     :rejoin(street_name, key) => @rejoin(edit tx, client, street_name, key)
