@@ -35,6 +35,29 @@ pub type Street {
   alarm: Alarm? = none,
   mail: List<Letter> = [],
 }
+  // Only `join` makes a seat, and only `rejoin` gives one to another connection.
+  claim every method except [join, rejoin] {
+    every resident in @residents {
+      any was in old @residents {
+        resident == was or resident == Resident { ..was, client: none }
+      }
+    }
+  }
+
+  // Nobody who's connected loses their seat through somebody else's command.
+  claim every method except [leave, rejoin] {
+    every was in old @residents { was.client is none or @residents.has(was) }
+  }
+
+  // While a game goes on, each seat keeps its number as a player.
+  claim every method {
+    if old @game is not none and @game is not none {
+      @residents.size == old @residents.size and every player, resident in @residents {
+        resident.name == (old @residents)[player].name
+          and resident.key == (old @residents)[player].key
+      }
+    }
+  }
 
 pub fn Street.new(name: Str, rules: HouseRules) -> Street {
   if not is_name(name) { fail Refusal.bad_name }
@@ -47,6 +70,8 @@ pub fn Street.take_mail(edit self) -> List<Letter> { replace(edit @mail, []) }
 pub fn Street.is_deserted(self) -> Bool { @residents.all(resident => resident.client is none) }
 
 pub fn Street.join(edit self, client: ClientId, name: Str) {
+  claim if old @game is not none { fails }
+
   if not is_name(name) { fail Refusal.bad_name }
   if @game is not none { fail Refusal.game_under_way }
   if @resident_named(name) is not none { fail Refusal.name_taken }
@@ -62,6 +87,13 @@ pub fn Street.has_key(self, key: Str) -> Bool { @resident_with_key(key) is not n
 // Gives a seat to a new connection, and returns the one that had it. There may still be one, since
 // the server can be slow to notice that a connection is dead.
 pub fn Street.rejoin(edit self, client: ClientId, key: Str) -> ClientId? {
+  // One seat changes hands, and it's one that this key opens.
+  claim any player, was in old @residents {
+    was.key == key
+      and result == was.client
+      and @residents == (old @residents).with_item_at(player, Resident { ..was, client })
+  }
+
   player = @resident_with_key(key) else panic("the key wasn't checked")
   displaced = replace(edit @residents[player].client, client)
   @tell_everyone("{@residents[player].name} is back.\n")
@@ -70,6 +102,10 @@ pub fn Street.rejoin(edit self, client: ClientId, key: Str) -> ClientId? {
 }
 
 pub fn Street.leave(edit self, client: ClientId) {
+  claim every was in old @residents {
+    was.client is none or was.client == client or @residents.has(was)
+  }
+
   player = @resident_at(client)
   if @game is none {
     gone = @residents.remove(player)
