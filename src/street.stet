@@ -59,7 +59,40 @@ pub type Street {
     }
   }
 
+  // A game always has a clock running, which `begin_round` starts.
+  claim every method except [begin_round] {
+    if (old self).is_timed() { @is_timed() }
+  }
+
+  // Nothing that a player does puts off the end of a round.
+  claim every pub method {
+    if @game?.round == (old @game)?.round { @deadline() == (old self).deadline() }
+  }
+
+  // Only the clock ends a round while a connected player still has their turn.
+  claim every pub method except [check_alarm] {
+    before Street.end_round(street) { street.has_heard_from_everyone() }
+  }
+
+spec fn Street.is_timed(self) -> Bool { (@game is none) == (@alarm is none) }
+
+// When the clock will end the round.
+spec fn Street.deadline(self) -> MonotonicTime? {
+  match try @alarm {
+    :warn(at) => at + warning_time
+    :end_round(at) => at
+  }
+}
+
+spec fn Street.has_heard_from_everyone(self) -> Bool {
+  @game is some(playing) and every player, resident in @residents {
+    resident.client is none or playing.is_done.get(player) == true
+  }
+}
+
 pub fn Street.new(name: Str, rules: HouseRules) -> Street {
+  claim if succeeds { result.is_timed() }
+
   if not is_name(name) { fail Refusal.bad_name }
   Street { name, rules }
 }
@@ -164,6 +197,17 @@ pub fn Street.is_alarm_due(self, now: MonotonicTime) -> Bool {
 
 // Warns the slow players, or ends the round, if it's time to.
 pub fn Street.check_alarm(edit self, now: MonotonicTime) {
+  // A round is never ended before its deadline. After that, it takes two checks at most: one for
+  // the warning, and one to end it.
+  claim before Street.end_round(street) { street.deadline() is some(at) and at <= now }
+  claim if (old self).deadline() is some(at) and at <= now and old @game is some(was) {
+    if old @alarm is some(:warn(_)) {
+      @alarm == :end_round(at)
+    } else {
+      @game is not some(playing) or playing.round != was.round
+    }
+  }
+
   if not @is_alarm_due(now) { return }
   if @alarm is some(:warn(at)) {
     @alarm = :end_round(at + warning_time)
@@ -180,6 +224,8 @@ fn Street.after_turn(edit self, player: Size) {
 
 // The players who are here and haven't finished the round.
 fn Street.awaited(self) -> List<Size> {
+  claim if @game is not none { result.is_empty() == @has_heard_from_everyone() }
+
   playing = @game else return []
   var awaited = List<Size>()
   for player, resident in @residents {
@@ -194,11 +240,17 @@ fn Street.waiting_line(self) -> Text {
 }
 
 fn Street.begin_round(edit self) {
+  claim if @rules.round_time >= warning_time {
+    last Clock.monotonic returned now and @deadline() == now + @rules.round_time
+  }
+
   @alarm = :warn(Clock.monotonic() + @rules.round_time - warning_time)
   for player in 0..@residents.size { @tell(player, @screen_for(player)) }
 }
 
 fn Street.end_round(edit self) {
+  claim @is_timed() and @game?.round != (old @game)?.round
+
   edit playing = @game else panic("a round ended outside a game")
   playing.end_round()
   if playing.round is :over { @end_game() } else { @begin_round() }
