@@ -1,6 +1,4 @@
-// Plays one game in two worlds that differ in all that's hidden from one player, the snoop: the
-// keys, the order of the doors, the secret words, the versions that don't reach the snoop, and what
-// the others guess or have refused. Until the reveal, the snoop must read the same text in both.
+// These tests play generated games through `run_line` and the outboxes, with no sockets.
 import clock { FakeRandom }
 import random { Rng }
 import ./street { HouseRules }
@@ -51,6 +49,10 @@ fn Party.read_after(edit self, player: Size, label: Str) -> Text {
 
 fn Party.key(edit self, player: Size) -> Text { @read_after(player, "type: rejoin Elm ") }
 
+fn Party.hand(edit self, player: Size) -> List<Text> {
+  @read_after(player, "Secret words to slip in: ").split_text(", ").map(word => copy word)
+}
+
 fn Party.reconnect(edit self, player: Size) {
   key = @key(player)
   disconnect(@clients[player])
@@ -66,11 +68,7 @@ fn rehearse(seed: u64, player_count: Size, snoop: Size) -> Deal {
   with Shared = town.new(rules), Random = FakeRandom { seed } {
     var party = Party.start(player_count), hands = List<List<Text>>()
     for player in 0..player_count { party.must_send(player, "say {player}") }
-    for player in 0..player_count {
-      hand = party.read_after(player, "Secret words to slip in: ")
-      hands.push(hand.split_text(", ").map(word => copy word))
-    }
-
+    for player in 0..player_count { hands.push(party.hand(player)) }
     neighbor = party.read_after(snoop, "Have you heard?\n    ").to_int() else panic("no author")
     Deal { seed, neighbor, hands }
   }
@@ -87,6 +85,10 @@ fn gossip(edit rng: Rng, words: [Text]) -> Text {
 
 const far_fetched = "they say red wet goat hat twice"
 
+// Plays one game in two worlds that differ in all that's hidden from one player, the snoop: the
+// keys, the order of the doors, the secret words, the versions that don't reach the snoop, and what
+// the others guess or have refused. Until the reveal, the snoop must read the same text in both.
+//
 // `shown` draws what's the same in both worlds, and `hidden` draws what isn't. `probes` are the
 // words that the snoop asks about.
 type World { party: Party, deal: Deal, snoop: Size, probes: List<Text>, shown: Rng, hidden: Rng }
@@ -200,4 +202,189 @@ test "the system's random numbers decide the secret words and the order of the d
   deals = List.filled_by(40, seed => rehearse(u64(seed), 4, 0))
   expect Set.of(deals.map(deal => deal.hands)).size == 40
   expect Set.of(deals.map(deal => deal.neighbor)) == Set.of([1, 2, 3])
+}
+
+// A plain model of a game, which is kept from the lines that the players type. No word is in a
+// rumor twice and each door makes one edit at most, so it needs no alignment to know whose a word
+// is.
+data Word { text: Text, player: Size, door: Size, is_secret: Bool = false }
+
+// `history` and `verdicts` are rows of the reveal, and `right_guessers` has a player for each
+// guess.
+data Tale {
+  words: List<Word>,
+  history: List<Text>,
+  verdicts: List<Text> = [],
+  right_guessers: List<Size> = [],
+}
+
+fn Tale.texts(self) -> List<Text> { @words.map(word => word.text) }
+
+fn Tale.points(self, word: Word) -> Int {
+  later_doors = @history.size - 1 - word.door
+  if word.door == 0 { 0 } else if word.is_secret { 3 + later_doors } else { 1 }
+}
+
+// Puts in `new`, or drops a word, or passes. The first word stays, since it says whose rumor it is.
+fn Tale.edit_once(edit self, new: Word, edit rng: Rng) {
+  var marked = @texts()
+  at = 1 + rng.below(@words.size)
+  match (rng.below(4), @words.get(at)?.text) {
+    (0, _) => marked = ["(passed it on)"]
+    (1, some(was)) => {
+      marked[at] = "[-{was}]"
+      @words.remove(at)
+    }
+    (2, some(was)) => {
+      marked[at] = "[{was} -> {new.text}]"
+      @words[at] = new
+    }
+    else => {
+      marked.insert(at, "[+{new.text}]")
+      @words.insert(at, new)
+    }
+  }
+
+  @history.push("P{new.player} {marked.join(" ")}")
+}
+
+fn Tale.credit_rows(self) -> List<Text> {
+  var rows = List<Text>()
+  for at, word in @words {
+    if word.door == 0 and at > 0 and @words[at - 1].door == 0 {
+      rows[rows.size - 1].add(" {word.text}")
+      continue
+    }
+
+    points = @points(word)
+    note = match (word.is_secret, points) {
+      (false, _) => ""
+      (true, 3) => " (a secret word!)"
+      (true, 4) => " (a secret word, and it got past 1 door!)"
+      (true, _) => " (a secret word, and it got past {points - 3} doors!)"
+    }
+
+    rows.push("P{word.player}{if word.door == 0 { "" } else { " +{points}" }} {word.text}{note}")
+  }
+
+  rows
+}
+
+// What the player reads in answer to a line, without blank lines or the padding of columns.
+fn Party.answer(edit self, player: Size, line: Str) -> List<Text> {
+  @read(player)
+  @pages[player].clear()
+  @must_send(player, line)
+  rows = @pages[player].lines().map(row => row.words().list().join(" "))
+  rows.filter(row => row != "")
+}
+
+// `tales` is indexed by author, and `hands` and `scores` by player.
+type Model { party: Party, rng: Rng, tales: List<Tale>, hands: List<List<Text>>, scores: List<Int> }
+
+fn Model.start(player_count: Size, seed: Int) -> Model {
+  var party = Party.start(player_count), tales = List<Tale>(), hands = List<List<Text>>()
+  for player in 0..player_count {
+    party.must_send(player, "say {player} keeps a goat")
+    words = ["{player}", "keeps", "a", "goat"].map(text => Word { text, player, door: 0 })
+    tales.push(Tale { words, history: ["P{player} {player} keeps a goat"] })
+  }
+
+  for player in 0..player_count { hands.push(party.hand(player)) }
+  Model { party, rng: random.new(seed), tales, hands, scores: List.filled(player_count, 0) }
+}
+
+fn Model.size(self) -> Size { @tales.size }
+
+fn Model.revise(edit self, player: Size, door: Size) {
+  screen = @party.answer(player, "look")
+  author =
+    @tales.find_where(tale => tale.texts().join(" ") == screen[2]) else panic("no such rumor")
+  expect screen[0] == "=== Door {door} of {@size() - 1} ===" and @tales[author].history.size == door
+  expect screen[3] == "Secret words to slip in: {@hands[player].join(", ")}"
+  expect screen[4] == "You may add, drop or replace 2 words in all."
+
+  is_secret = @rng.chance(0.5)
+  text = if is_secret { pick(edit @rng, @hands[player]) } else { "word{door}" }
+  @tales[author].edit_once(Word { text, player, door, is_secret }, edit @rng)
+  @party.must_send(player, "say {@tales[author].texts().join(" ")}")
+}
+
+// Makes one guess if it's allowed, and ends the player's turn.
+fn Model.guess(edit self, player: Size, author: Size) {
+  edit tale = @tales[author]
+  screen = @party.answer(player, "look")
+  neighbors = List.filled_by(@scores.size, other => "P{other}").filter(name => name != "P{author}")
+  expect screen[0] == "=== P{author}'s rumor comes home ({author + 1} of {@scores.size}) ==="
+  expect screen[1] == tale.texts().join(" ") and screen[3] == "Neighbors: {neighbors.join(", ")}"
+
+  word = tale.words[@rng.below(tale.words.size)]
+  suspect = if @rng.chance(0.5) { word.player } else { @rng.below(@scores.size) }
+  is_fair = suspect != player and suspect != author
+  expect @party.send(player, "guess {word.text} P{suspect}") == is_fair
+  if is_fair {
+    verdict = if suspect == word.player { "+2 rightly" } else { "wrongly" }
+    tale.verdicts.push("P{player} {verdict} suspected P{suspect} of \"{word.text}\"")
+    if suspect == word.player { tale.right_guessers.push(player) }
+  }
+
+  @party.must_send(player, "done")
+}
+
+fn Model.ranking(self) -> List<Int> {
+  List.filled_by(@size(), player => player).sorted_by(player => -@scores[player])
+}
+
+// Adds a rumor's points to the scores, and returns what its reveal should say.
+fn Model.tell_all(edit self, author: Size) -> List<Text> {
+  tale = @tales[author]
+  for word in tale.words { @scores[word.player] += tale.points(word) }
+  for player in tale.right_guessers { @scores[player] += 2 }
+
+  var rows: List<Text> = ["=== The truth about P{author}'s rumor ({author + 1} of {@size()}) ==="]
+  rows += tale.history + ["Who gets the credit:"] + tale.credit_rows()
+  rows.push(if tale.verdicts.is_empty() { "Nobody guessed." } else { "Guesses:" })
+  rows += tale.verdicts
+  rows.push("Scores: {@ranking().map(player => "P{player} {@scores[player]}").join(", ")}")
+  rows
+}
+
+fn Model.final_screen(self) -> List<Text> {
+  standings = @ranking()
+    .map(player => "P{player} {@scores[player]} (secret words: {@hands[player].join(", ")})")
+  top = @scores[@ranking()[0]]
+  var best = @ranking().filter(player => @scores[player] == top).map(player => "P{player}")
+  last = best.pop() else panic("nobody won")
+  verdict = if best.is_empty() {
+    "{last} is the talk of the street!"
+  } else {
+    "It's a tie! {best.join(", ")} and {last} are the talk of the street."
+  }
+
+  ["=== Final scores ==="] + standings + [verdict]
+}
+
+test "every history, credit, verdict and score on the screen agrees with a plain model" (
+  seed: u32,
+  player_count: PlayerCount,
+) with Shared = town.new(rules), Random = FakeRandom { seed } {
+  var model = Model.start(player_count, seed)
+  for door in 1..player_count {
+    for player in 0..player_count { model.revise(player, door) }
+  }
+
+  for author in 0..player_count {
+    for player in 0..player_count { model.guess(player, author) }
+  }
+
+  var screen = List<Text>()
+  for author in 0..player_count {
+    expected = model.tell_all(author)
+    for player in 0..player_count {
+      expect model.party.answer(player, "look").first_items(expected.size) == expected
+      screen = model.party.answer(player, "done")
+    }
+  }
+
+  expect screen[..screen.size - 1] == model.final_screen()
 }
