@@ -393,3 +393,56 @@ test "the next game has other secrets and spare rumors, even after a restart" wi
     expect Set.of(deals.map(deal => deal.1)).size == 3
   })
 }
+
+test "streets whose time is up together each move on by one round" with scenarios {
+  with_server(["--seconds", "20"], () => {
+    streets = List.filled_by(5, i => "Street{i}")
+    for street in streets {
+      for name in four { _ = send("{street}-{name}", "join {street} {name}\n") }
+    }
+
+    _ = simulate(only: [], () => tasks.map(streets, street => send("{street}-Ann", "start\n")))
+    for street in streets { _ = receive("{street}-Bob") }
+    wait(21s)
+    screens_read = tasks.map(streets, street => receive("{street}-Bob"))
+    for screen in screens_read {
+      expect screen.starts_with("15 seconds left.\nTime's up.\n\n=== Door 1 of 3 ===")
+      expect screen.count("=== Door") == 1
+    }
+  })
+}
+
+test "a street that everybody leaves during a game is free again" with scenarios {
+  with_server(() => {
+    rejoin = start_with_dans_key()
+    for name in four { close(name) }
+    expect join("Eve").starts_with("Eve moves in. On Elm: Eve.")
+    expect send("Dan", rejoin).ends_with("! That key opens no door there. Goodbye.\n")
+  })
+}
+
+test "a key opens only its own seat, on its own street however that's spelled" with scenarios {
+  with_server(() => {
+    lines = ["Zoë", "Bob"].map(name => {
+      (_, line) = send(name, "join Château {name}\n").cut_text("type: rejoin Château ")
+      copy (line else panic("{name} got no key"))
+    })
+
+    expect send("new", "join château ZOË\n").ends_with("has that name already.\n")
+    expect send("new", "rejoin CHÂTEAU {lines[1]}").starts_with("Bob is back.\n")
+    expect receive("Zoë").ends_with("Bob is back.\n")
+    _ = join("Ann")
+    expect send("other", "rejoin Elm {lines[0]}").ends_with("opens no door there. Goodbye.\n")
+  })
+}
+
+test "a line may have 4096 bytes, and a connection may be quiet for an hour" with scenarios {
+  with_server(() => {
+    _ = join("Ann")
+    expect send("Ann", "{"help".pad_end(4096)}\n") == screens.help
+    wait(59m, jumps: 5)
+    expect receive("Ann") == ""
+    wait(2m, jumps: 5)
+    expect receive("Ann") == "! You've been quiet for too long. Goodbye.\n"
+  })
+}

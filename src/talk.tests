@@ -204,6 +204,18 @@ test "the system's random numbers decide the secret words and the order of the d
   expect Set.of(deals.map(deal => deal.neighbor)) == Set.of([1, 2, 3])
 }
 
+test "the system's random numbers decide each key, so a name or a seat doesn't give it away" {
+  var keys = Set<Text>()
+  for seed in 0..40 {
+    with Shared = town.new(rules), Random = FakeRandom { seed: u64(seed) } {
+      var party = Party.start(10)
+      for player in 0..10 { keys.add(party.key(player)) }
+    }
+  }
+
+  expect keys.size == 400 and keys.all(key => key.size == 32)
+}
+
 // A plain model of a game, which is kept from the lines that the players type. No word is in a
 // rumor twice and each door makes one edit at most, so it needs no alignment to know whose a word
 // is.
