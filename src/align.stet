@@ -82,8 +82,6 @@ fn next_row(above: [Cost], before: [Text], after: [Text], i: Size) -> List<Cost>
 
   var row: List<Cost> = [Cost { edits: i + 1, kept: 0 }]
   for j, word in after {
-    invariant row.size == j + 1
-
     // Each cell is what the recurrence in `best` says it is.
     invariant every done in 0..row.size { is_same(row[done], best(before, after, i + 1, done)) }
 

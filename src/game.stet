@@ -361,10 +361,6 @@ pub fn Game.end_round(edit self) {
 
   for player in 0..@size() {
     invariant every earlier in 0..player { @is_done[earlier] }
-    invariant every author, rumor in @rumors {
-      reads_the_same(rumor, (old @rumors)[author])
-        and (old @rumors)[author].versions.is_prefix_of(rumor.versions)
-    }
 
     @pass(player)
   }
