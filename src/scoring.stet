@@ -62,11 +62,13 @@ pub spec fn points_earned(
 
 // What a tally gives one player.
 pub spec fn worth(tally: Tally, player: Int) -> Int {
-  tally.survivors.sum(survivor => if survivor.player == player {
-    survivor.origin.points()
-  } else {
-    0
-  }) + 2 * tally.verdicts.count(verdict => verdict.is_right and verdict.guess.guesser == player)
+  for_words = tally.survivors.sum(survivor => {
+    if survivor.player == player { survivor.origin.points() } else { 0 }
+  })
+
+  right_guesses =
+    tally.verdicts.count(verdict => verdict.is_right and verdict.guess.guesser == player)
+  for_words + 2 * right_guesses
 }
 
 // `tellers` has the player at each of the rumor's doors, and `secrets` has each player's words.

@@ -240,6 +240,7 @@ fn Street.waiting_line(self) -> Text {
 }
 
 fn Street.begin_round(edit self) {
+  claim @alarm is not none
   claim if @rules.round_time >= warning_time {
     last Clock.monotonic returned now and @deadline() == now + @rules.round_time
   }
@@ -257,6 +258,8 @@ fn Street.end_round(edit self) {
 }
 
 fn Street.end_game(edit self) {
+  claim @game is none and @alarm is none
+
   for player in 0..@residents.size { @tell(player, @screen_for(player)) }
   @game = none
   @alarm = none
