@@ -15,11 +15,13 @@
    it fit the allowance, and it's never refused for its edits when they do fit.
 2. Every word in a final rumor is credited to exactly one player: the one who put it there. Nobody
    takes my word by passing it on.
-3. Until the reveal, I see only the version handed to me, and nobody else sees my secret words.
+3. Until the reveal, I see only the version handed to me, and nobody else sees my secret words. No
+   refusal gives them away either, and nor does an earlier game.
 4. A game has four to ten players. Every rumor stops once at every other door, and I get one
    revision of it.
 5. A player who goes quiet or loses their connection can't hold up the street for good, and nobody
    else can take their seat.
+6. My score is what I earned from the rumors revealed so far, and each guess counts for one rumor.
 
 ## Other rules
 

@@ -41,24 +41,55 @@ finer rules.
 
 ## What's proved
 
-- A revision is accepted only if some insertions, deletions and replacements of words make it within
-  the allowance. If you still have your turn, the game refuses it only when none do. Splitting a
-  typed line into words, and the limits on its size, are only tested.
-- The alignment has the fewest edits, and of those that tie, it keeps the most words.
-- Every word of a final rumor is credited to exactly one player: the one at the door where the
-  alignment brought it in. That word is in every version from theirs on. Passing a rumor on unchanged
-  takes nobody's word, and no door but the author's is credited with more words than the allowance.
-- Until the reveal, the game gives a player only the version handed to them and their own secret
-  words, and then the versions that came home. Turning that into text, wording the refusals and
-  sending each to the right connection are only tested.
-- A game has four to ten players. Each rumor stops once at every other player's door, and gets
-  exactly one version there.
+The proofs are about a game and a street. Reading a typed line, writing the screens and carrying
+both over a connection are only tested.
 
-## What's only tested
+- **Revisions.** One is accepted only if some insertions, deletions and replacements of words make it
+  within the allowance. If you still have your turn, the game refuses it only when none do. The
+  alignment has the fewest edits, and of those that tie, it keeps the most words.
+- **Credit.** Every word of a final rumor is credited to exactly one player: the one at the door where
+  the alignment brought it in. That word is in every version from theirs on. No door but the author's
+  is credited with more words than the allowance.
+- **Rounds.** A game has four to ten players. It goes through the writing, each door, the guesses on
+  each rumor and then each reveal, and skips or repeats none. Each rumor stops once at every other
+  player's door, and gets exactly one version there. From the first reveal on, nobody can change a
+  rumor or make a guess.
+- **What a move leaves alone.** The secret words and the order of the doors last the whole game.
+  Passing, guessing and ending a round change no rumor's words or credits. Once the writing is over,
+  a rumor's history is only added to.
+- **Secrecy.** Until the reveal, the game gives you only the version handed to you and your own secret
+  words, and then the versions that came home. What it shows you and how it answers your moves,
+  refusals included, don't depend on any other version, the order of the doors, or anyone else's
+  secrets or guesses. All that another player's move shows you in that round is whether it ended
+  their turn. This covers the moves listed in src/proofs/secrecy.stet, and says nothing of timing.
+  That the street shows each player their own view, and adds nothing hidden to it, is only tested.
+- **Guesses.** One is accepted exactly when you still have your turn, its word came home, you haven't
+  guessed about that word in that rumor, and it names neither you nor the author. Nobody gets more
+  than two at a rumor.
+- **The reveal.** It has every version, names the player who had the rumor at each door, and judges
+  the guesses about that rumor and no others. Its scores follow the table above, over the rumors
+  revealed so far, and the final scores cover them all. Ranking the players and naming the winners
+  are only tested.
+- **The deal.** `start` hands the street a generator with a new seed, which the system draws from 63
+  bits. That the secret words, the spare rumors and the order of the doors come from it, and that no
+  word is dealt twice, are only tested.
+- **Seats.** A seat goes to another connection only for its key. Nobody joins during a game, and every
+  seat keeps its name and key until the game ends. That keys are random, and are sent only to their
+  owners, is only tested.
+- **Time.** Every round has a deadline, which is the time limit after it began, and nothing that a
+  player does puts it off. A round ends sooner only if everyone who's connected is done. Once the
+  deadline has passed, two checks of the street's clock end the round. That the server makes those
+  checks, and that a round does end as soon as everyone is done, are only tested.
 
-Guesses, points, the order of the rounds, dealing, the lobby, time limits, leaving and rejoining. The
-tests run the server on a simulated network, with players acting at once, and read the mail of
-generated games for leaks. test/run.stet plays ten of the largest games at once on the built server.
+## How the rest is tested
+
+- Generated games are played in two worlds that differ in all that's hidden from one player, who has
+  to read the same text in both until the reveal, refusals included.
+- Every history, credit, verdict and score on the screens of generated games is compared with a plain
+  model.
+- The real server runs on a simulated network and clock, with players acting at once. That covers the
+  lobby, commands, limits on sizes, time limits, leaving, rejoining and a new deal for each game.
+- test/run.stet plays ten of the largest games at once on the built server.
 
 Indexes and arithmetic that aren't proved safe are checked at run time. If such a check fails in a
 command, that command is undone and its connection ends.
