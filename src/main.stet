@@ -4,9 +4,14 @@ import cli
 import net
 import tasks
 import server/listener
+import ./game
 import ./street { HouseRules }
 import ./talk
 import ./town { Shared }
+
+// The claims about a game's seed and about when a round ends stand on these two ways in.
+claim never uses game.Game.new except [town.Town.obey]
+claim never uses game.Game.end_round except [street.Street.end_round]
 
 type Allowance = Int where 1 <= it <= 10
 type RoundSeconds = Int where 20 <= it <= 1800

@@ -74,6 +74,15 @@ pub type Street {
     before Street.end_round(street) { street.has_heard_from_everyone() }
   }
 
+  // Each new round gets the whole time limit.
+  claim every pub method {
+    if @game is some(playing)
+        and playing.round != (old @game)?.round
+        and @rules.round_time >= warning_time {
+      last Clock.monotonic returned now and @deadline() == now + @rules.round_time
+    }
+  }
+
 spec fn Street.is_timed(self) -> Bool { (@game is none) == (@alarm is none) }
 
 // When the clock will end the round.
