@@ -41,15 +41,16 @@ finer rules.
 
 ## What's proved
 
-The proofs are about a game and a street. Reading a typed line, writing the screens and carrying
-both over a connection are only tested.
+The proofs are about a game and a street. Reading a typed line, making its move for the right player,
+writing the screens and sending them are only tested.
 
 - **Revisions.** One is accepted only if some insertions, deletions and replacements of words make it
   within the allowance. If you still have your turn, the game refuses it only when none do. The
   alignment has the fewest edits, and of those that tie, it keeps the most words.
 - **Credit.** Every word of a final rumor is credited to exactly one player: the one at the door where
-  the alignment brought it in. That word is in every version from theirs on. No door but the author's
-  is credited with more words than the allowance.
+  the alignment brought it in. That word is in every version from theirs on. Saying a rumor as you
+  heard it takes nobody's word, and no door but the author's is credited with more words than the
+  allowance.
 - **Rounds.** A game has four to ten players. It goes through the writing, each door, the guesses on
   each rumor and then each reveal, and skips or repeats none. Each rumor stops once at every other
   player's door, and gets exactly one version there. From the first reveal on, nobody can change a
