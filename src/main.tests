@@ -319,6 +319,15 @@ test "of several connections with one key, just one keeps the seat" with scenari
   })
 }
 
+test "two connections that each repeat a key don't both lose the seat" with scenarios {
+  with_server(() => {
+    lines = start_with_dans_key().repeat(each(2, 3, 10))
+    replies = simulate(only: [], () => tasks.map_index(2, i => write_bytes("new-{i}", lines, 1s)))
+    expect replies.count(reply => not reply.is_closed()) == 1
+    expect not receive("Ann").contains("Dan is away.")
+  })
+}
+
 test "a player who's still away at the end moves out" with scenarios {
   with_server(["--seconds", "20"], () => {
     rejoin = start_with_dans_key()
