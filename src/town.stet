@@ -56,6 +56,9 @@ pub fn Town.disconnect(edit self, edit tx: Tx, client: ClientId) {
 }
 
 pub fn Town.obey(edit self, edit tx: Tx, client: ClientId, command: Command) {
+  // Once a client has been told goodbye, nothing that it sends changes any street or seat.
+  claim if (old @clients).at(client).outbox.is_last { identical(self, old self) }
+
   // Each game is dealt from a seed of its own, which the system draws from all of its range.
   claim before random.new(seed) {
     last random_id(Int.max_value()) returned drawn and seed == drawn
