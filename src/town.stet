@@ -68,6 +68,8 @@ pub fn Town.obey(edit self, edit tx: Tx, client: ClientId, command: Command) {
     last random.new(_) returned fresh and identical(rng, fresh)
   }
 
+  // A connection may read one more line before it finds its goodbye in the outbox.
+  if @clients.at(client).outbox.is_last { return }
   match command {
     :join(street_name, name) => @join(edit tx, client, street_name, name)
     :rejoin(street_name, key) => @rejoin(edit tx, client, street_name, key)
