@@ -134,6 +134,18 @@ test "a revision over the allowance is explained, and can be tried again" with s
   })
 }
 
+test "a Turkish capital İ is no edit, and hides no name" with scenarios {
+  with_server(() => {
+    start_game(four)
+    for name in four { _ = send(name, "say İyi İnsanlar İzmir'de\n") }
+    _ = receive("Ann")
+    expect send("Ann", "say iyi insanlar izmir'de\n").starts_with("You whisper: ")
+
+    _ = send("first", "join İzmir İpek\n")
+    expect send("second", "join izmir ipek\n").ends_with("has that name already.\n")
+  })
+}
+
 test "--edits sets the allowance" with scenarios {
   with_server(["--edits", "1"], () => {
     reach_first_door()
