@@ -1,5 +1,6 @@
 // The names of players and streets.
 import unicode
+import ./letters
 
 pub const max_name_length = 20
 
@@ -15,7 +16,7 @@ fn is_name_char(char: Char) -> Bool {
 }
 
 // Two spellings of one name, such as "Ann" and "ann", have the same key.
-pub fn name_key(name: Str) -> Text { unicode.name_key(name) }
+pub fn name_key(name: Str) -> Text { letters.without_extra_dots(unicode.name_key(name)) }
 
 expect is_name(each("Ann", "Zoë", "mary-jo", "no_7", "अनु", "x".repeat(20)))
 expect not is_name(each("", "Ann:", "a b", "a\u{200b}", "\u{1b}c", "x".repeat(21)))

@@ -1,6 +1,7 @@
 // Turns what a player types into words. A rumor is spoken, so it has no capitals, and no
 // punctuation around its words. Changing those is then neither an edit nor a way to send a signal.
 import unicode
+import ./letters
 
 pub const max_words = 60
 pub const max_word_size = 64
@@ -35,6 +36,6 @@ pub fn spoken(typed: Str) -> Text {
     if not unicode.is_default_ignorable(char) { visible.push_char(char) }
   }
 
-  folded = unicode.nfc(unicode.lower(visible.replace("’", "'")))
+  folded = letters.without_extra_dots(unicode.lower(visible.replace("’", "'")))
   unicode.trim_where(folded, unicode.is_punctuation_or_symbol)
 }
