@@ -146,6 +146,16 @@ test "a Turkish capital İ is no edit, and hides no name" with scenarios {
   })
 }
 
+test "a blank that isn't a space can't pass one word off as several" with scenarios {
+  with_server(() => {
+    reach_first_door()
+    heard = heard_by("Ann")
+    expect send("Ann", "say {heard} and\u{2800}two\u{2800}wet\u{2800}hats\n")
+      .starts_with("You whisper: {heard} andtwowethats\n")
+    expect send("new", "join Oak \u{13441}\n").contains("! A name is")
+  })
+}
+
 test "--edits sets the allowance" with scenarios {
   with_server(["--edits", "1"], () => {
     reach_first_door()
