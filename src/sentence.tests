@@ -1,4 +1,4 @@
-import ./names { name_key }
+import ./names { is_name, name_key }
 
 expect parse("The Mayor, I hear... keeps a \"GOAT\"!")
   == ["the", "mayor", "i", "hear", "keeps", "a", "goat"]
@@ -31,6 +31,25 @@ test "any capital makes the same word and the same name as its small letter" {
     for typed in ["a{capital}a", unicode.nfd("a{capital}a")] {
       expect parse(typed) == parse(small)
       expect name_key(typed) == name_key(small)
+    }
+  }
+}
+
+// Unicode gives these a letter's or a symbol's category, or a mark's, but they're drawn as nothing.
+const drawn_blank =
+  "\u{115f}\u{1160}\u{2800}\u{3164}\u{ffa0}\u{fffc}\u{13441}\u{13442}\u{16fe4}\u{1d159}"
+
+fn can_be_seen(text: Str) -> Bool {
+  unicode.display_width(text) > 0
+    and not text.char_list().any(char => char.is_space() or drawn_blank.contains("{char}"))
+}
+
+test "whatever is typed, each word and each name can be seen, and has no gap in it" {
+  for char in all_chars().filter(char => unicode.category(char) is not :unassigned | :private_use) {
+    for typed in ["{char}", "a{char}a", "#{char}"] {
+      words = parse(typed) catch _ { [] }
+      expect words.filter(word => not can_be_seen(word)) == []
+      expect not is_name(typed) or can_be_seen(typed)
     }
   }
 }
