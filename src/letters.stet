@@ -1,6 +1,21 @@
 // What words and names have in common: a difference that a reader can't see shouldn't count.
 import unicode
 
+// These are drawn as a blank, though Unicode calls them neither spaces nor ignorable.
+table is_blank(char: Char) -> Bool {
+  '\u{2800}'                 => true  // Braille pattern blank
+  '\u{fffc}'                 => true  // object replacement character
+  '\u{13441}' or '\u{13442}' => true  // Egyptian hieroglyph blanks
+  '\u{16fe4}'                => true  // Khitan filler
+  '\u{1d159}'                => true  // null notehead
+  else                       => false
+}
+
+pub fn is_invisible(char: Char) -> Bool { unicode.is_default_ignorable(char) or is_blank(char) }
+
+// This is false for empty text, and for accents that have no letter under them.
+pub fn takes_up_room(text: Str) -> Bool { unicode.display_width(text) > 0 }
+
 const dot_above = '\u{307}'
 
 // In lower case, Unicode spells the Turkish İ as an i and a second dot, which looks like a plain i.

@@ -6,12 +6,14 @@ pub const max_name_length = 20
 
 // Other players see a name in the server's own lines, so it mustn't be able to pass for one.
 pub fn is_name(text: Str) -> Bool {
-  1 <= text.char_count() <= max_name_length and text.char_list().all(is_name_char)
+  text.char_count() <= max_name_length
+    and text.char_list().all(is_name_char)
+    and letters.takes_up_room(text)
 }
 
 fn is_name_char(char: Char) -> Bool {
   if char is '-' | '_' { return true }
-  is_visible = unicode.is_printable(char) and not unicode.is_default_ignorable(char)
+  is_visible = unicode.is_printable(char) and not letters.is_invisible(char)
   is_visible and not char.is_space() and not unicode.is_punctuation_or_symbol(char)
 }
 

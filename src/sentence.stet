@@ -21,7 +21,7 @@ pub fn parse(text: Str) -> List<Text> fails SentenceError {
     word = spoken(typed)
     if not word.char_list().all(unicode.is_printable) { fail SentenceError.unprintable }
     if word.size > max_word_size { fail SentenceError.word_too_long }
-    if not word.is_empty() { words.push(word) }
+    if letters.takes_up_room(word) { words.push(word) }
   }
 
   if words.is_empty() { fail SentenceError.no_words }
@@ -33,7 +33,7 @@ pub fn parse(text: Str) -> List<Text> fails SentenceError {
 pub fn spoken(typed: Str) -> Text {
   var visible = ""
   for char in typed.chars {
-    if not unicode.is_default_ignorable(char) { visible.push_char(char) }
+    if not letters.is_invisible(char) { visible.push_char(char) }
   }
 
   folded = letters.without_extra_dots(unicode.lower(visible.replace("’", "'")))

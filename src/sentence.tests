@@ -7,10 +7,11 @@ expect parse("don’t  -- tell\tmy mother-in-law") == ["don't", "tell", "my", "m
 
 // Words that look the same are the same, however they were typed.
 expect parse(each("café", "CAFÉ", "cafe\u{301}", "ca\u{200b}fé", "\u{202e}café")) == ["café"]
+expect parse("we're #\u{fe0f}\u{20e3} 1 in अनु") == ["we're", "1", "in", "अनु"]
 expect parse("two\u{a0}words") == ["two", "words"]
 
 expect parse(each("", "  ", "?! ...")) fails :no_words
-expect parse("up \u{1b}[A arrow") fails :unprintable
+expect parse(each("up \u{1b}[A arrow", "back \u{8} space")) fails :unprintable
 expect parse("a ".repeat(60)).size == 60
 expect parse("a ".repeat(61)) fails :too_many_words
 expect parse("a".repeat(64)).size == 1
