@@ -2,7 +2,7 @@
 import codec
 import random
 import sha256
-import ./game { Game, max_players }
+import ./game { Game, max_players, rounds_before }
 import ./names { is_name, name_key }
 import ./refusal { Refusal }
 import ./screens
@@ -59,6 +59,11 @@ pub type Street {
     }
   }
 
+  // A game moves on by one round at a time, and isn't dropped before its last reveal.
+  claim every method except [end_game] {
+    if old @game is some(was) { 0 <= @rounds_since(was) <= 1 }
+  }
+
   // A game always has a clock running, which `begin_round` starts.
   claim every method except [begin_round] {
     if (old self).is_timed() { @is_timed() }
@@ -84,6 +89,11 @@ pub type Street {
   }
 
 spec fn Street.is_timed(self) -> Bool { (@game is none) == (@alarm is none) }
+
+spec fn Street.rounds_since(self, earlier: Game) -> Int {
+  now = @game?.round else :over
+  rounds_before(now, earlier.size()) - rounds_before(earlier.round, earlier.size())
+}
 
 // When the clock will end the round.
 spec fn Street.deadline(self) -> MonotonicTime? {
@@ -160,6 +170,16 @@ pub fn Street.leave(edit self, client: ClientId) {
 }
 
 pub fn Street.start(edit self, client: ClientId, edit rng: random.Rng) {
+  claim if old @game is not none { fails }
+
+  // Everyone on the street plays, with the street's allowance.
+  claim if succeeds {
+    @game is some(playing)
+      and playing.round is :writing
+      and playing.size() == @residents.size
+      and playing.allowance == (old @rules).allowance
+  }
+
   if @game is not none { fail Refusal.game_under_way }
   @game = Game.new(@residents.size, @rules.allowance, edit rng)
   starter = @residents[@resident_at(client)].name
