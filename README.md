@@ -23,7 +23,8 @@ Once everyone has joined, anyone types `start`. A round ends when everyone is do
 1. **Write.** Start a rumor: `say The mayor keeps a goat.`
 2. **Pass it on.** All the rumors go from door to door at once, in a secret order, and you get three
    secret words. Type the whole sentence your way, as in `say the mayor keeps a soggy goat`, or
-   `pass`. Each word that you add, drop or replace is one edit. Capitals and punctuation don't count.
+   `pass`. Each word that you add, drop or replace is one edit. Capitals don't count, and nor does
+   punctuation around a word.
 3. **Guess.** As each rumor comes home, you get two guesses at who slipped in what:
    `guess soggy Bob`. Type `done` to stop early.
 4. **The reveal.** The server prints each rumor's history, its credits and the scores. Type `done`

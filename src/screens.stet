@@ -16,8 +16,8 @@ pub const welcome = """
 pub const help = """
   Everyone starts a rumor, and gets three secret words. The rumors go from door
   to door, in a secret order. At your door you may add, drop or replace a few
-  words. Capitals and punctuation don't count. When the rumors come home, the
-  table guesses who slipped in what, and then all is revealed.
+  words. Capitals don't count, and nor does punctuation around a word. When the
+  rumors come home, the table guesses who slipped in what, and all is revealed.
 
   Points
     1   for a word of yours that comes home in someone else's rumor, or
