@@ -8,6 +8,21 @@
   the versions in between stay hidden.
 - **Is there one reveal, or one for each rumor?** One, after the guesses on every rumor. An earlier
   reveal would give away secret words and the order of the doors, and so the later answers.
+- **What should a line do if it arrives just after its round has ended?** Here it counts in the new
+  round. A late `pass` uses up the next turn, and with a large `--edits`, a late sentence can replace
+  the next rumor. The server could instead refuse moves for a moment after time is up.
+- **How alike must two words be to count as the same?** Here they need the same letters and the same
+  punctuation inside. So "dont" for "don't", "STRASSE" for "straße" and "Işık" for "ışık" each cost
+  an edit and take the credit, and "goat-eating-nun" costs only one. A word or a name with a
+  look-alike letter, such as a Cyrillic о, has to be copied and pasted. Comparing more loosely would
+  also merge words such as "we'll" and "well".
+- **Should a short loss of connection cost a turn, or the game?** Here it can. A round ends as soon
+  as the last player that it's waiting for is cut off, and a game is gone if everyone is cut off at
+  once. The server could instead wait for them until the round's deadline.
+- **Should time in the lobby count as silence?** Here it does, so a player who has waited almost an
+  hour can be cut off in the first round, and has to rejoin. The hour could restart with each round.
+- **May the table see who's done?** Here everyone can see who is still being waited for, so a very
+  quick turn hints at a pass. The server could show only how many are left.
 
 ## Rules that must always hold
 
@@ -26,9 +41,11 @@
 ## Other rules
 
 - A name of a player or a street is 1 to 20 letters, digits, hyphens or underscores, in any script.
-  Case is ignored when names are compared.
+  It can't be blank, or only accents. Case is ignored when names are compared.
 - A word is what lies between spaces, in lower case, without invisible characters, and without the
-  punctuation or symbols at its ends. So "mother-in-law" is one word, and "Goat!" is "goat".
+  punctuation or symbols at its ends. So "mother-in-law" is one word, and "Goat!" is "goat". An
+  accent with no letter isn't a word.
+- In words and in names, the Turkish İ is a capital of the plain i.
 - A rumor has 1 to 60 words, of at most 64 bytes each.
 - A connection is closed after an hour of silence, after a line of over 4096 bytes, or when it's
   256 KB behind in reading.
@@ -47,3 +64,4 @@
 - Players who tie for the highest score all win. Each game starts from no points.
 - A seat's key takes it over even from a connection that's still open. A wrong key closes the
   connection that sent it.
+- Once a connection has been told goodbye, its commands are ignored.

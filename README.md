@@ -42,8 +42,8 @@ finer rules.
 
 ## What's proved
 
-The proofs are about a game and a street. Reading a typed line, making its move for the right player,
-writing the screens and sending them are only tested.
+The proofs are about a game and a street. Reading a typed line, splitting it into words, making its
+move for the right player, writing the screens and sending them are only tested.
 
 - **Revisions.** One is accepted only if some insertions, deletions and replacements of words make it
   within the allowance. If you still have your turn, the game refuses it only when none do. The
@@ -53,9 +53,10 @@ writing the screens and sending them are only tested.
   heard it takes nobody's word, and no door but the author's is credited with more words than the
   allowance.
 - **Rounds.** A game has four to ten players. It goes through the writing, each door, the guesses on
-  each rumor and then each reveal, and skips or repeats none. Each rumor stops once at every other
-  player's door, and gets exactly one version there. From the first reveal on, nobody can change a
-  rumor or make a guess.
+  each rumor and then each reveal, and skips or repeats none. Nobody can restart it or cut it short,
+  though it's lost with its street if everyone leaves. Each rumor stops once at every other player's
+  door, and gets exactly one version there. From the first reveal on, nobody can change a rumor or
+  make a guess.
 - **What a move leaves alone.** The secret words and the order of the doors last the whole game.
   Passing, guessing and ending a round change no rumor's words or credits. Once the writing is over,
   a rumor's history is only added to.
@@ -76,8 +77,8 @@ writing the screens and sending them are only tested.
   bits. That the secret words, the spare rumors and the order of the doors come from it, and that no
   word is dealt twice, are only tested.
 - **Seats.** A seat goes to another connection only for its key. Nobody joins during a game, and every
-  seat keeps its name and key until the game ends. That keys are random, and are sent only to their
-  owners, is only tested.
+  seat keeps its name and key until the game ends. Once a connection has been told goodbye, its
+  commands change nothing. That keys are random, and are sent only to their owners, is only tested.
 - **Time.** Every round has a deadline, which is the time limit after it began, and nothing that a
   player does puts it off. A round ends sooner only if everyone who's connected is done. Once the
   deadline has passed, two checks of the street's clock end the round. That the server makes those
@@ -91,6 +92,8 @@ writing the screens and sending them are only tested.
   model.
 - The real server runs on a simulated network and clock, with players acting at once. That covers the
   lobby, commands, limits on sizes, time limits, leaving, rejoining and a new deal for each game.
+- Every capital in Unicode is compared with its small letter, and every assigned character is tried
+  for a word or a name that can't be seen.
 - test/run.stet plays ten of the largest games at once on the built server.
 
 Indexes and arithmetic that aren't proved safe are checked at run time. If such a check fails in a
