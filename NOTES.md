@@ -2,27 +2,12 @@
 
 ## Open questions about the spec
 
-- **What does the table see while it guesses?** The spec says that players see only the version
-  handed to them until the reveal, and also that the table guesses when a rumor comes home. Here the
-  version that comes home is handed to everyone, with its author's name. The opening sentence and
-  the versions in between stay hidden.
-- **Is there one reveal, or one for each rumor?** One, after the guesses on every rumor. An earlier
-  reveal would give away secret words and the order of the doors, and so the later answers.
 - **What should a line do if it arrives just after its round has ended?** Here it counts in the new
   round. A late `pass` uses up the next turn, and with a large `--edits`, a late sentence can replace
   the next rumor. The server could instead refuse moves for a moment after time is up.
-- **How alike must two words be to count as the same?** Here they need the same letters and the same
-  punctuation inside. So "dont" for "don't", "STRASSE" for "straße" and "Işık" for "ışık" each cost
-  an edit and take the credit, and "goat-eating-nun" costs only one. A word or a name with a
-  look-alike letter, such as a Cyrillic о, has to be copied and pasted. Comparing more loosely would
-  also merge words such as "we'll" and "well".
 - **Should a short loss of connection cost a turn, or the game?** Here it can. A round ends as soon
   as the last player that it's waiting for is cut off, and a game is gone if everyone is cut off at
   once. The server could instead wait for them until the round's deadline.
-- **Should time in the lobby count as silence?** Here it does, so a player who has waited almost an
-  hour can be cut off in the first round, and has to rejoin. The hour could restart with each round.
-- **May the table see who's done?** Here everyone can see who is still being waited for, so a very
-  quick turn hints at a pass. The server could show only how many are left.
 
 ## Rules that must always hold
 
@@ -45,15 +30,21 @@
 - A word is what lies between spaces, in lower case, without invisible characters, and without the
   punctuation or symbols at its ends. So "mother-in-law" is one word, and "Goat!" is "goat". An
   accent with no letter isn't a word.
+- Two words are the same only if they have the same letters and the same marks inside. So "dont" and
+  "don't" differ, as do ß and SS, and letters that only look alike, such as a Latin and a Cyrillic o.
 - In words and in names, the Turkish İ is a capital of the plain i.
 - A rumor has 1 to 60 words, of at most 64 bytes each.
 - A connection is closed after an hour of silence, after a line of over 4096 bytes, or when it's
-  256 KB behind in reading.
+  256 KB behind in reading. Time in the lobby counts as silence.
 - Any player on a street can start its game. Nobody can join until that game is over.
 - An accepted sentence is final. A refused one costs nothing.
 - A player who passes instead of writing a rumor gets a spare one, which counts as theirs.
 - Nobody waits for a player who's away. Their rumors go on unchanged, and they move out when the game
   ends. A street disappears, game and all, when its last connection closes.
+- Everyone may see who's done with a round, and who's still being waited for.
+- While the table guesses, everyone is handed the version that came home, with its author's name. The
+  opening sentence and the versions in between stay hidden.
+- There's one reveal, after the guesses on every rumor.
 - Guesses are about the words that came home, so nobody is asked who dropped one.
 - A player may guess once about a word of a rumor, and can't name themselves or its author.
 - A secret word that one player plants twice in a rumor scores as a secret once, and then as an
