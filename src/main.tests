@@ -282,6 +282,75 @@ test "a slow player is warned, and then the rumor goes on without them" with sce
   })
 }
 
+const too_late = "! Time ran out on the last round. Read this one, and try again in a moment.\n"
+
+// Waits for the player to read `text`, and returns what they read up to then. That's just after it.
+fn read_until(name: Str, text: Str) -> Text {
+  var page = ""
+  for _ in 0..1000 {
+    page.add(write_bytes(name, "", 1s).bytes().utf8_lossy())
+    if page.contains(text) { return page }
+  }
+
+  panic("{name} never read {text}")
+}
+
+test "an opening sentence that's too late replaces nobody's rumor" with scenarios {
+  with_server(["--seconds", "20", "--edits", "10"], () => {
+    start_game(four)
+    for name in four[1..] { _ = send(name, "say {name} has a goat\n") }
+    _ = read_until("Ann", "Time's up.")
+    wait(1s)
+    expect send("Ann", "say my neighbor has a secret twin\n") == too_late
+    expect send("Bob", "pass\n").ends_with("Waiting for Ann, Cat, Dan.\n")
+    wait(5s)
+    expect send("Ann", "pass\n") == "Waiting for Cat, Dan.\n"
+
+    for name in four[2..] { _ = send(name, "pass\n") }
+    pass_rounds(6)
+    for author in four {
+      screen = send("Ann", "look\n")
+      expect screen.contains("The truth about {author}'s") and not screen.contains("twin")
+      pass_rounds(1)
+    }
+  })
+}
+
+test "a pass that's too late uses up no turn, and moves no deadline" with scenarios {
+  with_server(["--seconds", "20"], () => {
+    reach_first_door()
+    for name in four[1..] { _ = send(name, "pass\n") }
+    _ = read_until("Ann", "Time's up.")
+    began = checkpoint()
+    wait(1s)
+    expect send("Ann", "pass\n") == too_late
+    screen = send("Ann", "look\n")
+    expect screen.contains("=== Door 2 of 3 ===")
+    expect screen.ends_with("Waiting for Ann, Bob, Cat, Dan.\n")
+    wait(5s)
+    expect send("Ann", "say {heard_by("Ann")} too\n").starts_with("You whisper: ")
+
+    expect read_until("Ann", "Time's up.").contains("=== Door 3 of 3 ===")
+    expect (checkpoint().at - began.at - 20_000).abs() < 500
+  })
+}
+
+test "a line that's too late for the last reveal doesn't count in the next game" with scenarios {
+  with_server(["--seconds", "20"], () => {
+    start_game(four)
+    pass_rounds(11)
+    for name in four[1..] { _ = send(name, "done\n") }
+    _ = read_until("Ann", "=== Final scores ===")
+    expect send("Ann", "done\n").starts_with("! The game hasn't started.")
+    _ = send("Bob", "start\n")
+    expect send("Bob", "pass\n") == "Waiting for Ann, Cat, Dan.\n"
+    _ = receive("Ann")
+    expect send("Ann", "done\n") == too_late
+    wait(5s)
+    expect send("Ann", "done\n") == "Waiting for Cat, Dan.\n"
+  })
+}
+
 test "a game in which nobody types anything still ends" with scenarios {
   with_server(["--seconds", "20"], () => {
     start_game(four)
