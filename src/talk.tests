@@ -60,6 +60,13 @@ fn Party.reconnect(edit self, player: Size) {
   @must_send(player, "rejoin Elm {key}")
 }
 
+// Takes a seat with a new connection, and only then closes the one that had it.
+fn Party.take_over(edit self, player: Size, key: Str) {
+  displaced = replace(edit @clients[player], connect())
+  @must_send(player, "rejoin Elm {key}")
+  disconnect(displaced)
+}
+
 // What one world deals. The doors are in a ring, so the same `neighbor` always hands to the snoop.
 data Deal { seed: u64, neighbor: Size, hands: List<List<Text>> }
 
@@ -399,4 +406,128 @@ test "every history, credit, verdict and score on the screen agrees with a plain
   }
 
   expect screen[..screen.size - 1] == model.final_screen()
+}
+
+// A plain model of the clock in a game of four. Its times are in milliseconds. The server looks at
+// its clock on each whole second and the players act halfway between, so there are no ties.
+type Player = Int where 0 <= it < 4
+type Pause = Int where 1 <= it <= 7
+type Verb = say | guess | done | pass
+
+type Event =
+  | move(Player, Verb)
+  | others_pass(Player)
+  | reconnect(Player)
+  | pause(seconds: Pause)
+  | run_out_the_clock
+
+data Seat { is_done: Bool = false, refused_until: Int = 0 }
+
+type Timetable {
+  party: Party,
+  keys: List<Text>,
+  round_time: Int,
+  deadline: Int,
+  now: Int = 500,
+  round: Size = 0,
+  seats: List<Seat> = List.filled(4, Seat {}),
+}
+
+const too_late = "Time ran out on the last round. Read this one, and try again in a moment."
+
+fn Timetable.is_over(self) -> Bool { @round == 12 }
+
+fn Timetable.heading(self) -> Text {
+  author = @round % 4
+  match @round {
+    0 => "Start a rumor"
+    1..=3 => "Door {@round} of 3"
+    4..=7 => "P{author}'s rumor comes home ({author + 1} of 4)"
+    else => "The truth about P{author}'s rumor ({author + 1} of 4)"
+  }
+}
+
+fn Timetable.awaited(self) -> List<Text> {
+  List
+    .filled_by(4, player => player)
+    .filter(player => not @seats[player].is_done)
+    .map(player => "P{player}")
+}
+
+fn Timetable.next_round(edit self, is_time_up: Bool) {
+  for edit seat in @seats {
+    seat.refused_until = if is_time_up and not seat.is_done { @now + 5000 } else { 0 }
+    seat.is_done = false
+  }
+
+  @round += 1
+  @deadline = @now + @round_time
+}
+
+fn Timetable.wait_a_second(edit self) {
+  _ = tasks.sleep(1s)
+  @now += 500
+  if not @is_over() and @now >= @deadline { @next_round(is_time_up: true) }
+  @now += 500
+}
+
+// `say` repeats the rumor at the door, and `guess` is about a word that no rumor has.
+fn Timetable.move(edit self, player: Size, verb: Verb) {
+  if @is_over() { return }
+  line = match verb {
+    :say => "say {@party.answer(player, "look")[2]}"
+    :guess => "guess xyzzy P0"
+    :done | :pass => "{verb.name}"
+  }
+
+  is_late = @now < @seats[player].refused_until
+  complaint = run_line(@party.clients[player], line)
+  expect (complaint == too_late) == is_late
+  if is_late or verb is :guess or (verb is :say and @round > 3) { return }
+  @seats[player].is_done = true
+  if @awaited().is_empty() { @next_round(is_time_up: false) }
+}
+
+fn Timetable.play(edit self, event: Event) {
+  match event {
+    :move(player, verb) => @move(player, verb)
+    :others_pass(slow) => for player in 0..4 {
+      if player != slow { @move(player, :pass) }
+    }
+    :reconnect(player) => @party.take_over(player, @keys[player])
+    :pause(seconds) => for _ in 0..seconds { @wait_a_second() }
+    :run_out_the_clock => {
+      round = @round
+      while @round == round { @wait_a_second() }
+    }
+  }
+}
+
+fn Timetable.compare_screens(edit self) {
+  for player in 0..4 {
+    screen = @party.answer(player, "look")
+    if @is_over() {
+      expect screen[0].starts_with("On Elm: ")
+    } else {
+      expect screen[0] == "=== {@heading()} ==="
+      expect screen.last() == "Waiting for {@awaited().join(", ")}."
+    }
+  }
+}
+
+test "whenever people move, their turns and the rounds agree with a plain model of the clock" (
+  events: List<Event>,
+) with Shared = town.new(rules) {
+  tasks.cancel_when(() => {
+    _ = tasks.sleep(500ms)
+    round_time = rules.round_time.ms()
+    var party = Party.start(4), keys = List<Text>()
+    for player in 0..4 { keys.push(party.key(player)) }
+    var table = Timetable { party, keys, round_time, deadline: 500 + round_time }
+    for event in events {
+      if table.is_over() { break }
+      table.play(event)
+      table.compare_screens()
+    }
+  }, town.keep_time)
 }
