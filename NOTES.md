@@ -2,9 +2,6 @@
 
 ## Open questions about the spec
 
-- **What should a line do if it arrives just after its round has ended?** Here it counts in the new
-  round. A late `pass` uses up the next turn, and with a large `--edits`, a late sentence can replace
-  the next rumor. The server could instead refuse moves for a moment after time is up.
 - **Should a short loss of connection cost a turn, or the game?** Here it can. A round ends as soon
   as the last player that it's waiting for is cut off, and a game is gone if everyone is cut off at
   once. The server could instead wait for them until the round's deadline.
@@ -22,6 +19,7 @@
 5. A player who goes quiet or loses their connection can't hold up the street for good, and nobody
    else can take their seat.
 6. My score is what I earned from the rumors revealed so far, and each guess counts for one rumor.
+7. For 5 seconds after time runs out on me, no move of mine counts in the next round.
 
 ## Other rules
 
@@ -38,6 +36,8 @@
   256 KB behind in reading. Time in the lobby counts as silence.
 - Any player on a street can start its game. Nobody can join until that game is over.
 - An accepted sentence is final. A refused one costs nothing.
+- If time runs out on a player in the last reveal, and a new game starts within 5 seconds, their
+  moves are refused for the rest of those 5 seconds. Rejoining doesn't end the 5 seconds either.
 - A player who passes instead of writing a rumor gets a spare one, which counts as theirs.
 - Nobody waits for a player who's away. Their rumors go on unchanged, and they move out when the game
   ends. A street disappears, game and all, when its last connection closes.

@@ -36,6 +36,10 @@ Once everyone has joined, anyone types `start`. A round ends when everyone is do
 | 3, and 1 for each later door | the same, if it's one of your secret words |
 | 2 | a right guess |
 
+If time runs out on you, your `say`, `guess`, `done` and `pass` are refused for the first 5 seconds
+of the next round, at no cost. The server can't know which round a line was meant for, so a line
+that's more than 5 seconds late still counts in the new round.
+
 `look` shows where things stand, `help` has the rules, and `quit` leaves. If you're cut off during a
 game, connect again and type the `rejoin` line that you were given when you joined. NOTES.md has the
 finer rules.

@@ -304,7 +304,7 @@ test "an opening sentence that's too late replaces nobody's rumor" with scenario
     expect send("Ann", "say my neighbor has a secret twin\n") == too_late
     expect send("Bob", "pass\n").ends_with("Waiting for Ann, Cat, Dan.\n")
     wait(5s)
-    expect send("Ann", "pass\n") == "Waiting for Cat, Dan.\n"
+    expect send("Ann", "pass\n") == "15 seconds left.\nWaiting for Cat, Dan.\n"
 
     for name in four[2..] { _ = send(name, "pass\n") }
     pass_rounds(6)

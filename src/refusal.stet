@@ -10,6 +10,7 @@ pub table Refusal  | message: Str {
   game_under_way   | "A game is under way on that street. Wait for it to end."
   no_game          | "The game hasn't started. Type start when everyone's here."
   already_done     | "You've had your turn. Type look to see who we're waiting for."
+  too_late         | "Time ran out on the last round. Read this one, and try again in a moment."
   nothing_to_guess | "There's no rumor to guess about just now."
   no_such_player   | "Nobody here has that name. Type: guess WORD NAME"
   no_such_word     | "That word isn't in the rumor. Type: guess WORD NAME"

@@ -6,12 +6,17 @@ import ./game { Game, max_players, rounds_before }
 import ./names { is_name, name_key }
 import ./refusal { Refusal }
 import ./screens
+import ./sentence
 
 // The rules that whoever runs the server can choose.
 pub data HouseRules { allowance: Size, round_time: Duration }
 
 // The players who haven't finished are warned when this much of a round is left.
 const warning_time = 15s
+
+// A line doesn't say which round it was meant for. So for this long after time runs out on a
+// player, their moves are taken to be for the round that has ended.
+const late_time = 5s
 
 // What the clock will do next in a round.
 type Alarm = warn(at: MonotonicTime) | end_round(at: MonotonicTime)
@@ -23,8 +28,9 @@ pub type ClientId = distinct Int
 pub data Letter { to: ClientId, text: Text }
 
 // A resident with no client has lost their connection, and keeps their seat until the game ends.
-// Whoever knows the `key` can take the seat.
-data Resident { name: Text, key: Text, client: ClientId? }
+// Whoever knows the `key` can take the seat. `late_until` is set if time ran out on them in the
+// last round.
+data Resident { name: Text, key: Text, client: ClientId?, late_until: MonotonicTime? = none }
 
 // During a game, a resident's position in `residents` is their number as a player.
 pub type Street {
@@ -39,22 +45,30 @@ pub type Street {
   claim every method except [join, rejoin] {
     every resident in @residents {
       any was in old @residents {
-        resident == was or resident == Resident { ..was, client: none }
+        is_same_seat(resident, was) and (resident.client == was.client or resident.client is none)
       }
     }
   }
 
   // Nobody who's connected loses their seat through somebody else's command.
   claim every method except [leave, rejoin] {
-    every was in old @residents { was.client is none or @residents.has(was) }
+    every was in old @residents { was.client is none or @still_seats(was) }
   }
 
   // While a game goes on, each seat keeps its number as a player.
   claim every method {
     if old @game is not none and @game is not none {
       @residents.size == old @residents.size and every player, resident in @residents {
-        resident.name == (old @residents)[player].name
-          and resident.key == (old @residents)[player].key
+        is_same_seat(resident, (old @residents)[player])
+      }
+    }
+  }
+
+  // Only the end of a round changes who's late. Rejoining doesn't.
+  claim every pub method {
+    if old @game is some(was) and @game?.round == was.round {
+      every player, resident in @residents {
+        resident.late_until == (old @residents)[player].late_until
       }
     }
   }
@@ -87,6 +101,21 @@ pub type Street {
       last Clock.monotonic returned now and @deadline() == now + @rules.round_time
     }
   }
+
+spec fn is_same_seat(a: Resident, b: Resident) -> Bool { a.name == b.name and a.key == b.key }
+
+spec fn Street.still_seats(self, was: Resident) -> Bool {
+  any resident in @residents {
+    is_same_seat(resident, was) and resident.client == was.client
+  }
+}
+
+spec fn Street.is_late(self, client: ClientId, now: MonotonicTime) -> Bool {
+  @game is not none
+    and @residents.first_where(resident => resident.client == client) is some(mover)
+    and mover.late_until is some(until)
+    and now < until
+}
 
 spec fn Street.is_timed(self) -> Bool { (@game is none) == (@alarm is none) }
 
@@ -155,7 +184,7 @@ pub fn Street.rejoin(edit self, client: ClientId, key: Str) -> ClientId? {
 
 pub fn Street.leave(edit self, client: ClientId) {
   claim every was in old @residents {
-    was.client is none or was.client == client or @residents.has(was)
+    was.client is none or was.client == client or @still_seats(was)
   }
 
   player = @resident_at(client)
@@ -180,6 +209,9 @@ pub fn Street.start(edit self, client: ClientId, edit rng: random.Rng) {
       and playing.allowance == (old @rules).allowance
   }
 
+  // Whoever was late for the last game's last round is still late.
+  claim @residents == old @residents
+
   if @game is not none { fail Refusal.game_under_way }
   @game = Game.new(@residents.size, @rules.allowance, edit rng)
   starter = @residents[@resident_at(client)].name
@@ -189,16 +221,23 @@ pub fn Street.start(edit self, client: ClientId, edit rng: random.Rng) {
   @begin_round()
 }
 
-pub fn Street.say(edit self, client: ClientId, words: [Text]) {
-  player = @resident_at(client)
+pub fn Street.say(edit self, client: ClientId, text: Str, now: MonotonicTime) {
+  claim (old self).is_late(client, now) == fails Refusal.too_late
+  claim if fails { identical(self, old self) }
+
+  player = @mover_at(client, now)
+  words = sentence.parse(text)
   edit playing = @game else fail Refusal.no_game
   playing.say(player, words)
   @tell(player, screens.said(words))
   @after_turn(player)
 }
 
-pub fn Street.guess(edit self, client: ClientId, word: Str, name: Str) {
-  (player, named) = (@resident_at(client), @resident_named(name))
+pub fn Street.guess(edit self, client: ClientId, word: Str, name: Str, now: MonotonicTime) {
+  claim (old self).is_late(client, now) == fails Refusal.too_late
+  claim if fails { identical(self, old self) }
+
+  (player, named) = (@mover_at(client, now), @resident_named(name))
   edit playing = @game else fail Refusal.no_game
   suspect = named else fail Refusal.no_such_player
   playing.guess(player, word, suspect)
@@ -207,8 +246,11 @@ pub fn Street.guess(edit self, client: ClientId, word: Str, name: Str) {
   if is_done { @after_turn(player) }
 }
 
-pub fn Street.pass(edit self, client: ClientId) {
-  player = @resident_at(client)
+pub fn Street.pass(edit self, client: ClientId, now: MonotonicTime) {
+  claim (old self).is_late(client, now) == fails Refusal.too_late
+  claim if fails { identical(self, old self) }
+
+  player = @mover_at(client, now)
   edit playing = @game else fail Refusal.no_game
   playing.pass(player)
   @after_turn(player)
@@ -237,13 +279,20 @@ pub fn Street.check_alarm(edit self, now: MonotonicTime) {
     }
   }
 
+  // Whoever hadn't finished the round is late for five seconds, and nobody else is.
+  claim if old @game is some(was) and @game is some(playing) and playing.round != was.round {
+    every player, resident in @residents {
+      resident.late_until == if was.is_done.get(player) == true { none } else { some(now + 5s) }
+    }
+  }
+
   if not @is_alarm_due(now) { return }
   if @alarm is some(:warn(at)) {
     @alarm = :end_round(at + warning_time)
     for player in @awaited() { @tell(player, "{warning_time.seconds()} seconds left.\n") }
   } else {
     @tell_everyone("Time's up.\n")
-    @end_round()
+    @end_round(late_until: now + late_time)
   }
 }
 
@@ -278,10 +327,15 @@ fn Street.begin_round(edit self) {
   for player in 0..@residents.size { @tell(player, @screen_for(player)) }
 }
 
-fn Street.end_round(edit self) {
+// If time has run out, `late_until` is for the players who haven't finished.
+fn Street.end_round(edit self, late_until: MonotonicTime? = none) {
   claim @is_timed() and @game?.round != (old @game)?.round
 
   edit playing = @game else panic("a round ended outside a game")
+  for player, edit resident in @residents {
+    resident.late_until = if playing.is_done[player] { none } else { late_until }
+  }
+
   playing.end_round()
   if playing.round is :over { @end_game() } else { @begin_round() }
 }
@@ -316,6 +370,16 @@ fn Street.resident_with_key(self, key: Str) -> Size? {
 fn Street.resident_at(self, client: ClientId) -> Size {
   @residents.find_where(resident => resident.client == client)
     else panic("the town sent a client to a street that it isn't on")
+}
+
+// Finds the player who is making a move, and refuses the move if it may be for the last round.
+fn Street.mover_at(self, client: ClientId, now: MonotonicTime) -> Size {
+  player = @resident_at(client)
+  if @game is not none and @residents[player].late_until is some(until) and now < until {
+    fail Refusal.too_late
+  }
+
+  player
 }
 
 fn Street.tell(edit self, player: Size, text: Str) {

@@ -1,6 +1,6 @@
 // Plays generated games, and reads everybody's mail for anything that they shouldn't know. Every
 // version of a rumor is a single word that no other version has, such as "mark7".
-import ./sentence
+import tasks
 
 type Action = revise | overreach | pass | guess | look | reconnect | drop_out
 type PlayerCount = Int where 4 <= it <= 10
@@ -24,7 +24,7 @@ fn Street.secrets_of(self, player: Size) -> List<Text> {
 }
 
 fn Street.act(edit self, edit marks: Marks, player: Size, action: Action) {
-  client = ClientId(player)
+  (client, now) = (ClientId(player), Clock.monotonic())
   if @residents[player].client is none or action is :reconnect {
     _ = @rejoin(client, copy @residents[player].key)
     return
@@ -34,15 +34,17 @@ fn Street.act(edit self, edit marks: Marks, player: Size, action: Action) {
     :revise => {
       marks.count += 1
       (mark, round) = ("mark{marks.count}", @round())
-      @say(client, [mark]) catch _ { return }
+      @say(client, mark, now) catch _ { return }
       marks.fresh[mark] = player
       if marks.shown.get(player) is some(heard) { marks.replaced[heard] = round }
     }
     :overreach => if @round() is not :writing {
-      @say(client, ["a", "b", "c"]) catch _ {}
+      @say(client, "a b c", now) catch _ {}
     }
-    :pass => if @round() is not :writing { @pass(client) }
-    :guess => @guess(client, marks.shown.get(player) else "none", "P1") catch _ {}
+    :pass => if @round() is not :writing {
+      @pass(client, now) catch :too_late {}
+    }
+    :guess => @guess(client, marks.shown.get(player) else "none", "P1", now) catch _ {}
     :look | :reconnect => @look(client)
     :drop_out => @leave(client)
   }
@@ -93,8 +95,10 @@ test "until the reveal, mail has only the reader's own version and secrets" (
     }
 
     turn += 1
+    _ = tasks.sleep(2s)
     if turn % 12 == 0 or actions.is_empty() {
-      street.check_alarm(Clock.monotonic() + 1h)
+      _ = tasks.sleep(1h)
+      street.check_alarm(Clock.monotonic())
     } else {
       (pick, action) = actions[turn % actions.size]
       street.act(edit marks, (pick + turn / actions.size) % player_count, action)

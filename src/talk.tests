@@ -110,7 +110,8 @@ fn World.begin_round(edit self) -> List<Size> {
   order
 }
 
-fn World.wait_for_clock(edit self) { _ = tasks.sleep(rules.round_time + 2s) }
+// Waits until time is up, and the player who was late may move again.
+fn World.wait_for_clock(edit self) { _ = tasks.sleep(rules.round_time + 7s) }
 
 // Plays the writing round, which is door 0, or a later door. Every rumor leaves the last as `home`.
 fn World.play_door(edit self, door: Size, home: Str) {

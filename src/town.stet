@@ -70,6 +70,7 @@ pub fn Town.obey(edit self, edit tx: Tx, client: ClientId, command: Command) {
 
   // A connection may read one more line before it finds its goodbye in the outbox.
   if @clients.at(client).outbox.is_last { return }
+  now = Clock.monotonic()
   match command {
     :join(street_name, name) => @join(edit tx, client, street_name, name)
     :rejoin(street_name, key) => @rejoin(edit tx, client, street_name, key)
@@ -77,16 +78,13 @@ pub fn Town.obey(edit self, edit tx: Tx, client: ClientId, command: Command) {
       var rng = random.new(random_id(Int.max_value()))
       @change_street(edit tx, @address_of(client), street => street.start(client, edit rng))
     }
-    :say(text) => @change_street(
-      edit tx,
-      @address_of(client),
-      street => street.say(client, sentence.parse(text)),
-    )
+    :say(text) =>
+      @change_street(edit tx, @address_of(client), street => street.say(client, text, now))
     :guess(typed, name) => {
       word = sentence.spoken(typed)
-      @change_street(edit tx, @address_of(client), street => street.guess(client, word, name))
+      @change_street(edit tx, @address_of(client), street => street.guess(client, word, name, now))
     }
-    :done => @change_street(edit tx, @address_of(client), street => street.pass(client))
+    :done => @change_street(edit tx, @address_of(client), street => street.pass(client, now))
     :look => @change_street(edit tx, @address_of(client), street => street.look(client))
     :help => @tell(edit tx, client, screens.help)
     :quit => @dismiss(edit tx, client, "Goodbye.\n")
