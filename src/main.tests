@@ -363,6 +363,141 @@ test "a game in which nobody types anything still ends" with scenarios {
   })
 }
 
+// Has four players join a street and start a game. Returns the lines that take their seats. Their
+// connections are named after them, behind `prefix`.
+fn start_with_keys(street: Str, prefix: Str = "") -> List<Text> {
+  lines = four.map(name => {
+    (_, line) = send(prefix + name, "join {street} {name}\n").cut_text("connect again and type: ")
+    copy (line else panic("{name} got no key"))
+  })
+
+  _ = send(prefix + "Ann", "start\n")
+  lines
+}
+
+const ann_is_cut_off = "Ann is cut off. We'll wait a minute for them.\n"
+const ann_is_away = "Ann is away. We'll play on without them.\n"
+const no_door = "! That key opens no door there. Goodbye.\n"
+
+// Plays until ten seconds into the first door, where all but Ann have passed. Returns her key's
+// line.
+fn wait_for_ann() -> Text {
+  rejoin = start_with_keys("Elm")[0]
+  pass_rounds(1)
+  for name in four[1..] { _ = send(name, "pass\n") }
+  wait(10s)
+  rejoin
+}
+
+test "a round waits for a player who's cut off, and they still have their turn" with scenarios {
+  with_server(() => {
+    rejoin = wait_for_ann()
+    (heard, screen) = (heard_by("Ann"), send("Ann", "look\n"))
+    close("Ann")
+    for name in four[1..] { expect receive(name) == ann_is_cut_off }
+    waiting = send("Bob", "look\n")
+    expect waiting.contains("=== Door 1 of 3 ===") and waiting.ends_with("Waiting for Ann.\n")
+    wait(30s)
+    expect send("Ann", rejoin) == "{screens.welcome}Ann is back.\n{screen}"
+    expect send("Ann", "say {heard} too\n")
+      .starts_with("You whisper: {heard} too\n\n=== Door 2 of 3 ===")
+  })
+}
+
+test "after a minute, the street plays on without a player who was cut off" with scenarios {
+  with_server(() => {
+    _ = wait_for_ann()
+    close("Ann")
+    wait(59s)
+    expect receive("Bob") == ann_is_cut_off
+    wait(2s)
+    expect receive("Bob").starts_with("{ann_is_away}\n=== Door 2 of 3 ===")
+    expect send("Bob", "pass\n") == "Waiting for Cat, Dan.\n"
+  })
+}
+
+test "nobody waits for a player who quits" with scenarios {
+  with_server(() => {
+    _ = wait_for_ann()
+    reply = write_bytes("Ann", "quit\n", 1s)
+    expect reply.bytes() == "Goodbye.\n" and reply.is_closed()
+    expect receive("Bob").starts_with("{ann_is_away}\n=== Door 2 of 3 ===")
+    expect send("Bob", "pass\n") == "Waiting for Cat, Dan.\n"
+  })
+}
+
+test "a round's deadline isn't put off for a player who's cut off" with scenarios {
+  with_server(["--seconds", "20"], () => {
+    rejoin = wait_for_ann()
+    close("Ann")
+    wait(8s)
+    expect receive("Bob") == ann_is_cut_off
+    wait(3s)
+    expect receive("Bob").starts_with("Time's up.\n\n=== Door 2 of 3 ===")
+    _ = send("Ann", rejoin)
+    expect send("Ann", "pass\n") == too_late
+  })
+}
+
+test "a game outlasts a short loss of every connection" with scenarios {
+  with_server(() => {
+    rejoins = start_with_keys("Elm")
+    pass_rounds(2)
+    screen = send("Bob", "look\n")
+    for name in four { close(name) }
+    wait(30s)
+    expect join("Eve").starts_with("! A game is under way")
+    expect screen.contains("=== Door 2 of 3 ===")
+    expect send("Bob", rejoins[1]) == "{screens.welcome}Bob is back.\n{screen}"
+  })
+}
+
+test "a street that nobody comes back to within a minute is free again" with scenarios {
+  with_server(() => {
+    rejoins = start_with_keys("Elm")
+    pass_rounds(2)
+    for name in four { close(name) }
+    wait(65s)
+    expect send("Bob", rejoins[1]).ends_with(no_door)
+    expect join("Eve").starts_with("Eve moves in. On Elm: Eve.")
+  })
+}
+
+test "a hundred streets are kept with nobody connected, and no more" with scenarios {
+  with_server(() => {
+    rejoins = tasks.map_index(101, i => start_with_keys("Street{i}", "{i}-")[0])
+    for i in 0..101 {
+      for name in four { close("{i}-{name}") }
+      wait(100ms)
+    }
+
+    reply = write_bytes("last", rejoins[100], 1s)
+    expect reply.bytes() == screens.welcome + no_door and reply.is_closed()
+    expect send("first", rejoins[0]).contains("Ann is back.")
+    expect send("hundredth", rejoins[99]).contains("Ann is back.")
+
+    // Those two no longer count, so there's room to keep the first again.
+    close("first")
+    wait(1s)
+    expect send("first", rejoins[0]).contains("Ann is back.")
+  })
+}
+
+test "players who are all cut off and all rejoin at once keep their game" with scenarios {
+  with_server(() => {
+    rejoins = start_with_keys("Elm")
+    pass_rounds(1)
+    heard = four.map(name => heard_by(name))
+    _ = simulate(only: [], () => tasks.map_index(4, i => {
+      close(four[i])
+      send("new-{i}", rejoins[i])
+    }))
+
+    expect List.filled_by(4, i => heard_by("new-{i}")) == heard
+    expect send("new-0", "look\n").ends_with("Waiting for Ann, Bob, Cat, Dan.\n")
+  })
+}
+
 // Starts a game of four, and returns the line that takes Dan's seat.
 fn start_with_dans_key() -> Text {
   (_, line) = join("Dan").cut_text("connect again and type: ")
