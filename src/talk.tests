@@ -418,11 +418,23 @@ type Verb = say | guess | done | pass
 type Event =
   | move(Player, Verb)
   | others_pass(Player)
-  | reconnect(Player)
+  | cut_off(Player)
+  | all_cut_off
+  | quit(Player)
+  | rejoin(Player)
   | pause(seconds: Pause)
+  | long_pause
   | run_out_the_clock
 
-data Seat { is_done: Bool = false, refused_until: Int = 0 }
+// `minute_ends` is set while a player who was cut off is still waited for.
+data Seat {
+  is_done: Bool = false,
+  refused_until: Int = 0,
+  is_connected: Bool = true,
+  minute_ends: Int? = none,
+}
+
+fn Seat.is_here(self) -> Bool { @is_connected or @minute_ends is not none }
 
 type Timetable {
   party: Party,
@@ -436,7 +448,13 @@ type Timetable {
 
 const too_late = "Time ran out on the last round. Read this one, and try again in a moment."
 
-fn Timetable.is_over(self) -> Bool { @round == 12 }
+fn Timetable.start(round_time: Int) -> Timetable {
+  var party = Party.start(4), keys = List<Text>()
+  for player in 0..4 { keys.push(party.key(player)) }
+  Timetable { party, keys, round_time, deadline: 500 + round_time }
+}
+
+fn Timetable.is_over(self) -> Bool { @round == 12 or not @seats.any(seat => seat.is_here()) }
 
 fn Timetable.heading(self) -> Text {
   author = @round % 4
@@ -451,7 +469,7 @@ fn Timetable.heading(self) -> Text {
 fn Timetable.awaited(self) -> List<Text> {
   List
     .filled_by(4, player => player)
-    .filter(player => not @seats[player].is_done)
+    .filter(player => @seats[player].is_here() and not @seats[player].is_done)
     .map(player => "P{player}")
 }
 
@@ -465,16 +483,25 @@ fn Timetable.next_round(edit self, is_time_up: Bool) {
   @deadline = @now + @round_time
 }
 
+fn Timetable.move_on_if_all_are_done(edit self) {
+  if not @is_over() and @awaited().is_empty() { @next_round(is_time_up: false) }
+}
+
 fn Timetable.wait_a_second(edit self) {
   _ = tasks.sleep(1s)
   @now += 500
   if not @is_over() and @now >= @deadline { @next_round(is_time_up: true) }
+  for edit seat in @seats {
+    if seat.minute_ends is some(end) and @now >= end { seat.minute_ends = none }
+  }
+
+  @move_on_if_all_are_done()
   @now += 500
 }
 
 // `say` repeats the rumor at the door, and `guess` is about a word that no rumor has.
 fn Timetable.move(edit self, player: Size, verb: Verb) {
-  if @is_over() { return }
+  if @is_over() or not @seats[player].is_connected { return }
   line = match verb {
     :say => "say {@party.answer(player, "look")[2]}"
     :guess => "guess xyzzy P0"
@@ -486,7 +513,26 @@ fn Timetable.move(edit self, player: Size, verb: Verb) {
   expect (complaint == too_late) == is_late
   if is_late or verb is :guess or (verb is :say and @round > 3) { return }
   @seats[player].is_done = true
-  if @awaited().is_empty() { @next_round(is_time_up: false) }
+  @move_on_if_all_are_done()
+}
+
+fn Timetable.hang_up(edit self, player: Size, has_quit: Bool) {
+  if not @seats[player].is_connected { return }
+  if has_quit { @party.must_send(player, "quit") }
+  disconnect(@party.clients[player])
+  @seats[player].is_connected = false
+  @seats[player].minute_ends = if has_quit { none } else { @now + 60_000 }
+  @move_on_if_all_are_done()
+}
+
+fn Timetable.rejoin(edit self, player: Size) {
+  if @seats[player].is_connected { return @party.take_over(player, @keys[player]) }
+  @party.clients[player] = connect()
+  answer = @party.answer(player, "rejoin Elm {@keys[player]}")
+  expect answer[0]
+    == if @is_over() { "! That key opens no door there. Goodbye." } else { "P{player} is back." }
+  @seats[player].is_connected = not @is_over()
+  @seats[player].minute_ends = none
 }
 
 fn Timetable.play(edit self, event: Event) {
@@ -495,17 +541,22 @@ fn Timetable.play(edit self, event: Event) {
     :others_pass(slow) => for player in 0..4 {
       if player != slow { @move(player, :pass) }
     }
-    :reconnect(player) => @party.take_over(player, @keys[player])
+    :cut_off(player) => @hang_up(player, has_quit: false)
+    :all_cut_off => for player in 0..4 { @hang_up(player, has_quit: false) }
+    :quit(player) => @hang_up(player, has_quit: true)
+    :rejoin(player) => @rejoin(player)
     :pause(seconds) => for _ in 0..seconds { @wait_a_second() }
+    :long_pause => for _ in 0..55 { @wait_a_second() }
     :run_out_the_clock => {
       round = @round
-      while @round == round { @wait_a_second() }
+      while @round == round and not @is_over() { @wait_a_second() }
     }
   }
 }
 
 fn Timetable.compare_screens(edit self) {
   for player in 0..4 {
+    if not @seats[player].is_connected { continue }
     screen = @party.answer(player, "look")
     if @is_over() {
       expect screen[0].starts_with("On Elm: ")
@@ -516,19 +567,23 @@ fn Timetable.compare_screens(edit self) {
   }
 }
 
-test "whenever people move, their turns and the rounds agree with a plain model of the clock" (
+test "whenever people move, leave or come back, the game agrees with a plain model of the clock" (
   events: List<Event>,
-) with Shared = town.new(rules) {
-  tasks.cancel_when(() => {
-    _ = tasks.sleep(500ms)
-    round_time = rules.round_time.ms()
-    var party = Party.start(4), keys = List<Text>()
-    for player in 0..4 { keys.push(party.key(player)) }
-    var table = Timetable { party, keys, round_time, deadline: 500 + round_time }
-    for event in events {
-      if table.is_over() { break }
-      table.play(event)
+  has_long_rounds: Bool,
+) {
+  round_time = if has_long_rounds { 90s } else { 20s }
+  with Shared = town.new(HouseRules { ..rules, round_time }) {
+    tasks.cancel_when(() => {
+      _ = tasks.sleep(500ms)
+      var table = Timetable.start(round_time.ms())
+      for event in events {
+        if table.is_over() { break }
+        table.play(event)
+        table.compare_screens()
+      }
+
+      for player in 0..4 { table.rejoin(player) }
       table.compare_screens()
-    }
-  }, town.keep_time)
+    }, town.keep_time)
+  }
 }
