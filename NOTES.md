@@ -2,9 +2,7 @@
 
 ## Open questions about the spec
 
-- **Should a short loss of connection cost a turn, or the game?** Here it can. A round ends as soon
-  as the last player that it's waiting for is cut off, and a game is gone if everyone is cut off at
-  once. The server could instead wait for them until the round's deadline.
+None.
 
 ## Rules that must always hold
 
@@ -20,6 +18,8 @@
    else can take their seat.
 6. My score is what I earned from the rumors revealed so far, and each guess counts for one rumor.
 7. For 5 seconds after time runs out on me, no move of mine counts in the next round.
+8. If I'm cut off and come back within a minute, before the round's deadline, I still have my turn,
+   if my street was kept. No deadline is ever put off for me.
 
 ## Other rules
 
@@ -39,8 +39,11 @@
 - If time runs out on a player in the last reveal, and a new game starts within 5 seconds, their
   moves are refused for the rest of those 5 seconds. Rejoining doesn't end the 5 seconds either.
 - A player who passes instead of writing a rumor gets a spare one, which counts as theirs.
-- Nobody waits for a player who's away. Their rumors go on unchanged, and they move out when the game
-  ends. A street disappears, game and all, when its last connection closes.
+- A player is cut off when their connection ends during a game for any reason but `quit`, even if it's
+  the server that closes it. Each new loss starts a new minute. In a lobby, they move out at once.
+- Nobody waits for a player who's away. Their rumors go on unchanged, and their key works for as long
+  as the game lasts. Whoever isn't connected when it ends moves out.
+- A round that ends because a player's minute is over makes nobody late. Only its deadline does.
 - Everyone may see who's done with a round, and who's still being waited for.
 - While the table guesses, everyone is handed the version that came home, with its author's name. The
   opening sentence and the versions in between stay hidden.

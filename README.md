@@ -41,8 +41,12 @@ of the next round, at no cost. The server can't know which round a line was mean
 that's more than 5 seconds late still counts in the new round.
 
 `look` shows where things stand, `help` has the rules, and `quit` leaves. If you're cut off during a
-game, connect again and type the `rejoin` line that you were given when you joined. NOTES.md has the
-finer rules.
+game, connect again and type the `rejoin` line that you were given when you joined. Rounds wait for
+you for a minute, though never past their deadline. After that, or at once if you `quit`, you're away,
+and the others play on.
+
+A street with nobody connected keeps its game, with the clock running, until the last such minute is
+over. The server keeps 100 streets like that, and any more go at once. NOTES.md has the finer rules.
 
 ## What's proved
 

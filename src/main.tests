@@ -178,7 +178,7 @@ test "nobody waits for a player who has left" with scenarios {
   with_server(() => {
     reach_first_door()
     for name in four[..3] { _ = send(name, "pass\n") }
-    close("Dan")
+    _ = send("Dan", "quit\n")
     screen = receive("Ann")
     expect screen.starts_with("Dan is away.") and screen.contains("=== Door 2 of 3 ===")
     expect send("Ann", "pass\n") == "Waiting for Bob, Cat.\n"
@@ -512,7 +512,7 @@ test "a player who was cut off comes back to the same door and secrets" with sce
     pass_rounds(1)
     screen = send("Dan", "look\n")
     close("Dan")
-    expect receive("Ann").starts_with("Dan is away.")
+    expect receive("Ann").starts_with("Dan is cut off.")
     expect join("Dan").starts_with("! A game is under way")
     expect send("Dan", rejoin) == "Dan is back.\n{screen}"
     expect send("Ann", "pass\n") == "Dan is back.\nWaiting for Dan, Bob, Cat.\n"
@@ -550,7 +550,8 @@ test "two connections that each repeat a key don't both lose the seat" with scen
     lines = start_with_dans_key().repeat(each(2, 3, 10))
     replies = simulate(only: [], () => tasks.map_index(2, i => write_bytes("new-{i}", lines, 1s)))
     expect replies.count(reply => not reply.is_closed()) == 1
-    expect not receive("Ann").contains("Dan is away.")
+    news = receive("Ann")
+    expect not news.contains("Dan is cut off.") and not news.contains("Dan is away.")
   })
 }
 
@@ -564,12 +565,26 @@ test "a player who's still away at the end moves out" with scenarios {
   })
 }
 
+test "a player whose minute isn't over at the end moves out too" with scenarios {
+  with_server(() => {
+    rejoin = start_with_keys("Elm")[0]
+    pass_rounds(11)
+    _ = send("Ann", "done\n")
+    close("Ann")
+    for name in four[1..] { _ = send(name, "done\n") }
+    expect receive("Bob").ends_with("On Elm: Bob, Cat, Dan. We need 1 more.\n")
+    expect send("Ann", rejoin).ends_with(no_door)
+    wait(2m)
+    expect receive("Bob") == ""
+  })
+}
+
 test "a line that's too long closes only its own connection" with scenarios {
   with_server(() => {
     reach_first_door()
     reply = write_bytes("Dan", "say {"a".repeat(5000)}\n", 1s)
     expect reply.bytes() == "! That line is too long. Goodbye.\n" and reply.is_closed()
-    expect receive("Ann").starts_with("Dan is away.")
+    expect receive("Ann").starts_with("Dan is cut off.")
   })
 }
 
@@ -647,10 +662,14 @@ test "streets whose time is up together each move on by one round" with scenario
   })
 }
 
-test "a street that everybody leaves during a game is free again" with scenarios {
+test "a street that everybody quits during a game is free again" with scenarios {
   with_server(() => {
     rejoin = start_with_dans_key()
-    for name in four { close(name) }
+    for name in four {
+      _ = send(name, "quit\n")
+      close(name)
+    }
+
     expect join("Eve").starts_with("Eve moves in. On Elm: Eve.")
     expect send("Dan", rejoin).ends_with("! That key opens no door there. Goodbye.\n")
   })

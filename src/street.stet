@@ -18,6 +18,9 @@ const warning_time = 15s
 // player, their moves are taken to be for the round that has ended.
 const late_time = 5s
 
+// How long the street waits for a player who has lost their connection during a game.
+const grace_time = 60s
+
 // What the clock will do next in a round.
 type Alarm = warn(at: MonotonicTime) | end_round(at: MonotonicTime)
 
@@ -27,10 +30,20 @@ pub type ClientId = distinct Int
 // Text that's on its way to a connection.
 pub data Letter { to: ClientId, text: Text }
 
-// A resident with no client has lost their connection, and keeps their seat until the game ends.
-// Whoever knows the `key` can take the seat. `late_until` is set if time ran out on them in the
-// last round.
-data Resident { name: Text, key: Text, client: ClientId?, late_until: MonotonicTime? = none }
+// A resident who's cut off is waited for as if they were connected. One who's away isn't.
+type Presence = connected(ClientId) | cut_off(until: MonotonicTime) | away
+
+// A resident who isn't connected keeps their seat until the game ends. Whoever knows the `key` can
+// take the seat. `late_until` is set if time ran out on them in the last round.
+data Resident { name: Text, key: Text, presence: Presence, late_until: MonotonicTime? = none }
+
+fn Resident.client(self) -> ClientId? {
+  if @presence is :connected(client) { client } else { none }
+}
+
+fn Resident.is_overdue(self, now: MonotonicTime) -> Bool {
+  @presence is :cut_off(until) and until <= now
+}
 
 // During a game, a resident's position in `residents` is their number as a player.
 pub type Street {
@@ -45,14 +58,15 @@ pub type Street {
   claim every method except [join, rejoin] {
     every resident in @residents {
       any was in old @residents {
-        is_same_seat(resident, was) and (resident.client == was.client or resident.client is none)
+        is_same_seat(resident, was)
+          and (resident.client() == was.client() or resident.client() is none)
       }
     }
   }
 
   // Nobody who's connected loses their seat through somebody else's command.
-  claim every method except [leave, rejoin] {
-    every was in old @residents { was.client is none or @still_seats(was) }
+  claim every method except [leave, cut_off, rejoin, mark_away] {
+    every was in old @residents { was.client() is none or @still_seats(was) }
   }
 
   // While a game goes on, each seat keeps its number as a player.
@@ -60,6 +74,15 @@ pub type Street {
     if old @game is not none and @game is not none {
       @residents.size == old @residents.size and every player, resident in @residents {
         is_same_seat(resident, (old @residents)[player])
+      }
+    }
+  }
+
+  // While a game goes on, only these four change who's waited for, and each of them says how.
+  claim every pub method except [leave, cut_off, rejoin, give_up_on_overdue] {
+    if old @game is not none and @game is not none {
+      every player, resident in @residents {
+        resident.presence == (old @residents)[player].presence
       }
     }
   }
@@ -88,7 +111,7 @@ pub type Street {
     if @game?.round == (old @game)?.round { @deadline() == (old self).deadline() }
   }
 
-  // Only the clock ends a round while a connected player still has their turn.
+  // Only the clock ends a round while a player who isn't away still has their turn.
   claim every pub method except [check_alarm] {
     before Street.end_round(street) { street.has_heard_from_everyone() }
   }
@@ -106,13 +129,13 @@ spec fn is_same_seat(a: Resident, b: Resident) -> Bool { a.name == b.name and a.
 
 spec fn Street.still_seats(self, was: Resident) -> Bool {
   any resident in @residents {
-    is_same_seat(resident, was) and resident.client == was.client
+    is_same_seat(resident, was) and resident.client() == was.client()
   }
 }
 
 spec fn Street.is_late(self, client: ClientId, now: MonotonicTime) -> Bool {
   @game is not none
-    and @residents.first_where(resident => resident.client == client) is some(mover)
+    and @residents.first_where(resident => resident.client() == client) is some(mover)
     and mover.late_until is some(until)
     and now < until
 }
@@ -134,7 +157,7 @@ spec fn Street.deadline(self) -> MonotonicTime? {
 
 spec fn Street.has_heard_from_everyone(self) -> Bool {
   @game is some(playing) and every player, resident in @residents {
-    resident.client is none or playing.is_done.get(player) == true
+    resident.presence is :away or playing.is_done.get(player) == true
   }
 }
 
@@ -148,7 +171,12 @@ pub fn Street.new(name: Str, rules: HouseRules) -> Street {
 // Returns what the residents have been told since the last call.
 pub fn Street.take_mail(edit self) -> List<Letter> { replace(edit @mail, []) }
 
-pub fn Street.is_deserted(self) -> Bool { @residents.all(resident => resident.client is none) }
+pub fn Street.has_connections(self) -> Bool {
+  @residents.any(resident => resident.client() is not none)
+}
+
+// Nobody is connected, and nobody is waited for.
+pub fn Street.is_deserted(self) -> Bool { @residents.all(resident => resident.presence is :away) }
 
 pub fn Street.join(edit self, client: ClientId, name: Str) {
   claim if old @game is not none { fails }
@@ -158,7 +186,7 @@ pub fn Street.join(edit self, client: ClientId, name: Str) {
   if @resident_named(name) is not none { fail Refusal.name_taken }
   if @residents.size >= max_players { fail Refusal.street_full }
   key = codec.hex(Random.bytes(16))
-  @residents.push(Resident { name, key, client })
+  @residents.push(Resident { name, key, presence: :connected(client) })
   @tell_everyone("{name} moves in. {@lobby()}")
   @tell(@resident_at(client), screens.door_key(@name, key))
 }
@@ -171,12 +199,14 @@ pub fn Street.rejoin(edit self, client: ClientId, key: Str) -> ClientId? {
   // One seat changes hands, and it's one that this key opens.
   claim any player, was in old @residents {
     was.key == key
-      and result == was.client
-      and @residents == (old @residents).with_item_at(player, Resident { ..was, client })
+      and result == was.client()
+      and @residents
+        == (old @residents).with_item_at(player, Resident { ..was, presence: :connected(client) })
   }
 
   player = @resident_with_key(key) else panic("the key wasn't checked")
-  displaced = replace(edit @residents[player].client, client)
+  displaced = @residents[player].client()
+  @residents[player].presence = :connected(client)
   @tell_everyone("{@residents[player].name} is back.\n")
   @look(client)
   displaced
@@ -184,7 +214,14 @@ pub fn Street.rejoin(edit self, client: ClientId, key: Str) -> ClientId? {
 
 pub fn Street.leave(edit self, client: ClientId) {
   claim every was in old @residents {
-    was.client is none or was.client == client or @still_seats(was)
+    was.client() is none or was.client() == client or @still_seats(was)
+  }
+
+  // Nobody else's minute is cut short.
+  claim if old @game is not none and @game is not none {
+    every player, was in old @residents {
+      was.client() == client or @residents[player].presence == was.presence
+    }
   }
 
   player = @resident_at(client)
@@ -193,8 +230,51 @@ pub fn Street.leave(edit self, client: ClientId) {
     return @tell_everyone("{gone.name} moves out. {@lobby()}")
   }
 
-  @residents[player].client = none
-  @tell_everyone("{@residents[player].name} is away. We'll play on without them.\n")
+  @mark_away(player)
+  if @awaited().is_empty() { @end_round() }
+}
+
+// The client's connection has ended, though they didn't ask to leave.
+pub fn Street.cut_off(edit self, client: ClientId, now: MonotonicTime) {
+  claim every was in old @residents {
+    was.client() is none or was.client() == client or @still_seats(was)
+  }
+
+  // It costs no turn, and starts a new minute for that player alone.
+  claim if old @game is not none {
+    identical(@game, old @game) and any player, was in old @residents {
+      was.client() == client
+        and @residents == (old @residents).with_item_at(player, Resident {
+          ..was,
+          presence: :cut_off(now + 60s),
+        })
+    }
+  }
+
+  if @game is none { return @leave(client) }
+  player = @resident_at(client)
+  @residents[player].presence = :cut_off(now + grace_time)
+  @tell_everyone("{@residents[player].name} is cut off. We'll wait a minute for them.\n")
+}
+
+pub fn Street.is_anyone_overdue(self, now: MonotonicTime) -> Bool {
+  @residents.any(resident => resident.is_overdue(now))
+}
+
+// Stops waiting for the players who were cut off, and haven't come back in time.
+pub fn Street.give_up_on_overdue(edit self, now: MonotonicTime) {
+  claim if old @game is not none and @game is not none {
+    every player, was in old @residents {
+      is_minute_over = was.presence is :cut_off(until) and until <= now
+      @residents[player].presence == if is_minute_over { :away } else { was.presence }
+    }
+  }
+
+  if @game is none or not @is_anyone_overdue(now) { return }
+  for player in 0..@residents.size {
+    if @residents[player].is_overdue(now) { @mark_away(player) }
+  }
+
   if @awaited().is_empty() { @end_round() }
 }
 
@@ -300,14 +380,19 @@ fn Street.after_turn(edit self, player: Size) {
   if @awaited().is_empty() { @end_round() } else { @tell(player, @waiting_line()) }
 }
 
-// The players who are here and haven't finished the round.
+fn Street.mark_away(edit self, player: Size) {
+  @residents[player].presence = :away
+  @tell_everyone("{@residents[player].name} is away. We'll play on without them.\n")
+}
+
+// The players who aren't away, and haven't finished the round.
 fn Street.awaited(self) -> List<Size> {
   claim if @game is not none { result.is_empty() == @has_heard_from_everyone() }
 
   playing = @game else return []
   var awaited = List<Size>()
   for player, resident in @residents {
-    if resident.client is not none and not playing.is_done[player] { awaited.push(player) }
+    if resident.presence is not :away and not playing.is_done[player] { awaited.push(player) }
   }
 
   awaited
@@ -346,7 +431,7 @@ fn Street.end_game(edit self) {
   for player in 0..@residents.size { @tell(player, @screen_for(player)) }
   @game = none
   @alarm = none
-  @residents.retain(resident => resident.client is not none)
+  @residents.retain(resident => resident.client() is not none)
   @tell_everyone(@lobby())
 }
 
@@ -368,7 +453,7 @@ fn Street.resident_with_key(self, key: Str) -> Size? {
 }
 
 fn Street.resident_at(self, client: ClientId) -> Size {
-  @residents.find_where(resident => resident.client == client)
+  @residents.find_where(resident => resident.client() == client)
     else panic("the town sent a client to a street that it isn't on")
 }
 
@@ -383,7 +468,7 @@ fn Street.mover_at(self, client: ClientId, now: MonotonicTime) -> Size {
 }
 
 fn Street.tell(edit self, player: Size, text: Str) {
-  if @residents[player].client is some(client) { @mail.push(Letter { to: client, text }) }
+  if @residents[player].client() is some(client) { @mail.push(Letter { to: client, text }) }
 }
 
 fn Street.tell_everyone(edit self, text: Str) {

@@ -2,7 +2,7 @@
 // version of a rumor is a single word that no other version has, such as "mark7".
 import tasks
 
-type Action = revise | overreach | pass | guess | look | reconnect | drop_out
+type Action = revise | overreach | pass | guess | look | reconnect | drop_out | cut_off
 type PlayerCount = Int where 4 <= it <= 10
 type Pick = Int where 0 <= it < 10
 
@@ -25,7 +25,7 @@ fn Street.secrets_of(self, player: Size) -> List<Text> {
 
 fn Street.act(edit self, edit marks: Marks, player: Size, action: Action) {
   (client, now) = (ClientId(player), Clock.monotonic())
-  if @residents[player].client is none or action is :reconnect {
+  if @residents[player].client() is none or action is :reconnect {
     _ = @rejoin(client, copy @residents[player].key)
     return
   }
@@ -47,6 +47,7 @@ fn Street.act(edit self, edit marks: Marks, player: Size, action: Action) {
     :guess => @guess(client, marks.shown.get(player) else "none", "P1", now) catch _ {}
     :look | :reconnect => @look(client)
     :drop_out => @leave(client)
+    :cut_off => @cut_off(client, now)
   }
 }
 
@@ -99,6 +100,7 @@ test "until the reveal, mail has only the reader's own version and secrets" (
     if turn % 12 == 0 or actions.is_empty() {
       _ = tasks.sleep(1h)
       street.check_alarm(Clock.monotonic())
+      if street.round() == round { street.give_up_on_overdue(Clock.monotonic()) }
     } else {
       (pick, action) = actions[turn % actions.size]
       street.act(edit marks, (pick + turn / actions.size) % player_count, action)

@@ -13,6 +13,9 @@ import ./street { ClientId, HouseRules, Street }
 
 // A client that falls further behind than this is disconnected.
 const max_outbox_size = 256 << 10
+
+// This many streets may keep their games while nobody is connected to them.
+const max_kept_streets = 100
 const output_added = tasks.Notify.new()
 
 pub shared port Shared = SharedState<Town>
@@ -23,7 +26,8 @@ pub data Outbox { text: Text = "", is_last: Bool = false }
 // `address` is the key of the street that the client is on.
 data Client { outbox: Outbox = Outbox {}, address: Text? = none }
 
-// A street lasts only while a client is on it, so the limit on connections limits the streets too.
+// All but `max_kept_streets` of the streets have a client on them, so the limit on connections
+// limits the streets too.
 pub type Town {
   rules: HouseRules,
   streets: Table<Text, Street> = Table(),
@@ -49,7 +53,7 @@ pub fn Town.connect(edit self) -> ClientId {
 
 pub fn Town.disconnect(edit self, edit tx: Tx, client: ClientId) {
   if @clients.at(client).address is some(address) {
-    @change_street(edit tx, address, street => street.leave(client))
+    @change_street(edit tx, address, street => street.cut_off(client, Clock.monotonic()))
   }
 
   @clients.remove(client)
@@ -87,7 +91,7 @@ pub fn Town.obey(edit self, edit tx: Tx, client: ClientId, command: Command) {
     :done => @change_street(edit tx, @address_of(client), street => street.pass(client, now))
     :look => @change_street(edit tx, @address_of(client), street => street.look(client))
     :help => @tell(edit tx, client, screens.help)
-    :quit => @dismiss(edit tx, client, "Goodbye.\n")
+    :quit => @quit(edit tx, client)
   }
 }
 
@@ -115,13 +119,23 @@ fn Town.rejoin(edit self, edit tx: Tx, client: ClientId, street_name: Str, key: 
   }
 }
 
-// Runs the rounds' clocks until it's canceled.
+// The client leaves its street before its connection ends, so it isn't taken to be cut off.
+fn Town.quit(edit self, edit tx: Tx, client: ClientId) {
+  @dismiss(edit tx, client, "Goodbye.\n")
+  if @clients.at_to_edit(client).address.take() is some(address) {
+    @change_street(edit tx, address, street => street.leave(client))
+  }
+}
+
+// Runs the streets' clocks until it's canceled.
 pub fn keep_time() {
   while tasks.sleep(1s) is :woke {
     now = Clock.monotonic()
     due = shared_state.read(
       Shared,
-      town => town.streets.keys_where((_, street) => street.is_alarm_due(now)),
+      town => town.streets.keys_where(
+        (_, street) => street.is_alarm_due(now) or street.is_anyone_overdue(now)
+      ),
     )
     for address in due {
       // A panic on one street mustn't end every other street's game.
@@ -137,7 +151,10 @@ pub fn keep_time() {
 fn Town.check_alarm(edit self, edit tx: Tx, address: Str, now: MonotonicTime) {
   // Its last resident may have left since the alarm was found to be due.
   if @streets.has(address) {
-    @change_street(edit tx, address, street => street.check_alarm(now))
+    @change_street(edit tx, address, street => {
+      street.check_alarm(now)
+      street.give_up_on_overdue(now)
+    })
   }
 }
 
@@ -151,8 +168,15 @@ fn Town.change_street<E>(edit self, edit tx: Tx, address: Str, change: fn(edit S
   edit changed = @streets.at_to_edit(address)
   change(edit changed)
   mail = changed.take_mail()
-  if changed.is_deserted() { @streets.remove(address) }
+  if not @may_keep(@streets.at(address)) { @streets.remove(address) }
   for letter in mail { @tell(edit tx, letter.to, letter.text) }
+}
+
+// The count includes this street, so it's the one that goes if there are too many.
+fn Town.may_keep(self, street: Street) -> Bool {
+  if street.has_connections() { return true }
+  not street.is_deserted()
+    and @streets.count((_, other) => not other.has_connections()) <= max_kept_streets
 }
 
 fn Town.tell(edit self, edit tx: Tx, client: ClientId, text: Str) {
