@@ -156,6 +156,32 @@ test "a blank that isn't a space can't pass one word off as several" with scenar
   })
 }
 
+test "commas can't pass several words off as one edit" with scenarios {
+  with_server(() => {
+    start_game(four)
+    for name in four { _ = send(name, "say the mayor keeps a goat\n") }
+    _ = receive("Ann")
+    expect send("Ann", "say the mayor keeps a goat,and,it,was,stolen\n")
+      == "! That's 4 edits, and you may make 2: the mayor keeps a goat [+and] [+it] [+was] [+stolen]\n"
+  })
+}
+
+test "a space after a comma is no edit" with scenarios {
+  with_server(() => {
+    typed =
+      "She ate the cake,and ran—yes...twice--at 10:30,for 1,000 of her mother-in-law's U.S. coins"
+    shown = "she ate the cake and ran yes twice at 10:30 for 1,000 of her mother-in-law's u.s coins"
+    start_game(four)
+    expect send("Ann", "say {typed}\n").starts_with("You whisper: {shown}\n")
+    for name in four[1..] { _ = send(name, "say {name} has a goat\n") }
+    holder = four.first_where(name => heard_by(name) == shown) else panic("it's lost")
+    expect send(holder, "say {typed.replace("cake,and", "cake, and")}\n")
+      .starts_with("You whisper: {shown}\n")
+    pass_rounds(7)
+    expect send("Ann", "look\n").contains("  Ann  {shown}\n  {holder}  (passed it on)\n")
+  })
+}
+
 test "--edits sets the allowance" with scenarios {
   with_server(["--edits", "1"], () => {
     reach_first_door()
