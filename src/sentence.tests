@@ -54,3 +54,73 @@ test "whatever is typed, each word and each name can be seen, and has no gap in 
     }
   }
 }
+
+const separators: List<Text> = [",", ";", ":", "!", "?", "–", "—", "…", "..", "...", "--", "---"]
+
+// Each of these is one word. They begin and end with digits, accents and a Greek final sigma.
+const lone_words: List<Text> = [
+  "a",
+  "Goat",
+  "7",
+  "10:30",
+  "1,000",
+  "٣",
+  "U.S",
+  "mother-in-law's",
+  "and/or",
+  "a.-b",
+  "ΟΔΟΣ",
+  "e\u{301}",
+]
+
+type Pick = Int where 0 <= it < 12
+
+test "a separator parts words as a space does, unless it's a comma or colon in a number" (
+  first: Pick,
+  rest: List<(Pick, Pick)>,
+) {
+  var typed = copy lone_words[first], spaced = copy lone_words[first]
+  for (gap, next) in rest {
+    (mark, word) = (separators[gap], lone_words[next])
+    is_in_number = mark is "," | ":" and typed[typed.size - 1].is_digit() and word[0].is_digit()
+    typed.add(mark + word)
+    spaced.add(if is_in_number { mark + word } else { " " + word })
+  }
+
+  expected = spaced.words().map(word => spoken(word))
+  if expected.size > max_words {
+    expect parse(typed) fails :too_many_words
+  } else if expected.any(word => word.size > max_word_size) {
+    expect parse(typed) fails :word_too_long
+  } else {
+    expect parse(typed) == expected
+  }
+}
+
+test "of all characters, only spaces and the separators part two words" {
+  for char in all_chars().filter(char => unicode.is_printable(char)) {
+    parts = char.is_space() or separators.has(unicode.nfc("{char}"))
+    expect parse("a{char}a").size == if parts { 2 } else { 1 }
+  }
+}
+
+// An invisible character or a Greek question mark can turn into a separator as it's shown.
+const awkward = "aΣ1,:.- \u{200b}\u{301}\u{37e}"
+
+test "any short mix of marks is shown as words that can be typed back" {
+  var texts: List<Text> = [""]
+  for _ in 0..4 {
+    texts = texts.flat_map(text => awkward.char_list().map(char => "{text}{char}"))
+  }
+
+  for text in texts {
+    words = parse("1{text}1")
+    expect parse(words.join(" ")) == words
+    expect parse("1{text.replace("\u{200b}", "")}1") == words
+  }
+}
+
+// The limits are on the words, and not on what's typed between two spaces.
+expect parse("a,".repeat(60)).size == 60
+expect parse("a,".repeat(61)) fails :too_many_words
+expect parse("{"a".repeat(64)},{"b".repeat(64)}").size == 2
