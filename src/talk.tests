@@ -111,7 +111,15 @@ fn World.begin_round(edit self) -> List<Size> {
 }
 
 // Waits until time is up, and the player who was late may move again.
-fn World.wait_for_clock(edit self) { _ = tasks.sleep(rules.round_time + 7s) }
+fn World.wait_for_clock(edit self) {
+  rounds_timed_out = @party.pages[@snoop].count("Time's up.")
+  while @party.pages[@snoop].count("Time's up.") == rounds_timed_out {
+    _ = tasks.sleep(1s)
+    @party.read(@snoop)
+  }
+
+  _ = tasks.sleep(5s)
+}
 
 // Plays the writing round, which is door 0, or a later door. Every rumor leaves the last as `home`.
 fn World.play_door(edit self, door: Size, home: Str) {
@@ -182,6 +190,8 @@ fn read_by(snoop: Size, deal: Deal, probes: List<Text>, script: Int) -> Text {
     var world = World { party, deal, snoop, probes, shown, hidden }
     home = gossip(edit world.shown, common_words)
     tasks.cancel_when(() => {
+      // Playing between the clock's ticks leaves no tie for the two worlds to break differently.
+      _ = tasks.sleep(500ms)
       for door in 0..world.size() { world.play_door(door, home) }
       for _ in 0..world.size() { world.play_guesses(home) }
     }, town.keep_time)
