@@ -20,18 +20,21 @@ None.
 7. For 5 seconds after time runs out on me, no move of mine counts in the next round.
 8. If I'm cut off and come back within a minute, before the round's deadline, I still have my turn,
    if my street was kept. No deadline is ever put off for me.
+9. Typing a rumor back as it was shown is never an edit.
 
 ## Other rules
 
 - A name of a player or a street is 1 to 20 letters, digits, hyphens or underscores, in any script.
   It can't be blank, or only accents. Case is ignored when names are compared.
-- A word is what lies between spaces, in lower case, without invisible characters, and without the
-  punctuation or symbols at its ends. So "mother-in-law" is one word, and "Goat!" is "goat". An
-  accent with no letter isn't a word.
+- A word is what lies between spaces or the separators in README.md, in lower case, without invisible
+  characters, and without the punctuation or symbols at its ends. So "Goat!" is "goat". An accent with
+  no letter isn't a word.
+- Invisible characters are dropped before the words are separated. The Greek question mark counts as
+  a semicolon. Other look-alikes, such as a full-width comma, separate nothing.
 - Two words are the same only if they have the same letters and the same marks inside. So "dont" and
   "don't" differ, as do ß and SS, and letters that only look alike, such as a Latin and a Cyrillic o.
 - In words and in names, the Turkish İ is a capital of the plain i.
-- A rumor has 1 to 60 words, of at most 64 bytes each.
+- A rumor has 1 to 60 words, of at most 64 bytes each, once they've been separated.
 - A connection is closed after an hour of silence, after a line of over 4096 bytes, or when it's
   256 KB behind in reading. Time in the lobby counts as silence.
 - Any player on a street can start its game. Nobody can join until that game is over.

@@ -30,6 +30,11 @@ Once everyone has joined, anyone types `start`. A round ends when everyone is do
 4. **The reveal.** The server prints each rumor's history, its credits and the scores. Type `done`
    for the next.
 
+These separate words as a space does: `,` `;` `:` `!` `?` `–` `—` `…`, and a run of two or more full
+stops or of two or more hyphens. The exception is a comma or colon with a digit, 0 to 9, on each side,
+as in `1,000` and `10:30`. Any other mark inside a word stays, so a chain of single hyphens, such as
+`goat-eating-nun`, is still one word and one edit.
+
 | Points | For |
 |-|-|
 | 1 | a word of yours that comes home in someone else's rumor |

@@ -58,3 +58,10 @@ test "a full street gets thirty different secrets and ten different rumors" (see
 }
 
 expect Set.of(secret_words).size == secret_words.size
+
+test "what's dealt can be typed back as it's shown" {
+  for word in secret_words { expect sentence.parse(word) == [word] }
+  for words in spare_rumors.map(text => sentence_words(text)) {
+    expect sentence.parse(words.join(" ")) == words
+  }
+}

@@ -16,8 +16,13 @@ pub const welcome = """
 pub const help = """
   Everyone starts a rumor, and gets three secret words. The rumors go from door
   to door, in a secret order. At your door you may add, drop or replace a few
-  words. Capitals don't count, and nor does punctuation around a word. When the
-  rumors come home, the table guesses who slipped in what, and all is revealed.
+  words. When the rumors come home, the table guesses who slipped in what, and
+  all is revealed.
+
+  Capitals don't count, and nor does punctuation around a word. These separate
+  words as a space does, except for a comma or colon between two digits:
+    ,  ;  :  !  ?  –  —  …  ..  --
+  Any other mark inside a word stays, so mother-in-law is one word.
 
   Points
     1   for a word of yours that comes home in someone else's rumor, or

@@ -17,7 +17,7 @@ pub fn parse(text: Str) -> List<Text> fails SentenceError {
   claim if succeeds { 1 <= result.size <= max_words }
 
   var words = List<Text>()
-  for typed in unicode.words(text) {
+  for typed in unicode.words(spaced_out(text)) {
     word = spoken(typed)
     if not word.char_list().all(unicode.is_printable) { fail SentenceError.unprintable }
     if word.size > max_word_size { fail SentenceError.word_too_long }
@@ -27,6 +27,29 @@ pub fn parse(text: Str) -> List<Text> fails SentenceError {
   if words.is_empty() { fail SentenceError.no_words }
   if words.size > max_words { fail SentenceError.too_many_words }
   words
+}
+
+// Puts a space in place of each mark that separates words. Invisible characters go first, or one
+// could hide a run of marks that the next player then sees, and types back.
+fn spaced_out(text: Str) -> Text {
+  chars = text.char_list().filter(char => not letters.is_invisible(char))
+  var spaced = ""
+  for at, char in chars {
+    is_gap = separates(chars.get(at - 1) else ' ', char, chars.get(at + 1) else ' ')
+    spaced.push_char(if is_gap { ' ' } else { char })
+  }
+
+  spaced
+}
+
+fn separates(before: Char, mark: Char, after: Char) -> Bool {
+  match mark {
+    ';' | '!' | '?' | '–' | '—' | '…' => true
+    '\u{37e}' => true  // The Greek question mark is shown as a semicolon.
+    ',' | ':' => not (before is '0'..='9' and after is '0'..='9')
+    '.' | '-' => before == mark or after == mark
+    else => false
+  }
 }
 
 // Returns the form in which a word is kept, shown and compared. It's empty for bare punctuation.
