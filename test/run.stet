@@ -1,14 +1,16 @@
 // Plays the largest games on the built server, over real sockets: ten full streets at once, whose
-// rumors have 60 words of 64 bytes, and whose players replace ten of them at every door.
+// rumors have 60 words of 64 bytes, and whose players replace ten of them at every door. They
+// open with commas in place of spaces, and are all cut off together before the last door.
 import exec
 import net
 import settings
+import tasks
 
 const street_count = 10
 const street_size = 10
 const allowance = 10
 
-type Player { number: Int, socket: net.Conn, unread: Text = "" }
+type Player { number: Int, socket: net.Conn, rejoin_line: Text = "", unread: Text = "" }
 
 fn Player.send(self, line: Str) { @socket.add("{line}\n".bytes) }
 
@@ -33,22 +35,37 @@ fn pass_rumor(edit player: Player, door: Int) {
   player.send("say {words.join(" ")}")
 }
 
+fn cut_off_and_rejoin(edit players: List<Player>, port: net.Port) {
+  for edit player in players { _ = player.read_to("Have you heard?\n") }
+  lines = players.map(player => copy player.rejoin_line)
+  players.clear()
+  _ = tasks.sleep(200ms)  // The server should see every connection close before any comes back.
+  for number, line in lines {
+    player = Player { number, socket: net.connect("127.0.0.1", port) }
+    player.send(line)
+    players.push(player)
+  }
+}
+
 fn play(port: net.Port) {
   var players = List<Player>()
   for number in 0..street_count * street_size {
     var player = Player { number, socket: net.connect("127.0.0.1", port) }
     player.send("join street{number / street_size} player{number}")
     _ = player.read_to("player{number} moves in")
+    _ = player.read_to("connect again and type: ")
+    player.rejoin_line = player.read_to("\n")
     if number % street_size == street_size - 1 { player.send("start") }
     players.push(player)
   }
 
   for edit player in players {
     _ = player.read_to("=== Start a rumor ===")
-    player.send("say {List.filled_by(60, i => long_word("by{player.number}word{i}")).join(" ")}")
+    player.send("say {List.filled_by(60, i => long_word("by{player.number}word{i}")).join(",")}")
   }
 
   for door in 1..street_size {
+    if door == street_size - 1 { cut_off_and_rejoin(edit players, port) }
     for edit player in players { pass_rumor(edit player, door) }
   }
 
