@@ -26,13 +26,14 @@ None.
 
 - A name of a player or a street is 1 to 20 letters, digits, hyphens or underscores, in any script.
   It can't be blank, or only accents. Case is ignored when names are compared.
-- A word is what lies between spaces or the separators in README.md, in lower case, without invisible
-  characters, and without the punctuation or symbols at its ends. So "Goat!" is "goat". An accent with
-  no letter isn't a word.
+- A word is what lies between spaces or the separators in README.md, in lower case, without
+  invisible characters, and without the punctuation or symbols at its ends. So "Goat!" is "goat". An
+  accent with no letter isn't a word.
 - Invisible characters are dropped before the words are separated. The Greek question mark counts as
   a semicolon. Other look-alikes, such as a full-width comma, separate nothing.
 - Two words are the same only if they have the same letters and the same marks inside. So "dont" and
-  "don't" differ, as do ß and SS, and letters that only look alike, such as a Latin and a Cyrillic o.
+  "don't" differ, as do ß and SS, and letters that only look alike, such as a Latin and a Cyrillic
+  o.
 - In words and in names, the Turkish İ is a capital of the plain i.
 - A rumor has 1 to 60 words, of at most 64 bytes each, once they've been separated.
 - A connection is closed after an hour of silence, after a line of over 4096 bytes, or when it's
@@ -42,14 +43,15 @@ None.
 - If time runs out on a player in the last reveal, and a new game starts within 5 seconds, their
   moves are refused for the rest of those 5 seconds. Rejoining doesn't end the 5 seconds either.
 - A player who passes instead of writing a rumor gets a spare one, which counts as theirs.
-- A player is cut off when their connection ends during a game for any reason but `quit`, even if it's
-  the server that closes it. Each new loss starts a new minute. In a lobby, they move out at once.
-- Nobody waits for a player who's away. Their rumors go on unchanged, and their key works for as long
-  as the game lasts. Whoever isn't connected when it ends moves out.
+- A player is cut off when their connection ends during a game for any reason but `quit`, even if
+  it's the server that closes it. Each new loss starts a new minute. In a lobby, they move out at
+  once.
+- Nobody waits for a player who's away. Their rumors go on unchanged, and their key works for as
+  long as the game lasts. Whoever isn't connected when it ends moves out.
 - A round that ends because a player's minute is over makes nobody late. Only its deadline does.
 - Everyone may see who's done with a round, and who's still being waited for.
-- While the table guesses, everyone is handed the version that came home, with its author's name. The
-  opening sentence and the versions in between stay hidden.
+- While the table guesses, everyone is handed the version that came home, with its author's name.
+  The opening sentence and the versions in between stay hidden.
 - There's one reveal, after the guesses on every rumor.
 - Guesses are about the words that came home, so nobody is asked who dropped one.
 - A player may guess once about a word of a rumor, and can't name themselves or its author.

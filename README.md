@@ -31,9 +31,9 @@ Once everyone has joined, anyone types `start`. A round ends when everyone is do
    for the next.
 
 These separate words as a space does: `,` `;` `:` `!` `?` `–` `—` `…`, and a run of two or more full
-stops or of two or more hyphens. The exception is a comma or colon with a digit, 0 to 9, on each side,
-as in `1,000` and `10:30`. Any other mark inside a word stays, so a chain of single hyphens, such as
-`goat-eating-nun`, is still one word and one edit.
+stops or of two or more hyphens. The exception is a comma or colon with a digit, 0 to 9, on each
+side, as in `1,000` and `10:30`. Any other mark inside a word stays, so a chain of single hyphens,
+such as `goat-eating-nun`, is still one word and one edit.
 
 | Points | For |
 |-|-|
@@ -47,8 +47,8 @@ that's more than 5 seconds late still counts in the new round.
 
 `look` shows where things stand, `help` has the rules, and `quit` leaves. If you're cut off during a
 game, connect again and type the `rejoin` line that you were given when you joined. Rounds wait for
-you for a minute, though never past their deadline. After that, or at once if you `quit`, you're away,
-and the others play on.
+you for a minute, though never past their deadline. After that, or at once if you `quit`, you're
+away, and the others play on.
 
 A street with nobody connected keeps its game, with the clock running, until the last such minute is
 over. The server keeps 100 streets like that, and any more go at once. NOTES.md has the finer rules.
@@ -67,7 +67,7 @@ move for the right player, writing the screens and sending them are only tested.
   allowance.
 - **Rounds.** A game has four to ten players. It goes through the writing, each door, the guesses on
   each rumor and then each reveal, and skips or repeats none. Nobody can restart it or cut it short,
-  though it's lost with its street if everyone leaves. Each rumor stops once at every other player's
+  though it's lost with its street if that isn't kept. Each rumor stops once at every other player's
   door, and gets exactly one version there. From the first reveal on, nobody can change a rumor or
   make a guess.
 - **What a move leaves alone.** The secret words and the order of the doors last the whole game.
@@ -93,9 +93,16 @@ move for the right player, writing the screens and sending them are only tested.
   seat keeps its name and key until the game ends. Once a connection has been told goodbye, its
   commands change nothing. That keys are random, and are sent only to their owners, is only tested.
 - **Time.** Every round has a deadline, which is the time limit after it began, and nothing that a
-  player does puts it off. A round ends sooner only if everyone who's connected is done. Once the
+  player does puts it off. A round ends sooner only if everyone who isn't away is done. Once the
   deadline has passed, two checks of the street's clock end the round. That the server makes those
   checks, and that a round does end as soon as everyone is done, are only tested.
+- **Late lines.** When time runs out and the game goes on, whoever hadn't finished is late for 5
+  seconds, and nobody else is. Nothing but the end of the new round stops that sooner. A move is
+  refused as too late exactly when its player is late, and then changes nothing. That the street is
+  told the right time, and that being late carries into a new game, are only tested.
+- **Being cut off.** It changes nothing in the game, and starts a new minute. Nothing makes you away
+  before that minute is over, so until then no round ends early while you have your turn. Telling
+  `quit` from a lost connection, and which streets are kept, are only tested.
 
 ## How the rest is tested
 
@@ -103,11 +110,17 @@ move for the right player, writing the screens and sending them are only tested.
   to read the same text in both until the reveal, refusals included.
 - Every history, credit, verdict and score on the screens of generated games is compared with a plain
   model.
+- Generated moves, pauses, losses of connection and rejoins are compared with a plain model of the
+  clock, which says who's late, who's waited for, which round it is and whose key still works.
 - The real server runs on a simulated network and clock, with players acting at once. That covers the
-  lobby, commands, limits on sizes, time limits, leaving, rejoining and a new deal for each game.
+  lobby, commands, limits on sizes, time limits, leaving, rejoining, the 100 kept streets and a new
+  deal for each game.
 - Every capital in Unicode is compared with its small letter, and every assigned character is tried
   for a word or a name that can't be seen.
-- test/run.stet plays ten of the largest games at once on the built server.
+- Every separator is tried between many kinds of words, and every other character inside one.
+  Generated text, and every short mix of awkward marks, has to be typed back as the same words.
+- test/run.stet plays ten of the largest games at once on the built server, and cuts everyone off
+  once.
 
 Indexes and arithmetic that aren't proved safe are checked at run time. If such a check fails in a
 command, that command is undone and its connection ends.
