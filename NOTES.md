@@ -8,10 +8,11 @@ None.
 
 1. My revision is accepted only if the fewest word insertions, deletions and replacements that make
    it fit the allowance, and it's never refused for its edits when they do fit.
-2. Every word in a final rumor is credited to exactly one player: the one who put it there. Nobody
-   takes my word by passing it on.
-3. Until the reveal, I see only the version handed to me, and nobody else sees my secret words. No
-   refusal gives them away either, and nor does an earlier game.
+2. Every word in a final rumor, caught or not, is credited to exactly one player: the one who put it
+   there. Nobody takes my word by passing it on.
+3. Until the reveal, I see only my own words and the versions handed to me, and nobody else sees my
+   secret words. My notes and the answers to my guesses tell me nothing more. No refusal gives
+   anything away either, and nor does an earlier game.
 4. A game has four to ten players. Every rumor stops once at every other door, and I get one
    revision of it.
 5. A player who goes quiet or loses their connection can't hold up the street for good, and nobody
@@ -21,6 +22,8 @@ None.
 8. If I'm cut off and come back within a minute, before the round's deadline, I still have my turn,
    if my street was kept. No deadline is ever put off for me.
 9. Typing a rumor back as it was shown is never an edit.
+10. A word of mine earns nothing if it's caught, and its full points if it isn't. Nobody learns of a
+    catch before that rumor's reveal.
 
 ## Other rules
 
@@ -53,10 +56,23 @@ None.
 - While the table guesses, everyone is handed the version that came home, with its author's name.
   The opening sentence and the versions in between stay hidden.
 - There's one reveal, after the guesses on every rumor.
-- Guesses are about the words that came home, so nobody is asked who dropped one.
-- A player may guess once about a word of a rumor, and can't name themselves or its author.
+- A player may guess once about a word of a rumor, and can't name themselves or its author. That goes
+  for `dropped` too, which also reads its word as `guess` does, and shares its other refusals.
+- `dropped` is refused first if its word came home, then if the word isn't in the player's notes, and
+  only then for naming themselves or the author, or for a second try at the word.
+- A word is in a player's notes if it's in a sentence that they started, were handed at a door or
+  passed on, in any rumor of this game. Their list of secret words doesn't count, and nor does a
+  refused sentence, or a version that they only saw come home.
+- Notes have the secret words from door 1 on, and the player's own rumor, even a spare one, once
+  their turn at writing is over. They have every door so far, even one that the player was away for,
+  and never say whose rumor it was. A version that was passed on unchanged is shown with no marks.
+- `notes` works in every round, even for a player who's done or late, and nobody else hears of it. In
+  a lobby it's refused as a move is.
 - A secret word that one player plants twice in a rumor scores as a secret once, and then as an
   ordinary word. A guess about a word that's there twice is right if it's right of either copy.
+- A catch takes the points from every copy of that word that its planter has in that rumor, and from
+  no other. The reveal names the catchers in the order that they joined. Of two caught copies of a
+  secret word, it calls only the first a secret word.
 - If several ways to make a revision have the fewest edits, the one that keeps the most words decides
   the credit. When a word is doubled or undoubled, the earlier copy is the one that's kept.
 - A word that's moved, or dropped and later put back, is credited to whoever put it in last.
