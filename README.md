@@ -40,6 +40,10 @@ such as `goat-eating-nun`, is still one word and one edit.
 | 1 | a word of yours that comes home in someone else's rumor |
 | 3, and 1 for each later door | the same, if it's one of your secret words |
 | 2 | a right guess |
+| 0 | a word of yours that's caught, secret or not |
+
+A word is caught when a `guess` rightly names it and you. Then every copy that you put into that
+rumor earns nothing, though it's still credited to you. You find out at that rumor's reveal.
 
 If time runs out on you, your `say`, `guess`, `done` and `pass` are refused for the first 5 seconds
 of the next round, at no cost. The server can't know which round a line was meant for, so a line

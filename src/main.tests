@@ -1,4 +1,5 @@
 // These tests run the real main on a simulated network and clock.
+import clock { FakeRandom }
 import tasks
 import server/scenarios { checkpoint, close, send_sigterm, wait, write_bytes }
 import ./screens
@@ -265,13 +266,13 @@ test "a whole game ends with each history, the scores and a new lobby" with scen
         {third}  ann [has -> stole] [-a] {secret} goat
       Who gets the credit:
         Ann      ann
-        {third}  +1  stole
+        {third}  +0  stole  (caught by Ann!)
         {first}  +5  {secret}  (a secret word, and it got past 2 doors!)
         Ann      goat
       Guesses:
         Ann  +2  rightly suspected {third} of "stole"
         Ann      wrongly suspected {second} of "{secret}"
-      Scores: {first} 5, Ann 2, {third} 1, {second} 0
+      Scores: {first} 5, Ann 2, {[second, third].sorted().join(" 0, ")} 0
       When you've read it, type: done
       Waiting for Ann, Bob, Cat, Dan.
 
@@ -629,9 +630,9 @@ test "scores add up over the reveals, and a guess counts for one rumor only" wit
     pass_rounds(2)
 
     for scores in [
+      "Ann 2, Bob 0, Cat 0, Dan 0",
       "Ann 2, Dan 1, Bob 0, Cat 0",
-      "Ann 2, Dan 2, Bob 0, Cat 0",
-      "Dan 3, Ann 2, Bob 2, Cat 0",
+      "Ann 2, Bob 2, Dan 1, Cat 0",
     ] {
       expect send("Cat", "look\n").contains("\nScores: {scores}\n")
       pass_rounds(1)
@@ -639,7 +640,7 @@ test "scores add up over the reveals, and a guess counts for one rumor only" wit
 
     for name in four[1..] { _ = send(name, "done\n") }
     standings = send("Ann", "done\n").lines().filter(line => line.contains("(secret words: "))
-    expect standings.map(line => copy line[..8]) == ["  Dan  3", "  Ann  2", "  Bob  2", "  Cat  0"]
+    expect standings.map(line => copy line[..8]) == ["  Ann  2", "  Bob  2", "  Dan  1", "  Cat  0"]
   })
 }
 
@@ -724,5 +725,104 @@ test "a line may have 4096 bytes, and a connection may be quiet for an hour" wit
     expect receive("Ann") == ""
     wait(2m, jumps: 5)
     expect receive("Ann") == "! You've been quiet for too long. Goodbye.\n"
+  })
+}
+
+// With this seed, the first game's rumors go from Ann to Bob to Cat to Dan, and "soggy" is one of
+// Bob's secret words.
+fn with_known_deal(flags: [Str] = [], scenario: fn()) {
+  with Random = FakeRandom { seed: 608 } { with_server(flags, scenario) }
+}
+
+// Plays a round in which these players type these lines, in this order, and the others pass.
+fn play_round(lines: [(Str, Str)]) {
+  for (name, line) in lines { expect not send(name, "{line}\n").contains("! ") }
+  for name in four {
+    if not lines.any(((mover, _)) => mover == name) { _ = send(name, "pass\n") }
+  }
+
+  for name in four { _ = receive(name) }
+}
+
+// Plays the known deal up to the first door, and returns the line that takes Ann's seat.
+fn write_known_rumors() -> Text {
+  rejoin = start_with_keys("Elm")[0]
+  play_round([
+    ("Ann", "say the mayor keeps a goat"),
+    ("Bob", "say the vicar won a prize"),
+    ("Cat", "say the baker sold his van"),
+    ("Dan", "say our postman reads the cards"),
+  ])
+  expect heard_by("Bob") == "the mayor keeps a goat" and heard_by("Cat") == "the vicar won a prize"
+  expect secrets_of("Bob").has("soggy")
+  rejoin
+}
+
+// Plays the known deal until Ann's rumor comes home. Bob, Cat and Dan say these versions of it.
+fn bring_home(versions: [Str]) {
+  _ = write_known_rumors()
+  for at, version in versions { play_round([(four[at + 1], "say {version}")]) }
+  pass_rounds(3 - versions.size)
+}
+
+// Ends the guesses about Ann's rumor, passes on the other three, and returns the reveal of hers.
+fn reveal_after_guesses(already_done: [Str] = []) -> Text {
+  for name in four {
+    if not already_done.has(name) { _ = send(name, "done\n") }
+  }
+
+  pass_rounds(3)
+  send("Ann", "look\n")
+}
+
+test "a caught word scores nothing, and the reveal says who caught it" with scenarios {
+  with_known_deal(() => {
+    bring_home(["the mayor keeps a soggy goat", "the old mayor keeps a soggy goat"])
+    expect send("Dan", "guess soggy Bob\n") == "You suspect Bob of \"soggy\".\n"
+    _ = send("Ann", "guess soggy Bob\nguess old Cat\n")
+    expect receive("Bob") == ""
+    screen = reveal_after_guesses(already_done: ["Ann"])
+    expect screen.contains("\n  Cat  +0  old  (caught by Ann!)\n")
+    expect screen.contains("\n  Bob  +0  soggy  (a secret word, caught by Ann, Dan!)\n")
+    expect screen.contains("\nScores: Ann 4, Dan 2, Bob 0, Cat 0\n")
+  })
+}
+
+test "a wrong guess catches nothing" with scenarios {
+  with_known_deal(() => {
+    bring_home(["the mayor keeps a soggy goat", "the old mayor keeps a soggy goat"])
+    _ = send("Ann", "guess soggy Cat\n")
+    screen = reveal_after_guesses()
+    expect screen.contains("\nScores: Bob 5, Cat 1, Ann 0, Dan 0\n")
+      and not screen.contains("caught")
+  })
+}
+
+test "a catch covers the planter's copies in that rumor, and no others" with scenarios {
+  with_known_deal(() => {
+    _ = write_known_rumors()
+    play_round([("Bob", "say the soggy mayor keeps a soggy goat")])
+    play_round([
+      ("Cat", "say soggy the soggy mayor keeps a soggy goat"),
+      ("Bob", "say our soggy postman reads the cards"),
+    ])
+    pass_rounds(1)
+    _ = send("Dan", "guess soggy Bob\n")
+    expect reveal_after_guesses().contains("""
+      Who gets the credit:
+        Cat  +1  soggy
+        Ann      the
+        Bob  +0  soggy  (a secret word, caught by Dan!)
+        Ann      mayor keeps a
+        Bob  +0  soggy  (caught by Dan!)
+        Ann      goat
+      """)
+
+    pass_rounds(3)
+    screen = send("Ann", "look\n")
+    expect screen.contains("\n  Bob  +4  soggy  (a secret word, and it got past 1 door!)\n")
+    for name in four[1..] { _ = send(name, "done\n") }
+    standings = send("Ann", "done\n").lines().filter(line => line.contains("(secret words: "))
+    expect standings.map(line => copy line[..8]) == ["  Bob  4", "  Dan  2", "  Cat  1", "  Ann  0"]
   })
 }

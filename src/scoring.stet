@@ -12,8 +12,9 @@ pub data Guess { guesser: Size, author: Size, word: Text, suspect: Size }
 // An author's own words score nothing, or the longest opening sentence would win.
 pub type Origin = opening | added | secret(doors_survived: Size)
 
-// A word of the final rumor, and the player who is credited with it.
-pub data Survivor { word: Text, player: Size, origin: Origin }
+// A word of the final rumor, the player who is credited with it, and the players who caught it, in
+// the order that they joined.
+pub data Survivor { word: Text, player: Size, origin: Origin, catchers: List<Size> }
 
 pub data Verdict { guess: Guess, is_right: Bool }
 pub data Tally { survivors: List<Survivor>, verdicts: List<Verdict> }
@@ -25,8 +26,16 @@ pub spec fn names_planter(guess: Guess, rumor: Rumor, tellers: [Size]) -> Bool {
   }
 }
 
-// What the word at this place in the final rumor is worth, by README.md's table. The numbers are
-// written out, so that a slip in the constants doesn't change the claims too.
+pub spec fn catches(guess: Guess, word: Text, planter: Int) -> Bool {
+  guess.word == word and guess.suspect == planter
+}
+
+pub spec fn is_caught(word: Text, planter: Int, guesses: [Guess]) -> Bool {
+  any guess in guesses { catches(guess, word, planter) }
+}
+
+// What the word at this place in the final rumor is worth if it isn't caught, by README.md's table.
+// The numbers are written out, so that a slip in the constants doesn't change the claims too.
 pub spec fn word_points(rumor: Rumor, at: Int, secrets: [Text]) -> Int {
   claim result >= 0
 
@@ -49,10 +58,11 @@ pub spec fn points_earned(
   claim result >= 0
 
   for_words = range_list(0, rumor.credits.size).sum(at => {
-    is_theirs = rumor.credits.get(at) is some(credit)
+    is_earned = rumor.credits.get(at) is some(credit)
       and tellers.get(credit.door) is some(teller)
       and teller == player
-    if is_theirs { word_points(rumor, at, secrets.get(player) else []) } else { 0 }
+      and not is_caught(credit.word, player, guesses)
+    if is_earned { word_points(rumor, at, secrets.get(player) else []) } else { 0 }
   })
 
   right_guesses =
@@ -63,7 +73,7 @@ pub spec fn points_earned(
 // What a tally gives one player.
 pub spec fn worth(tally: Tally, player: Int) -> Int {
   for_words = tally.survivors.sum(survivor => {
-    if survivor.player == player { survivor.origin.points() } else { 0 }
+    if survivor.player == player { survivor.points() } else { 0 }
   })
 
   right_guesses =
@@ -86,8 +96,14 @@ pub fn tally(rumor: Rumor, tellers: [Size], secrets: [List<Text>], guesses: [Gue
     verdict.is_right == names_planter(verdict.guess, rumor, tellers)
   }
 
+  // A word earns nothing if it's caught, and its full points if it isn't.
   claim every at, survivor in result.survivors {
-    survivor.origin.points() == word_points(rumor, at, secrets[survivor.player])
+    survivor.points()
+      == if is_caught(survivor.word, survivor.player, guesses) {
+        0
+      } else {
+        word_points(rumor, at, secrets[survivor.player])
+      }
   }
 
   claim every player: Size {
@@ -97,7 +113,12 @@ pub fn tally(rumor: Rumor, tellers: [Size], secrets: [List<Text>], guesses: [Gue
   survivors = List.filled_by(rumor.credits.size, at => {
     credit = rumor.credits[at]
     player = tellers[credit.door]
-    Survivor { word: credit.word, player, origin: origin_of(rumor, at, secrets[player]) }
+    Survivor {
+      word: credit.word,
+      player,
+      origin: origin_of(rumor, at, secrets[player]),
+      catchers: catchers_of(credit.word, player, guesses),
+    }
   })
 
   verdicts = guesses.map(guess => Verdict { guess, is_right: is_right(guess, survivors) })
@@ -112,13 +133,21 @@ fn origin_of(rumor: Rumor, at: Size, secrets: [Text]) -> Origin {
   :secret(rumor.versions.size - 1 - credit.door)
 }
 
+fn catchers_of(word: Str, planter: Size, guesses: [Guess]) -> List<Size> {
+  guesses
+    .filter(guess => guess.word == word and guess.suspect == planter)
+    .map(guess => guess.guesser)
+    .sorted()
+}
+
 // If the rumor has the word more than once, any of them will do.
 fn is_right(guess: Guess, survivors: [Survivor]) -> Bool {
   survivors.any(survivor => survivor.word == guess.word and survivor.player == guess.suspect)
 }
 
-pub fn Origin.points(self) -> Int {
-  match self {
+pub fn Survivor.points(self) -> Int {
+  if not @catchers.is_empty() { return 0 }
+  match @origin {
     :opening => 0
     :added => points_for_word
     :secret(doors_survived) => points_for_secret + points_for_door * doors_survived
@@ -130,5 +159,5 @@ pub fn Tally.points_of(self, player: Size) -> Int {
 
   planted = @survivors.filter(survivor => survivor.player == player)
   right_guesses = @verdicts.count(verdict => verdict.is_right and verdict.guess.guesser == player)
-  planted.sum(survivor => survivor.origin.points()) + points_for_guess * right_guesses
+  planted.sum(survivor => survivor.points()) + points_for_guess * right_guesses
 }

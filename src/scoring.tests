@@ -28,6 +28,14 @@ expect points(["a canoe", "a canoe", "a canoe", "canoe a canoe"]) == [0, 0, 3, 0
 
 test "a guess is right if the suspect put in any copy of the word" {
   versions = ["a", "a wet", "a wet", "a wet wet"]
-  expect points(versions, [(0, "wet", 3), (1, "wet", 2)]) == [2, 2, 1, 1]
+  expect points(versions, [(0, "wet", 3), (1, "wet", 2)]) == [2, 2, 0, 0]
   expect points(versions, [(0, "wet", 1), (1, "a", 2)]) == [0, 0, 1, 1]
+}
+
+test "a catch takes the points from the planter's copies of that word, and from nothing else" {
+  versions = ["a", "disco a disco", "disco a disco disco big", "disco a disco disco big"]
+  expect points(versions) == [0, 2, 0, 6]
+  expect points(versions, [(0, "disco", 3)]) == [2, 2, 0, 0]
+  expect points(versions, [(0, "disco", 1)]) == [2, 1, 0, 6]
+  expect points(versions, [(2, "disco", 3), (0, "disco", 3), (1, "big", 3)]) == [2, 2, 2, 0]
 }

@@ -3,7 +3,7 @@ import unicode
 import ./align { Step }
 import ./game { Story, View, guesses_each, min_players }
 import ./rumor { edit_count }
-import ./scoring { Origin, Survivor, Verdict, points_for_guess }
+import ./scoring { Survivor, Verdict, points_for_guess }
 
 pub const welcome = """
   HEARD IT NEXT DOOR
@@ -28,6 +28,8 @@ pub const help = """
     1   for a word of yours that comes home in someone else's rumor, or
     3   if it's one of your secret words, and 1 more for each door it got past
     2   for a right guess
+    0   for a word of yours that's caught, secret or not. It's caught if anyone
+        guesses that you put it into that rumor.
 
   Commands
     join STREET NAME   move into a street, which is built if it's new
@@ -75,6 +77,7 @@ pub fn round(view: View, names: [Text], allowance: Size) -> Text {
           {words.join(" ")}
       Who slipped in which word? You have {guesses_each} guesses.
       Neighbors: {names.filter(name => name != names[author]).join(", ")}
+      A word that's caught by a right guess earns its planter nothing.
       Type: guess WORD NAME. Or type: done
 
       """
@@ -124,16 +127,22 @@ fn credits(survivors: [Survivor], names: [Text]) -> Text {
       continue
     }
 
-    for Survivor { word, player, origin } in run {
-      rows.push([names[player], "+{origin.points()}", word + secret_note(origin)])
+    for survivor in run {
+      remarked = survivor.word + remark(survivor, names)
+      rows.push([names[survivor.player], "+{survivor.points()}", remarked])
     }
   }
 
   columns(rows)
 }
 
-fn secret_note(origin: Origin) -> Text {
-  match origin {
+fn remark(survivor: Survivor, names: [Text]) -> Text {
+  if not survivor.catchers.is_empty() {
+    secret = if survivor.origin is :secret(_) { "a secret word, " } else { "" }
+    return "  ({secret}caught by {survivor.catchers.map(player => names[player]).join(", ")}!)"
+  }
+
+  match survivor.origin {
     :opening | :added => ""
     :secret(0) => "  (a secret word!)"
     :secret(doors) => "  (a secret word, and it got past {doors.with_noun("door", "doors")}!)"

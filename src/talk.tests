@@ -237,7 +237,13 @@ test "the system's random numbers decide each key, so a name or a seat doesn't g
 // A plain model of a game, which is kept from the lines that the players type. No word is in a
 // rumor twice and each door makes one edit at most, so it needs no alignment to know whose a word
 // is.
-data Word { text: Text, player: Size, door: Size, is_secret: Bool = false }
+data Word {
+  text: Text,
+  player: Size,
+  door: Size,
+  is_secret: Bool = false,
+  catchers: List<Text> = [],
+}
 
 // `history` and `verdicts` are rows of the reveal, and `right_guessers` has a player for each
 // guess.
@@ -252,6 +258,7 @@ fn Tale.texts(self) -> List<Text> { @words.map(word => word.text) }
 
 fn Tale.points(self, word: Word) -> Int {
   later_doors = @history.size - 1 - word.door
+  if not word.catchers.is_empty() { return 0 }
   if word.door == 0 { 0 } else if word.is_secret { 3 + later_doors } else { 1 }
 }
 
@@ -288,6 +295,8 @@ fn Tale.credit_rows(self) -> List<Text> {
 
     points = @points(word)
     note = match (word.is_secret, points) {
+      (false, 0) if word.door > 0 => " (caught by {word.catchers.join(", ")}!)"
+      (true, 0) => " (a secret word, caught by {word.catchers.join(", ")}!)"
       (false, _) => ""
       (true, 3) => " (a secret word!)"
       (true, 4) => " (a secret word, and it got past 1 door!)"
@@ -348,14 +357,17 @@ fn Model.guess(edit self, player: Size, author: Size) {
   expect screen[0] == "=== P{author}'s rumor comes home ({author + 1} of {@scores.size}) ==="
   expect screen[1] == tale.texts().join(" ") and screen[3] == "Neighbors: {neighbors.join(", ")}"
 
-  word = tale.words[@rng.below(tale.words.size)]
+  edit word = tale.words[@rng.below(tale.words.size)]
   suspect = if @rng.chance(0.5) { word.player } else { @rng.below(@scores.size) }
   is_fair = suspect != player and suspect != author
   expect @party.send(player, "guess {word.text} P{suspect}") == is_fair
   if is_fair {
     verdict = if suspect == word.player { "+2 rightly" } else { "wrongly" }
     tale.verdicts.push("P{player} {verdict} suspected P{suspect} of \"{word.text}\"")
-    if suspect == word.player { tale.right_guessers.push(player) }
+    if suspect == word.player {
+      tale.right_guessers.push(player)
+      word.catchers.push("P{player}")
+    }
   }
 
   @party.must_send(player, "done")
