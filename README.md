@@ -49,6 +49,10 @@ If time runs out on you, your `say`, `guess`, `done` and `pass` are refused for 
 of the next round, at no cost. The server can't know which round a line was meant for, so a line
 that's more than 5 seconds late still counts in the new round.
 
+`notes` shows your own record of the game: your secret words, the rumor that you started, and the
+version handed to you at each door, with your edits marked. It works at any time in a game, costs no
+turn, and nobody else hears of it.
+
 `look` shows where things stand, `help` has the rules, and `quit` leaves. If you're cut off during a
 game, connect again and type the `rejoin` line that you were given when you joined. Rounds wait for
 you for a minute, though never past their deadline. After that, or at once if you `quit`, you're

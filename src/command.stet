@@ -9,6 +9,7 @@ pub type Command =
   | guess(word: Text, name: Text)
   | done
   | look
+  | notes
   | help
   | quit
 
@@ -23,6 +24,7 @@ pub fn parse(line: Str) -> Command? {
     ("guess", [word, name]) => :guess(word, name)
     ("done" | "pass", []) => :done
     ("look", []) => :look
+    ("notes", []) => :notes
     ("help", []) => :help
     ("quit", []) => :quit
     else => none

@@ -1,5 +1,6 @@
 // The rules of one game. It's played in rounds, and in each of them all the players act at once.
-// The rumors and the secrets are private to this module, which gives them out only through `view`.
+// The rumors and the secrets are private to this module, which gives them out only through `view`
+// and `notes`.
 part proofs/secrecy
 
 import random
@@ -45,6 +46,12 @@ pub type View =
 
 // A rumor's full history. `tellers` has the player who made each version.
 pub data Story { author: Size, tellers: List<Size>, versions: List<Frozen<Version>>, tally: Tally }
+
+// One player's own record of the game. It doesn't say whose rumor came to which door.
+pub data Notes { secrets: List<Text> = [], started: List<Text>? = none, visits: List<Visit> = [] }
+
+// A rumor's stop at a player's door. `passed_on` is set once their turn there is over.
+pub data Visit { handed: List<Text>, passed_on: Frozen<Version>? }
 
 // `rumors` is indexed by author, and `secrets` and `is_done` by player.
 pub type Game {
@@ -213,6 +220,30 @@ pub fn Game.view(self, player: Size) -> View {
     }
     :over => :final_scores(@scores(@size()), @secrets)
   }
+}
+
+pub fn Game.notes(self, player: Size) -> Notes {
+  require player < @size()
+
+  if @round is :writing and not @is_done[player] { return Notes {} }
+  Notes {
+    secrets: if @round is :writing { [] } else { @secrets[player] },
+    started: @rumors[player].versions[0].words,
+    visits: List.filled_by(@doors_so_far(), earlier => @visit(player, earlier + 1)),
+  }
+}
+
+fn Game.doors_so_far(self) -> Size {
+  match @round {
+    :writing => 0
+    :passing(door) => door
+    :guessing(_) | :revealing(_) | :over => @size() - 1
+  }
+}
+
+fn Game.visit(self, player: Size, door: Size) -> Visit {
+  versions = @rumors[@route.author_at(player, door)].versions
+  Visit { handed: versions[door - 1].words, passed_on: versions.get(door) }
 }
 
 spec fn Game.guesses_about(self, author: Int) -> [Guess] {

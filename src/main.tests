@@ -826,3 +826,78 @@ test "a catch covers the planter's copies in that rumor, and no others" with sce
     expect standings.map(line => copy line[..8]) == ["  Bob  4", "  Dan  2", "  Cat  1", "  Ann  0"]
   })
 }
+
+const notes_heading = "\n=== Your notes ===\n"
+const no_game = "! The game hasn't started. Type start when everyone's here.\n"
+
+test "notes show a player's own game so far, and nobody else hears of them" with scenarios {
+  with_known_deal(() => {
+    rejoin = write_known_rumors()
+    secrets = secrets_of("Ann").join(", ")
+    play_round([("Ann", "say our postman burns the old cards")])
+    pass_rounds(1)
+    notes = """
+
+      === Your notes ===
+      Secret words: {secrets}
+      You started: the mayor keeps a goat
+      Door 1: our postman [reads -> burns] the [+old] cards
+      Door 2: the baker sold his van
+      Door 3: the vicar won a prize
+
+      """
+    expect send("Ann", "notes\n") == notes
+    for name in four[1..] { expect receive(name) == "" }
+    expect send("Ann", "look\n").ends_with("Waiting for Ann, Bob, Cat, Dan.\n")
+
+    close("Ann")
+    expect receive("Bob") == ann_is_cut_off
+    _ = send("Ann", rejoin)
+    expect send("Ann", "notes\n") == notes
+    for _ in 0..8 {
+      pass_rounds(1)
+      expect send("Ann", "notes\n") == notes
+    }
+
+    pass_rounds(1)
+    expect send("Ann", "notes\n") == no_game
+    _ = send("Ann", "start\n")
+    expect send("Ann", "notes\n") == "{notes_heading}Nothing yet.\n"
+  })
+}
+
+test "a ready-made rumor is in a player's notes once they've passed" with scenarios {
+  with_server(() => {
+    expect send("Ann", "notes\n").ends_with("! First type: join STREET YOURNAME\n")
+    start_game(four)
+    expect send("Ann", "notes\n") == "{notes_heading}Nothing yet.\n"
+    _ = send("Ann", "pass\n")
+    notes = send("Ann", "notes\n")
+    spare = notes.trim_prefix("{notes_heading}You started: ").trim()
+    expect notes == "{notes_heading}You started: {spare}\n"
+
+    for name in four[1..] { _ = send(name, "say {name} has a goat\n") }
+    pass_rounds(7)
+    expect send("Ann", "look\n").contains("Ann's rumor (1 of 4) ===\n  Ann  {spare}\n")
+  })
+}
+
+test "notes have the doors that a player was away for, and their edits at once" with scenarios {
+  with_known_deal(() => {
+    rejoin = write_known_rumors()
+    _ = send("Ann", "quit\n")
+    for _ in 0..2 {
+      for name in four[1..] { _ = send(name, "pass\n") }
+    }
+
+    _ = send("back", rejoin)
+    expect send("back", "say the bishop lost his hat\n").starts_with("! That's 4 edits")
+    _ = send("back", "say the vicar won\n")
+    expect send("back", "notes\n").ends_with("""
+      Door 1: our postman reads the cards
+      Door 2: the baker sold his van
+      Door 3: the vicar won [-a] [-prize]
+
+      """)
+  })
+}

@@ -1,7 +1,7 @@
 // The text that players read. Each screen ends with a newline.
 import unicode
 import ./align { Step }
-import ./game { Story, View, guesses_each, min_players }
+import ./game { Notes, Story, View, guesses_each, min_players }
 import ./rumor { edit_count }
 import ./scoring { Survivor, Verdict, points_for_guess }
 
@@ -39,6 +39,7 @@ pub const help = """
     guess WORD NAME    say who put a word into a rumor that has come home
     done               end your turn (pass works too)
     look               see where things stand
+    notes              see your own words, and what you heard at each door
     help               see this page
     quit               leave
 
@@ -78,6 +79,7 @@ pub fn round(view: View, names: [Text], allowance: Size) -> Text {
       Who slipped in which word? You have {guesses_each} guesses.
       Neighbors: {names.filter(name => name != names[author]).join(", ")}
       A word that's caught by a right guess earns its planter nothing.
+      To see what you heard and passed on at each door, type: notes
       Type: guess WORD NAME. Or type: done
 
       """
@@ -99,6 +101,24 @@ pub fn round(view: View, names: [Text], allowance: Size) -> Text {
 
       """
   }
+}
+
+pub fn notes(record: Notes) -> Text {
+  var lines = List<Text>()
+  if not record.secrets.is_empty() { lines.push("Secret words: {record.secrets.join(", ")}") }
+  if record.started is some(words) { lines.push("You started: {words.join(" ")}") }
+  for earlier, visit in record.visits {
+    telling = if visit.passed_on is some(version) {
+      marked_up(version.steps)
+    } else {
+      visit.handed.join(" ")
+    }
+
+    lines.push("Door {earlier + 1}: {telling}")
+  }
+
+  if lines.is_empty() { lines.push("Nothing yet.") }
+  "{heading("Your notes")}\n{lines.join("\n")}\n"
 }
 
 fn history(story: Story, names: [Text]) -> Text {

@@ -342,6 +342,13 @@ pub fn Street.look(edit self, client: ClientId) {
   if @game is not none { @tell(player, @waiting_line()) }
 }
 
+// This isn't a move, so a player who's done or late may do it too.
+pub fn Street.show_notes(edit self, client: ClientId) {
+  player = @resident_at(client)
+  playing = @game else fail Refusal.no_game
+  @tell(player, screens.notes(playing.notes(player)))
+}
+
 pub fn Street.is_alarm_due(self, now: MonotonicTime) -> Bool {
   @alarm is some(:warn(at) | :end_round(at)) and at <= now
 }

@@ -129,6 +129,7 @@ fn World.play_door(edit self, door: Size, home: Str) {
   for_snoop = gossip(edit @shown, common_words)
   for player in @begin_round() {
     @party.must_send(@snoop, "look")
+    @party.must_send(@snoop, "notes")
     if door > 0 { expect not @party.send(@snoop, "say {far_fetched}") }
     if door > 0 and player != @snoop and @hidden.chance(0.3) {
       expect not @party.send(player, "say {far_fetched}")
@@ -174,6 +175,7 @@ fn World.play_guesses(edit self, home: Str) {
 
   for player in order {
     @party.must_send(@snoop, "look")
+    @party.must_send(@snoop, "notes")
     if player == @snoop {
       @party.guess(player, words, edit @shown)
     } else {
@@ -263,11 +265,12 @@ fn Tale.points(self, word: Word) -> Int {
 }
 
 // Puts in `new`, or drops a word, or passes. The first word stays, since it says whose rumor it is.
-fn Tale.edit_once(edit self, new: Word, edit rng: Rng) {
+// Returns the sentence with its edit marked.
+fn Tale.edit_once(edit self, new: Word, edit rng: Rng) -> Text {
   var marked = @texts()
   at = 1 + rng.below(@words.size)
   match (rng.below(4), @words.get(at)?.text) {
-    (0, _) => marked = ["(passed it on)"]
+    (0, _) => {}
     (1, some(was)) => {
       marked[at] = "[-{was}]"
       @words.remove(at)
@@ -282,7 +285,9 @@ fn Tale.edit_once(edit self, new: Word, edit rng: Rng) {
     }
   }
 
-  @history.push("P{new.player} {marked.join(" ")}")
+  telling = marked.join(" ")
+  @history.push("P{new.player} {if telling.has('[') { telling } else { "(passed it on)" }}")
+  telling
 }
 
 fn Tale.credit_rows(self) -> List<Text> {
@@ -318,8 +323,15 @@ fn Party.answer(edit self, player: Size, line: Str) -> List<Text> {
   rows.filter(row => row != "")
 }
 
-// `tales` is indexed by author, and `hands` and `scores` by player.
-type Model { party: Party, rng: Rng, tales: List<Tale>, hands: List<List<Text>>, scores: List<Int> }
+// `tales` is indexed by author, and `hands`, `notes` and `scores` by player.
+type Model {
+  party: Party,
+  rng: Rng,
+  tales: List<Tale>,
+  hands: List<List<Text>>,
+  notes: List<List<Text>>,
+  scores: List<Int>,
+}
 
 fn Model.start(player_count: Size, seed: Int) -> Model {
   var party = Party.start(player_count), tales = List<Tale>(), hands = List<List<Text>>()
@@ -330,7 +342,13 @@ fn Model.start(player_count: Size, seed: Int) -> Model {
   }
 
   for player in 0..player_count { hands.push(party.hand(player)) }
-  Model { party, rng: random.new(seed), tales, hands, scores: List.filled(player_count, 0) }
+  notes: List<List<Text>> = List.filled_by(player_count, player => [
+    "=== Your notes ===",
+    "Secret words: {hands[player].join(", ")}",
+    "You started: {player} keeps a goat",
+  ])
+
+  Model { party, rng: random.new(seed), tales, hands, notes, scores: List.filled(player_count, 0) }
 }
 
 fn Model.size(self) -> Size { @tales.size }
@@ -342,11 +360,13 @@ fn Model.revise(edit self, player: Size, door: Size) {
   expect screen[0] == "=== Door {door} of {@size() - 1} ===" and @tales[author].history.size == door
   expect screen[3] == "Secret words to slip in: {@hands[player].join(", ")}"
   expect screen[4] == "You may add, drop or replace 2 words in all."
+  expect @party.answer(player, "notes") == @notes[player] + ["Door {door}: {screen[2]}"]
 
   is_secret = @rng.chance(0.5)
   text = if is_secret { pick(edit @rng, @hands[player]) } else { "word{door}" }
-  @tales[author].edit_once(Word { text, player, door, is_secret }, edit @rng)
+  telling = @tales[author].edit_once(Word { text, player, door, is_secret }, edit @rng)
   @party.must_send(player, "say {@tales[author].texts().join(" ")}")
+  @notes[player].push("Door {door}: {telling}")
 }
 
 // Makes one guess if it's allowed, and ends the player's turn.
@@ -356,6 +376,7 @@ fn Model.guess(edit self, player: Size, author: Size) {
   neighbors = List.filled_by(@scores.size, other => "P{other}").filter(name => name != "P{author}")
   expect screen[0] == "=== P{author}'s rumor comes home ({author + 1} of {@scores.size}) ==="
   expect screen[1] == tale.texts().join(" ") and screen[3] == "Neighbors: {neighbors.join(", ")}"
+  expect @party.answer(player, "notes") == @notes[player]
 
   edit word = tale.words[@rng.below(tale.words.size)]
   suspect = if @rng.chance(0.5) { word.player } else { @rng.below(@scores.size) }
@@ -424,6 +445,7 @@ test "every history, credit, verdict and score on the screen agrees with a plain
     expected = model.tell_all(author)
     for player in 0..player_count {
       expect model.party.answer(player, "look").first_items(expected.size) == expected
+      expect model.party.answer(player, "notes") == model.notes[player]
       screen = model.party.answer(player, "done")
     }
   }
@@ -585,6 +607,9 @@ fn Timetable.compare_screens(edit self) {
     } else {
       expect screen[0] == "=== {@heading()} ==="
       expect screen.last() == "Waiting for {@awaited().join(", ")}."
+      notes = @party.answer(player, "notes")
+      expect notes.count(row => row.starts_with("Door ")) == min(@round, 3)
+      expect (notes[1] == "Nothing yet.") == (@round == 0 and not @seats[player].is_done)
     }
   }
 }

@@ -90,6 +90,7 @@ pub fn Town.obey(edit self, edit tx: Tx, client: ClientId, command: Command) {
     }
     :done => @change_street(edit tx, @address_of(client), street => street.pass(client, now))
     :look => @change_street(edit tx, @address_of(client), street => street.look(client))
+    :notes => @change_street(edit tx, @address_of(client), street => street.show_notes(client))
     :help => @tell(edit tx, client, screens.help)
     :quit => @quit(edit tx, client)
   }
