@@ -26,7 +26,8 @@ Once everyone has joined, anyone types `start`. A round ends when everyone is do
    `pass`. Each word that you add, drop or replace is one edit. Capitals don't count, and nor does
    punctuation around a word.
 3. **Guess.** As each rumor comes home, you get two guesses at who slipped in what:
-   `guess soggy Bob`. Type `done` to stop early.
+   `guess soggy Bob`. You can also spend one on who took a word out, as in `dropped goat Cat`, if
+   that word is in your `notes` and didn't come home. Type `done` to stop early.
 4. **The reveal.** The server prints each rumor's history, its credits and the scores. Type `done`
    for the next.
 
@@ -45,9 +46,13 @@ such as `goat-eating-nun`, is still one word and one edit.
 A word is caught when a `guess` rightly names it and you. Then every copy that you put into that
 rumor earns nothing, though it's still credited to you. You find out at that rumor's reveal.
 
-If time runs out on you, your `say`, `guess`, `done` and `pass` are refused for the first 5 seconds
-of the next round, at no cost. The server can't know which round a line was meant for, so a line
-that's more than 5 seconds late still counts in the new round.
+You drop a word if it's in the version handed to you, and isn't in the one that you pass on. So
+replacing it counts, but moving it, or removing one of two copies, doesn't. A right `dropped` earns
+2 like any right guess, and costs the dropper nothing.
+
+If time runs out on you, your `say`, `guess`, `dropped`, `done` and `pass` are refused for the first
+5 seconds of the next round, at no cost. The server can't know which round a line was meant for, so
+a line that's more than 5 seconds late still counts in the new round.
 
 `notes` shows your own record of the game: your secret words, the rumor that you started, and the
 version handed to you at each door, with your edits marked. It works at any time in a game, costs no

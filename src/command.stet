@@ -1,12 +1,13 @@
 // The lines that a player can type.
 import unicode
+import ./scoring { Deed }
 
 pub type Command =
   | join(street: Text, name: Text)
   | rejoin(street: Text, key: Text)
   | start
   | say(Text)
-  | guess(word: Text, name: Text)
+  | guess(deed: Deed, word: Text, name: Text)
   | done
   | look
   | notes
@@ -21,7 +22,8 @@ pub fn parse(line: Str) -> Command? {
     ("rejoin", [street, key]) => :rejoin(street, key)
     ("start", []) => :start
     ("say", rest) => :say(rest.join(" "))
-    ("guess", [word, name]) => :guess(word, name)
+    ("guess", [word, name]) => :guess(:planted, word, name)
+    ("dropped", [word, name]) => :guess(:dropped, word, name)
     ("done" | "pass", []) => :done
     ("look", []) => :look
     ("notes", []) => :notes

@@ -9,7 +9,7 @@ import ./deck
 import ./refusal { Refusal }
 import ./route { Route }
 import ./rumor { Rumor, TooManyEdits, Version, follows }
-import ./scoring { Guess, Tally, names_planter, points_earned, worth }
+import ./scoring { Deed, Guess, Tally, names_culprit, points_earned, worth }
 
 pub const min_players = 4
 pub const max_players = 10
@@ -192,7 +192,7 @@ pub fn Game.view(self, player: Size) -> View {
     result is :reveal_of(story, _)
       and story.tally.verdicts.map(verdict => verdict.guess) == @guesses_about(author)
       and every verdict in story.tally.verdicts {
-        verdict.is_right == names_planter(verdict.guess, @rumors[author], story.tellers)
+        verdict.is_right == names_culprit(verdict.guess, @rumors[author], story.tellers)
       }
   }
 
@@ -244,6 +244,24 @@ fn Game.doors_so_far(self) -> Size {
 fn Game.visit(self, player: Size, door: Size) -> Visit {
   versions = @rumors[@route.author_at(player, door)].versions
   Visit { handed: versions[door - 1].words, passed_on: versions.get(door) }
+}
+
+// The list of secret words doesn't count.
+fn Notes.mention(self, word: Str) -> Bool {
+  (@started is some(words) and words.has(word)) or @visits.any(visit => {
+    visit.handed.has(word) or (visit.passed_on is some(version) and version.words.has(word))
+  })
+}
+
+// The word is in a sentence that the player started, was handed or passed on, in any rumor.
+spec fn Game.has_met(self, player: Int, word: Str) -> Bool {
+  any author, rumor in @rumors {
+    any door, version in rumor.versions {
+      version.words.has(word)
+        and (@route.teller(author, door) == player
+          or (door + 1 < @size() and @route.teller(author, door + 1) == player))
+    }
+  }
 }
 
 spec fn Game.guesses_about(self, author: Int) -> [Guess] {
@@ -333,7 +351,7 @@ pub fn Game.say(edit self, player: Size, words: [Text]) {
 }
 
 // Records a guess about the rumor that has come home. A player's last guess ends their turn.
-pub fn Game.guess(edit self, guesser: Size, word: Str, suspect: Size) {
+pub fn Game.guess(edit self, guesser: Size, deed: Deed, word: Str, suspect: Size) {
   require guesser < @size() and suspect < @size()
   claim if fails { identical(self, old self) }
   claim identical(@rumors, old @rumors)
@@ -343,7 +361,10 @@ pub fn Game.guess(edit self, guesser: Size, word: Str, suspect: Size) {
   claim if @round is :guessing(author) {
     succeeds
       == (not (old @is_done)[guesser]
-        and @rumors[author].latest().has(word)
+        and match deed {
+          :planted => @rumors[author].latest().has(word)
+          :dropped => not @rumors[author].latest().has(word) and (old self).has_met(guesser, word)
+        }
         and suspect != guesser
         and suspect != author
         and every guess in guesses_by(old @guesses, guesser, author) { guess.word != word })
@@ -352,19 +373,29 @@ pub fn Game.guess(edit self, guesser: Size, word: Str, suspect: Size) {
   // It's recorded as it was made, and only the second one ends the turn.
   claim if succeeds and @round is :guessing(author) {
     is_second = guesses_by(@guesses, guesser, author).size == 2
-    @guesses == old @guesses + [Guess { guesser, author, word, suspect }]
+    @guesses == old @guesses + [Guess { guesser, author, deed, word, suspect }]
       and @is_done == (old @is_done).with_item_at(guesser, is_second)
   }
 
   :guessing(author) = @round else fail Refusal.nothing_to_guess
   if @is_done[guesser] { fail Refusal.already_done }
-  if not @rumors[author].latest().has(word) { fail Refusal.no_such_word }
+  came_home = @rumors[author].latest().has(word)
+  match deed {
+    :planted => if not came_home { fail Refusal.no_such_word }
+    :dropped => {
+      if came_home { fail Refusal.word_came_home }
+
+      // Asking whether this rumor ever had the word would give away its hidden versions.
+      if not @notes(guesser).mention(word) { fail Refusal.not_in_notes }
+    }
+  }
+
   if suspect == guesser or suspect == author { fail Refusal.not_a_suspect }
 
   // With a second try at one word, a player could just name both suspects in a game of four.
   earlier = @guesses.filter(guess => guess.guesser == guesser and guess.author == author)
   if earlier.any(guess => guess.word == word) { fail Refusal.guessed_already }
-  @guesses.push(Guess { guesser, author, word, suspect })
+  @guesses.push(Guess { guesser, author, deed, word, suspect })
   @is_done[guesser] = earlier.size + 1 >= guesses_each
 }
 

@@ -54,22 +54,22 @@ test "silent players start spare rumors, and pass them on unchanged" {
 
 test "a player has two guesses at each rumor, about different words and other players" {
   var game = written_game(4)
-  expect game.guess(1, "from", 2) fails Refusal.nothing_to_guess
+  expect game.guess(1, :planted, "from", 2) fails Refusal.nothing_to_guess
   for player in 0..4 { game.say(player, game.heard(player) + words("indeed")) }
   for _ in 0..3 { game.end_round() }
   expect game.view(1) == :homecoming(0, words("from 0 indeed"))
   expect game.say(1, words("from 0")) fails Refusal.nothing_to_say
 
-  expect game.guess(1, "goat", 2) fails Refusal.no_such_word
-  expect game.guess(1, "indeed", each(0, 1)) fails Refusal.not_a_suspect
-  game.guess(1, "indeed", 2)
-  expect game.guess(1, "indeed", 3) fails Refusal.guessed_already
-  game.guess(1, "from", 3)
-  expect game.guess(1, "0", 3) fails Refusal.already_done
+  expect game.guess(1, :planted, "goat", 2) fails Refusal.no_such_word
+  expect game.guess(1, :planted, "indeed", each(0, 1)) fails Refusal.not_a_suspect
+  game.guess(1, :planted, "indeed", 2)
+  expect game.guess(1, :planted, "indeed", 3) fails Refusal.guessed_already
+  game.guess(1, :planted, "from", 3)
+  expect game.guess(1, :planted, "0", 3) fails Refusal.already_done
 
   // The next rumor brings new guesses, and its author may guess too.
   game.end_round()
-  game.guess(1, "indeed", 3)
+  game.guess(1, :planted, "indeed", 3)
   expect not game.is_done[1]
 }
 

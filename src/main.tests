@@ -877,6 +877,8 @@ test "a ready-made rumor is in a player's notes once they've passed" with scenar
     expect notes == "{notes_heading}You started: {spare}\n"
 
     for name in four[1..] { _ = send(name, "say {name} has a goat\n") }
+    _ = receive("Ann")
+    expect send("Ann", "dropped postman Bob\n") == "! There's no rumor to guess about just now.\n"
     pass_rounds(7)
     expect send("Ann", "look\n").contains("Ann's rumor (1 of 4) ===\n  Ann  {spare}\n")
   })
@@ -899,5 +901,110 @@ test "notes have the doors that a player was away for, and their edits at once" 
       Door 3: the vicar won [-a] [-prize]
 
       """)
+  })
+}
+
+const goat_to_pig: [Str; 2] = ["the mayor keeps a soggy goat", "the mayor keeps a pig"]
+const not_in_notes = "! That word isn't in your notes. Type notes to see them.\n"
+
+test "saying who dropped a word uses a guess, and costs the dropper nothing" with scenarios {
+  with_known_deal(() => {
+    bring_home(goat_to_pig)
+    expect send("Bob", "dropped Soggy! cat\n") == "You suspect Cat of dropping \"soggy\".\n"
+    _ = send("Ann", "dropped goat Dan\n")
+    expect send("Ann", "guess mayor Bob\n").ends_with("Waiting for Bob, Cat, Dan.\n")
+    expect send("Ann", "dropped goat Cat\n").starts_with("! You've had your turn.")
+    expect reveal_after_guesses(already_done: ["Ann"]).contains("""
+        Cat  +1  pig
+      Guesses:
+        Bob  +2  rightly suspected Cat of dropping "soggy"
+        Ann      wrongly suspected Dan of dropping "goat"
+        Ann      wrongly suspected Bob of "mayor"
+      Scores: Bob 2, Cat 1, Ann 0, Dan 0
+      """)
+  })
+}
+
+test "a dropped word has to be in the guesser's notes, from any rumor" with scenarios {
+  with_known_deal(() => {
+    bring_home(goat_to_pig)
+    expect send("Dan", "dropped soggy Cat\n") == not_in_notes
+    expect send("Dan", "dropped zebra Cat\n") == not_in_notes
+    expect send("Dan", "dropped pig Cat\n") == "! That word came home. Type: guess WORD NAME\n"
+    expect send("Dan", "dropped baker Ann\n")
+      == "! Name someone other than yourself and the rumor's author.\n"
+    expect send("Dan", "dropped baker Cat\n") == "You suspect Cat of dropping \"baker\".\n"
+    expect send("Dan", "dropped baker Bob\n") == "! You've guessed about that word already.\n"
+    expect send("Dan", "guess pig Cat\n")
+      == "You suspect Cat of \"pig\".\nWaiting for Ann, Bob, Cat.\n"
+    expect reveal_after_guesses(already_done: ["Dan"])
+      .contains("\n  Dan      wrongly suspected Cat of dropping \"baker\"\n")
+  })
+}
+
+test "secret words, refused sentences and homecomings put no word in the notes" with scenarios {
+  with_known_deal(() => {
+    _ = write_known_rumors()
+    expect send("Bob", "say a zebra\n").starts_with("! That's ")
+    pass_rounds(2)
+    play_round([("Dan", "say the mayor keeps a pig")])
+    expect send("Bob", "dropped pig Bob\n").starts_with("! That word came home.")
+    pass_rounds(1)
+    for word in ["soggy", "zebra", "pig", "..."] {
+      expect send("Bob", "dropped {word} {each("Cat", "Bob")}\n") == not_in_notes
+    }
+  })
+}
+
+test "moving a word doesn't drop it" with scenarios {
+  with_known_deal(() => {
+    bring_home(["goat the mayor keeps a", "the mayor keeps a"])
+    _ = send("Ann", "dropped goat Bob\n")
+    _ = send("Bob", "dropped goat Cat\n")
+    expect reveal_after_guesses().contains("""
+        Ann      wrongly suspected Bob of dropping "goat"
+        Bob  +2  rightly suspected Cat of dropping "goat"
+      """)
+  })
+}
+
+test "if several players dropped a word, any of them is right" with scenarios {
+  with_known_deal(() => {
+    bring_home(["the mayor keeps a", "the mayor keeps a goat", "the mayor keeps a"])
+    _ = send("Ann", "dropped goat Bob\n")
+    _ = send("Cat", "dropped goat Dan\n")
+    _ = send("Bob", "dropped goat Cat\n")
+    expect reveal_after_guesses().contains("""
+        Ann  +2  rightly suspected Bob of dropping "goat"
+        Cat  +2  rightly suspected Dan of dropping "goat"
+        Bob      wrongly suspected Cat of dropping "goat"
+      """)
+  })
+}
+
+test "a late player can read their notes, but can't yet say who dropped a word" with scenarios {
+  with_known_deal(["--seconds", "20"], () => {
+    _ = write_known_rumors()
+    pass_rounds(1)
+    play_round([("Cat", "say the mayor keeps a pig")])
+    for name in four[1..] { _ = send(name, "pass\n") }
+    _ = read_until("Ann", "Time's up.")
+    wait(1s)
+    expect send("Ann", "dropped goat Cat\n") == too_late
+    expect send("Ann", "notes\n").ends_with("\nDoor 3: the vicar won a prize\n")
+    wait(5s)
+    expect send("Ann", "dropped goat Cat\n")
+      == "15 seconds left.\nYou suspect Cat of dropping \"goat\".\n"
+    expect reveal_after_guesses().contains("\nScores: Ann 2, Cat 1, Bob 0, Dan 0\n")
+  })
+}
+
+test "the help and the screen for guessing explain notes, drops and catches" with scenarios {
+  with_known_deal(() => {
+    bring_home([])
+    page = send("Ann", each("help\n", "look\n"))
+    for words in ["guess WORD NAME", "dropped WORD NAME", "notes", "caught"] {
+      expect page.contains(words)
+    }
   })
 }

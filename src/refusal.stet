@@ -14,6 +14,8 @@ pub table Refusal  | message: Str {
   nothing_to_guess | "There's no rumor to guess about just now."
   no_such_player   | "Nobody here has that name. Type: guess WORD NAME"
   no_such_word     | "That word isn't in the rumor. Type: guess WORD NAME"
+  word_came_home   | "That word came home. Type: guess WORD NAME"
+  not_in_notes     | "That word isn't in your notes. Type notes to see them."
   not_a_suspect    | "Name someone other than yourself and the rumor's author."
   guessed_already  | "You've guessed about that word already."
   nothing_to_say   | "There's no rumor at your door just now."

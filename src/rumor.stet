@@ -50,6 +50,13 @@ pub fn Rumor.new(words: [Text], allowance: Size) -> Rumor {
 
 pub fn Rumor.latest(self) -> [Text] { @versions[@versions.size - 1].words }
 
+// A word that's only moved, or that still has another copy, isn't lost.
+pub fn Rumor.lost_at(self, door: Size, word: Str) -> Bool {
+  require 1 <= door < @versions.size
+
+  @versions[door - 1].words.has(word) and not @versions[door].words.has(word)
+}
+
 pub fn edit_count(steps: [Step]) -> Size { steps.count(step => step is not :keep(_)) }
 
 // Adds the next door's version.

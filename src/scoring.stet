@@ -6,8 +6,10 @@ pub const points_for_secret = 3
 pub const points_for_door = 1
 pub const points_for_guess = 2
 
-// A guess that `suspect` put `word` into the rumor that `author` started.
-pub data Guess { guesser: Size, author: Size, word: Text, suspect: Size }
+pub type Deed = planted | dropped
+
+// A guess that `suspect` put `word` into the rumor that `author` started, or took it out.
+pub data Guess { guesser: Size, author: Size, deed: Deed, word: Text, suspect: Size }
 
 // An author's own words score nothing, or the longest opening sentence would win.
 pub type Origin = opening | added | secret(doors_survived: Size)
@@ -26,8 +28,24 @@ pub spec fn names_planter(guess: Guess, rumor: Rumor, tellers: [Size]) -> Bool {
   }
 }
 
+// The word was in the version handed to the suspect, and isn't in the one that they passed on.
+pub spec fn names_dropper(guess: Guess, rumor: Rumor, tellers: [Size]) -> Bool {
+  any door in 1..rumor.versions.size {
+    tellers.get(door) == guess.suspect
+      and rumor.versions[door - 1].words.has(guess.word)
+      and not rumor.versions[door].words.has(guess.word)
+  }
+}
+
+pub spec fn names_culprit(guess: Guess, rumor: Rumor, tellers: [Size]) -> Bool {
+  match guess.deed {
+    :planted => names_planter(guess, rumor, tellers)
+    :dropped => names_dropper(guess, rumor, tellers)
+  }
+}
+
 pub spec fn catches(guess: Guess, word: Text, planter: Int) -> Bool {
-  guess.word == word and guess.suspect == planter
+  guess.deed is :planted and guess.word == word and guess.suspect == planter
 }
 
 pub spec fn is_caught(word: Text, planter: Int, guesses: [Guess]) -> Bool {
@@ -66,7 +84,7 @@ pub spec fn points_earned(
   })
 
   right_guesses =
-    guesses.count(guess => guess.guesser == player and names_planter(guess, rumor, tellers))
+    guesses.count(guess => guess.guesser == player and names_culprit(guess, rumor, tellers))
   for_words + 2 * right_guesses
 }
 
@@ -93,7 +111,7 @@ pub fn tally(rumor: Rumor, tellers: [Size], secrets: [List<Text>], guesses: [Gue
 
   claim result.verdicts.map(verdict => verdict.guess) == guesses
   claim every verdict in result.verdicts {
-    verdict.is_right == names_planter(verdict.guess, rumor, tellers)
+    verdict.is_right == names_culprit(verdict.guess, rumor, tellers)
   }
 
   // A word earns nothing if it's caught, and its full points if it isn't.
@@ -121,7 +139,15 @@ pub fn tally(rumor: Rumor, tellers: [Size], secrets: [List<Text>], guesses: [Gue
     }
   })
 
-  verdicts = guesses.map(guess => Verdict { guess, is_right: is_right(guess, survivors) })
+  verdicts = guesses.map(guess => {
+    is_right = match guess.deed {
+      :planted => has_planted(guess, survivors)
+      :dropped => has_dropped(guess, rumor, tellers)
+    }
+
+    Verdict { guess, is_right }
+  })
+
   Tally { survivors, verdicts }
 }
 
@@ -135,14 +161,22 @@ fn origin_of(rumor: Rumor, at: Size, secrets: [Text]) -> Origin {
 
 fn catchers_of(word: Str, planter: Size, guesses: [Guess]) -> List<Size> {
   guesses
-    .filter(guess => guess.word == word and guess.suspect == planter)
+    .filter(guess => guess.deed is :planted and guess.word == word and guess.suspect == planter)
     .map(guess => guess.guesser)
     .sorted()
 }
 
 // If the rumor has the word more than once, any of them will do.
-fn is_right(guess: Guess, survivors: [Survivor]) -> Bool {
+fn has_planted(guess: Guess, survivors: [Survivor]) -> Bool {
   survivors.any(survivor => survivor.word == guess.word and survivor.player == guess.suspect)
+}
+
+fn has_dropped(guess: Guess, rumor: Rumor, tellers: [Size]) -> Bool {
+  for door in 1..tellers.size {
+    if tellers[door] == guess.suspect and rumor.lost_at(door, guess.word) { return true }
+  }
+
+  false
 }
 
 pub fn Survivor.points(self) -> Int {

@@ -1,11 +1,12 @@
 fn words(text: Str) -> List<Text> { text.words().map(word => copy word) }
 
 // Each player's points for a rumor that player 0 started, and that went on to 3, then 1, then 2.
-fn points(versions: [Str], guesses: [(Size, Str, Size)] = []) -> List<Int> {
+fn points(versions: [Str], guesses: [(Size, Str, Size)] = [], deed: Deed = :planted) -> List<Int> {
   var rumor = Rumor.new(words(versions[0]), 2)
   for version in versions[1..] { rumor.revise(words(version)) }
   secrets = ["attic", "banjo", "canoe", "disco"].map(secret => words(secret))
-  guessed = guesses.map(((guesser, word, suspect)) => Guess { guesser, author: 0, word, suspect })
+  guessed =
+    guesses.map(((guesser, word, suspect)) => Guess { guesser, author: 0, deed, word, suspect })
   scored = tally(rumor, [0, 3, 1, 2], secrets, guessed)
   List.filled_by(4, player => scored.points_of(player))
 }
@@ -38,4 +39,10 @@ test "a catch takes the points from the planter's copies of that word, and from 
   expect points(versions, [(0, "disco", 3)]) == [2, 2, 0, 0]
   expect points(versions, [(0, "disco", 1)]) == [2, 1, 0, 6]
   expect points(versions, [(2, "disco", 3), (0, "disco", 3), (1, "big", 3)]) == [2, 2, 2, 0]
+}
+
+test "a word is dropped when its last copy is taken out or replaced" {
+  versions = ["a wet wet goat", "a wet goat", "a wet pig", "a pig"]
+  expect points(versions, [(0, "wet", 3), (0, "wet", 1), (0, "goat", 2)], :dropped) == [0, 1, 0, 0]
+  expect points(versions, [(0, "goat", 1), (3, "wet", 2)], :dropped) == [2, 1, 0, 2]
 }

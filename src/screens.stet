@@ -3,7 +3,7 @@ import unicode
 import ./align { Step }
 import ./game { Notes, Story, View, guesses_each, min_players }
 import ./rumor { edit_count }
-import ./scoring { Survivor, Verdict, points_for_guess }
+import ./scoring { Deed, Survivor, Verdict, points_for_guess }
 
 pub const welcome = """
   HEARD IT NEXT DOOR
@@ -37,6 +37,8 @@ pub const help = """
     start              begin a game, once four to ten have joined
     say SENTENCE       start your rumor, or pass on your version of another
     guess WORD NAME    say who put a word into a rumor that has come home
+    dropped WORD NAME  say who took a word out of it. This uses a guess too, the
+                       word has to be in your notes, and they lose no points.
     done               end your turn (pass works too)
     look               see where things stand
     notes              see your own words, and what you heard at each door
@@ -79,6 +81,7 @@ pub fn round(view: View, names: [Text], allowance: Size) -> Text {
       Who slipped in which word? You have {guesses_each} guesses.
       Neighbors: {names.filter(name => name != names[author]).join(", ")}
       A word that's caught by a right guess earns its planter nothing.
+      To spend a guess on who took a word out, type: dropped WORD NAME
       To see what you heard and passed on at each door, type: notes
       Type: guess WORD NAME. Or type: done
 
@@ -174,7 +177,7 @@ fn verdicts(all: [Verdict], names: [Text]) -> Text {
   rows: List<List<Text>> = all.map(Verdict { guess, is_right } => [
     names[guess.guesser],
     if is_right { "+{points_for_guess}" } else { "" },
-    "{if is_right { "rightly" } else { "wrongly" }} suspected {names[guess.suspect]} of \"{guess.word}\"",
+    "{if is_right { "rightly" } else { "wrongly" }} suspected {names[guess.suspect]} of {charge(guess.deed, guess.word)}",
   ])
 
   "Guesses:\n{columns(rows)}"
@@ -208,7 +211,16 @@ fn heading(title: Str) -> Text { "\n=== {title} ===" }
 
 pub fn said(words: [Text]) -> Text { "You whisper: {words.join(" ")}\n" }
 
-pub fn guessed(word: Str, name: Str) -> Text { "You suspect {name} of \"{word}\".\n" }
+pub fn guessed(deed: Deed, word: Str, name: Str) -> Text {
+  "You suspect {name} of {charge(deed, word)}.\n"
+}
+
+fn charge(deed: Deed, word: Str) -> Text {
+  match deed {
+    :planted => "\"{word}\""
+    :dropped => "dropping \"{word}\""
+  }
+}
 
 pub fn waiting_for(names: [Text]) -> Text { "Waiting for {names.join(", ")}.\n" }
 

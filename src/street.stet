@@ -5,6 +5,7 @@ import sha256
 import ./game { Game, max_players, rounds_before }
 import ./names { is_name, name_key }
 import ./refusal { Refusal }
+import ./scoring { Deed }
 import ./screens
 import ./sentence
 
@@ -313,16 +314,23 @@ pub fn Street.say(edit self, client: ClientId, text: Str, now: MonotonicTime) {
   @after_turn(player)
 }
 
-pub fn Street.guess(edit self, client: ClientId, word: Str, name: Str, now: MonotonicTime) {
+pub fn Street.guess(
+  edit self,
+  client: ClientId,
+  deed: Deed,
+  word: Str,
+  name: Str,
+  now: MonotonicTime,
+) {
   claim (old self).is_late(client, now) == fails Refusal.too_late
   claim if fails { identical(self, old self) }
 
   (player, named) = (@mover_at(client, now), @resident_named(name))
   edit playing = @game else fail Refusal.no_game
   suspect = named else fail Refusal.no_such_player
-  playing.guess(player, word, suspect)
+  playing.guess(player, deed, word, suspect)
   is_done = playing.is_done[player]
-  @tell(player, screens.guessed(word, @residents[suspect].name))
+  @tell(player, screens.guessed(deed, word, @residents[suspect].name))
   if is_done { @after_turn(player) }
 }
 

@@ -44,7 +44,7 @@ fn Street.act(edit self, edit marks: Marks, player: Size, action: Action) {
     :pass => if @round() is not :writing {
       @pass(client, now) catch :too_late {}
     }
-    :guess => @guess(client, marks.shown.get(player) else "none", "P1", now) catch _ {}
+    :guess => @guess(client, :planted, marks.shown.get(player) else "none", "P1", now) catch _ {}
     :look | :reconnect => @look(client)
     :drop_out => @leave(client)
     :cut_off => @cut_off(client, now)

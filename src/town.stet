@@ -84,9 +84,13 @@ pub fn Town.obey(edit self, edit tx: Tx, client: ClientId, command: Command) {
     }
     :say(text) =>
       @change_street(edit tx, @address_of(client), street => street.say(client, text, now))
-    :guess(typed, name) => {
+    :guess(deed, typed, name) => {
       word = sentence.spoken(typed)
-      @change_street(edit tx, @address_of(client), street => street.guess(client, word, name, now))
+      @change_street(
+        edit tx,
+        @address_of(client),
+        street => street.guess(client, deed, word, name, now),
+      )
     }
     :done => @change_street(edit tx, @address_of(client), street => street.pass(client, now))
     :look => @change_street(edit tx, @address_of(client), street => street.look(client))

@@ -3,7 +3,7 @@
 part of game
 
 // Everything that a player can do to a game. Add a case for each new method that takes a player.
-pub type Move = say(List<Text>) | guess(word: Text, suspect: Size) | pass
+pub type Move = say(List<Text>) | guess(deed: Deed, word: Text, suspect: Size) | pass
 
 // The answer to a move, with all that a refusal carries.
 type Answer = accepted | refused(Refusal) | too_many_edits(TooManyEdits)
@@ -73,7 +73,7 @@ fn answer_to(edit game: Game, player: Size, move: Move) -> Answer {
   {
     match move {
       :say(words) => game.say(player, words)
-      :guess(word, suspect) => game.guess(player, word, suspect)
+      :guess(deed, word, suspect) => game.guess(player, deed, word, suspect)
       :pass => game.pass(player)
     }
   } catch failure {
