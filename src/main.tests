@@ -798,6 +798,19 @@ test "a wrong guess catches nothing" with scenarios {
   })
 }
 
+test "players who catch a word at once are named in the order that they joined" with scenarios {
+  with_known_deal(() => {
+    bring_home(["the mayor keeps a soggy goat"])
+    _ = simulate(only: [], () => {
+      tasks.map(["Dan", "Cat", "Ann"], name => send(name, "notes\nguess soggy Bob\n"))
+    })
+
+    screen = reveal_after_guesses()
+    expect screen.contains("\n  Bob  +0  soggy  (a secret word, caught by Ann, Cat, Dan!)\n")
+    expect screen.contains("\nScores: Ann 2, Cat 2, Dan 2, Bob 0\n")
+  })
+}
+
 test "a catch covers the planter's copies in that rumor, and no others" with scenarios {
   with_known_deal(() => {
     _ = write_known_rumors()

@@ -154,11 +154,13 @@ fn World.play_door(edit self, door: Size, home: Str) {
   if snoop_dawdles { @wait_for_clock() }
 }
 
-// Tries up to four guesses about words that came home, and ends the player's turn.
+// Tries up to four guesses, about words that came home or may have been dropped, and ends the
+// player's turn.
 fn Party.guess(edit self, player: Size, home: [Text], edit rng: Rng) {
   var accepted = 0
   for _ in 0..rng.below(5) {
-    line = "guess {pick(edit rng, home)} P{rng.below(@clients.size)}"
+    (verb, words) = if rng.chance(0.5) { ("guess", home) } else { ("dropped", common_words[..]) }
+    line = "{verb} {pick(edit rng, words)} P{rng.below(@clients.size)}"
     if @send(player, line) { accepted += 1 }
     if accepted == 2 { return }
   }
@@ -172,6 +174,9 @@ fn World.play_guesses(edit self, home: Str) {
   for probe in @probes.filter(probe => not words.has(probe)) {
     expect not @party.send(@snoop, "guess {probe} P{@shown.below(@size())}")
   }
+
+  // Naming themselves costs the snoop no guess, and the refusal says what's known about the word.
+  for probe in @probes { expect not @party.send(@snoop, "dropped {probe} P{@snoop}") }
 
   for player in order {
     @party.must_send(@snoop, "look")
@@ -248,10 +253,11 @@ data Word {
 }
 
 // `history` and `verdicts` are rows of the reveal, and `right_guessers` has a player for each
-// guess.
+// guess. `drops` has each word that was taken out, and who did it.
 data Tale {
   words: List<Word>,
   history: List<Text>,
+  drops: List<(Text, Size)> = [],
   verdicts: List<Text> = [],
   right_guessers: List<Size> = [],
 }
@@ -273,10 +279,12 @@ fn Tale.edit_once(edit self, new: Word, edit rng: Rng) -> Text {
     (0, _) => {}
     (1, some(was)) => {
       marked[at] = "[-{was}]"
+      @drops.push((was, new.player))
       @words.remove(at)
     }
     (2, some(was)) => {
       marked[at] = "[{was} -> {new.text}]"
+      @drops.push((was, new.player))
       @words[at] = new
     }
     else => {
@@ -369,8 +377,42 @@ fn Model.revise(edit self, player: Size, door: Size) {
   @notes[player].push("Door {door}: {telling}")
 }
 
-// Makes one guess if it's allowed, and ends the player's turn.
+// Reads the sentences in the player's notes as the player would.
+fn Model.has_noted(self, player: Size, word: Str) -> Bool {
+  @notes[player][2..].any(row => {
+    (row.cut(':').1 else "").words().any(noted => sentence.spoken(noted) == word)
+  })
+}
+
+// Asks about a word that some rumor has or had. Returns whether that used a guess.
+fn Model.guess_dropper(edit self, player: Size, author: Size) -> Bool {
+  source = @tales[if @rng.chance(0.7) { author } else { @rng.below(@size()) }]
+  leads = source.drops + [(pick(edit @rng, source.texts()), Size(@rng.below(@size())))]
+  (word, lead) = leads[@rng.below(leads.size)]
+  suspect = if @rng.chance(0.7) { lead } else { @rng.below(@size()) }
+  refusal: Text? = if @tales[author].texts().has(word) {
+    "That word came home. Type: guess WORD NAME"
+  } else if not @has_noted(player, word) {
+    "That word isn't in your notes. Type notes to see them."
+  } else if suspect == player or suspect == author {
+    "Name someone other than yourself and the rumor's author."
+  } else {
+    none
+  }
+
+  expect run_line(@party.clients[player], "dropped {word} P{suspect}") == refusal
+  if refusal is not none { return false }
+  edit tale = @tales[author]
+  is_right = tale.drops.has((word, suspect))
+  verdict = if is_right { "+2 rightly" } else { "wrongly" }
+  tale.verdicts.push("P{player} {verdict} suspected P{suspect} of dropping \"{word}\"")
+  if is_right { tale.right_guessers.push(player) }
+  true
+}
+
+// Tries one guess of each kind, and ends the player's turn.
 fn Model.guess(edit self, player: Size, author: Size) {
+  has_guessed = @guess_dropper(player, author)
   edit tale = @tales[author]
   screen = @party.answer(player, "look")
   neighbors = List.filled_by(@scores.size, other => "P{other}").filter(name => name != "P{author}")
@@ -391,7 +433,7 @@ fn Model.guess(edit self, player: Size, author: Size) {
     }
   }
 
-  @party.must_send(player, "done")
+  if not (has_guessed and is_fair) { @party.must_send(player, "done") }
 }
 
 fn Model.ranking(self) -> List<Int> {
@@ -457,7 +499,7 @@ test "every history, credit, verdict and score on the screen agrees with a plain
 // its clock on each whole second and the players act halfway between, so there are no ties.
 type Player = Int where 0 <= it < 4
 type Pause = Int where 1 <= it <= 7
-type Verb = say | guess | done | pass
+type Verb = say | guess | dropped | done | pass
 
 type Event =
   | move(Player, Verb)
@@ -543,19 +585,19 @@ fn Timetable.wait_a_second(edit self) {
   @now += 500
 }
 
-// `say` repeats the rumor at the door, and `guess` is about a word that no rumor has.
+// `say` repeats the rumor at the door, and the guesses are about a word that no rumor has.
 fn Timetable.move(edit self, player: Size, verb: Verb) {
   if @is_over() or not @seats[player].is_connected { return }
   line = match verb {
     :say => "say {@party.answer(player, "look")[2]}"
-    :guess => "guess xyzzy P0"
+    :guess | :dropped => "{verb.name} xyzzy P0"
     :done | :pass => "{verb.name}"
   }
 
   is_late = @now < @seats[player].refused_until
   complaint = run_line(@party.clients[player], line)
   expect (complaint == too_late) == is_late
-  if is_late or verb is :guess or (verb is :say and @round > 3) { return }
+  if is_late or verb is (:guess | :dropped) or (verb is :say and @round > 3) { return }
   @seats[player].is_done = true
   @move_on_if_all_are_done()
 }
