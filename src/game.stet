@@ -224,6 +224,23 @@ pub fn Game.view(self, player: Size) -> View {
 
 pub fn Game.notes(self, player: Size) -> Notes {
   require player < @size()
+  claim result.secrets == if @round is :writing { [] } else { @secrets[player] }
+  claim if @round is :writing and not @is_done[player] {
+    result.started is none
+  } else {
+    result.started == @rumors[player].versions[0].words
+  }
+
+  // They have each door so far, with the version that the player was handed, and then their own.
+  claim result.visits.size == min(rounds_before(@round, @size()), @size() - 1)
+  claim every earlier, visit in result.visits {
+    every author, rumor in @rumors {
+      if @route.teller(author, earlier + 1) == player {
+        visit.handed == rumor.versions[earlier].words
+          and visit.passed_on == rumor.versions.get(earlier + 1)
+      }
+    }
+  }
 
   if @round is :writing and not @is_done[player] { return Notes {} }
   Notes {

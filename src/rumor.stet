@@ -22,6 +22,12 @@ pub type Rumor {
       and edits(@versions[door].steps) <= @allowance
   }
 
+  // A door's steps come from its version and the one before, so showing them gives nothing else
+  // away.
+  claim every door in 1..@versions.size {
+    @versions[door].steps == align(@versions[door - 1].words, @versions[door].words)
+  }
+
   // Each word of the latest version has exactly one credit.
   claim @credits.map(credit => credit.word) == @versions[@versions.size - 1].words
 

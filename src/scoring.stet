@@ -88,6 +88,22 @@ pub spec fn points_earned(
   for_words + 2 * right_guesses
 }
 
+// Nobody loses a point by a wrong guess, by one about someone else, or for dropping a word.
+pub proof fn only_a_catch_costs_points(
+  rumor: Rumor,
+  tellers: [Size],
+  secrets: [List<Text>],
+  guesses: [Guess],
+  guess: Guess,
+  player: Size,
+) {
+  require guess.deed is :dropped
+    or guess.suspect != player
+    or not names_planter(guess, rumor, tellers)
+  claim points_earned(rumor, tellers, secrets, guesses + [guess], player)
+    >= points_earned(rumor, tellers, secrets, guesses, player)
+}
+
 // What a tally gives one player.
 pub spec fn worth(tally: Tally, player: Int) -> Int {
   for_words = tally.survivors.sum(survivor => {
@@ -122,6 +138,15 @@ pub fn tally(rumor: Rumor, tellers: [Size], secrets: [List<Text>], guesses: [Gue
       } else {
         word_points(rumor, at, secrets[survivor.player])
       }
+  }
+
+  // Its catchers are the players who rightly named it, in the order that they joined.
+  claim every survivor in result.survivors {
+    survivor.catchers.is_sorted() and every player: Size {
+      survivor.catchers.has(player) == any guess in guesses {
+        guess.guesser == player and catches(guess, survivor.word, survivor.player)
+      }
+    }
   }
 
   claim every player: Size {

@@ -352,6 +352,13 @@ pub fn Street.look(edit self, client: ClientId) {
 
 // This isn't a move, so a player who's done or late may do it too.
 pub fn Street.show_notes(edit self, client: ClientId) {
+  claim fails == (old @game is none)
+
+  // It changes nothing, and nobody else hears of it.
+  claim identical(self, Street { ..old self, mail: @mail })
+  claim (old @mail).is_prefix_of(@mail)
+    and every at in old @mail.size..@mail.size { @mail[at].to == client }
+
   player = @resident_at(client)
   playing = @game else fail Refusal.no_game
   @tell(player, screens.notes(playing.notes(player)))

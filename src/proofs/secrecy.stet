@@ -28,6 +28,32 @@ pub spec fn look_alike(a: Game, b: Game, player: Size) -> Bool {
     }
 }
 
+// The two games also agree on the player's own past: their secrets, the rumor that they started,
+// and what they were handed and passed on at each door. This doesn't call `notes`, for that reason.
+pub spec fn share_a_past(a: Game, b: Game, player: Size) -> Bool {
+  player < a.size()
+    and a.size() == b.size()
+    and a.secrets[player] == b.secrets[player]
+    and a.rumors[player].versions[0].words == b.rumors[player].versions[0].words
+    and every door in 1..a.size() {
+      if door <= rounds_before(a.round, a.size()) {
+        a.seen_at(player, door, door - 1) == b.seen_at(player, door, door - 1)
+          and a.seen_at(player, door, door) == b.seen_at(player, door, door)
+      }
+    }
+}
+
+// One version of the rumor that the player has at this door.
+spec fn Game.seen_at(self, player: Size, door: Size, version: Int) -> List<Text>? {
+  if player >= @size() or door >= @size() { return none }
+  @rumors[@route.author_at(player, door)].versions.get(version)?.words
+}
+
+pub proof fn hidden_things_change_no_notes(a: Game, b: Game, player: Size) {
+  require look_alike(a, b, player) and share_a_past(a, b, player)
+  claim a.notes(player) == b.notes(player)
+}
+
 pub proof fn hidden_things_change_no_view(a: Game, b: Game, player: Size) {
   require look_alike(a, b, player)
   claim a.view(player) == b.view(player)
@@ -41,10 +67,23 @@ pub fn hidden_things_change_no_answer(
   move: Move,
 ) -> ProofOnly<Bool> fails nothing {
   proved require look_alike(a, b, player)
+
+  // Only the answer to a guess at a dropped word depends on the player's past.
+  proved require if move is :guess(:dropped, _, _) { share_a_past(a, b, player) }
   claim result
 
+  spec had_same_past = share_a_past(a, b, player)
+  prove if had_same_past { a.notes(player) == b.notes(player) } by {
+    hidden_things_change_no_notes(a, b, player)
+  }
+
   (in_a, in_b) = (answer_to(edit a, player, move), answer_to(edit b, player, move))
-  proof_only(in_a == in_b and look_alike(a, b, player))
+  prove in_a == in_b
+  prove look_alike(a, b, player)
+  prove if had_same_past { share_a_past(a, b, player) }
+  proof_only(
+    in_a == in_b and look_alike(a, b, player) and (share_a_past(a, b, player) or not had_same_past)
+  )
 }
 
 // All that a player learns from somebody else's move is whether it ended that player's turn.
@@ -62,6 +101,7 @@ pub fn another_players_move_shows_nothing(
   _ = answer_to(edit game, other, move)
   proof_only(
     game.view(player) == before.view(player)
+      and game.notes(player) == before.notes(player)
       and game.is_done == before.is_done.with_item_at(other, game.is_done[other])
       and every author in 0..game.size() {
         guesses_by(game.guesses, player, author) == guesses_by(before.guesses, player, author)
