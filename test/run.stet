@@ -1,6 +1,7 @@
 // Plays the largest games on the built server, over real sockets: ten full streets at once, whose
 // rumors have 60 words of 64 bytes, and whose players replace ten of them at every door. They
-// open with commas in place of spaces, and are all cut off together before the last door.
+// open with commas in place of spaces, and are all cut off together before the last door. Then
+// they read their notes and make both kinds of guess about every rumor.
 import exec
 import net
 import settings
@@ -10,7 +11,14 @@ const street_count = 10
 const street_size = 10
 const allowance = 10
 
-type Player { number: Int, socket: net.Conn, rejoin_line: Text = "", unread: Text = "" }
+// `last_heard` is the first word of the last rumor at the player's door, which names its author.
+type Player {
+  number: Int,
+  socket: net.Conn,
+  rejoin_line: Text = "",
+  last_heard: Text = "",
+  unread: Text = "",
+}
 
 fn Player.send(self, line: Str) { @socket.add("{line}\n".bytes) }
 
@@ -31,6 +39,7 @@ fn long_word(label: Str) -> Text { label.pad_end(64, 'x') }
 fn pass_rumor(edit player: Player, door: Int) {
   _ = player.read_to("Have you heard?\n")
   var words = player.read_to("\n").words().map(word => copy word)
+  player.last_heard = words[0]
   for i in 0..allowance { words[door * 5 + i] = long_word("door{door}word{i}") }
   player.send("say {words.join(" ")}")
 }
@@ -44,6 +53,28 @@ fn cut_off_and_rejoin(edit players: List<Player>, port: net.Port) {
     player = Player { number, socket: net.connect("127.0.0.1", port) }
     player.send(line)
     players.push(player)
+  }
+}
+
+// Everyone else rightly accuses whoever had this author's rumor at the last door.
+fn accuse_last_door(edit street: [Player], author: Int) {
+  first_word = long_word("by{street[author].number}word0")
+  culprit = street.first_where(player => player.last_heard == first_word)?.number
+    else panic("nobody had the rumor last")
+  for edit player in street {
+    _ = player.read_to("Type: guess")
+    player.send("notes\nlook")
+    if player.read_to("comes home").count(" -> ") != 9 * allowance {
+      panic("some notes don't show every edit")
+    }
+
+    _ = player.read_to("Waiting for")
+    if player.number == culprit {
+      player.send("done")
+    } else {
+      player.send("dropped {long_word("door8word5")} player{culprit}")
+      player.send("guess {long_word("door9word0")} player{culprit}")
+    }
   }
 }
 
@@ -69,10 +100,9 @@ fn play(port: net.Port) {
     for edit player in players { pass_rumor(edit player, door) }
   }
 
-  for _ in 0..street_size {
-    for edit player in players {
-      _ = player.read_to("Type: guess")
-      player.send("done")
+  for author in 0..street_size {
+    for first in 0..players.size by street_size {
+      accuse_last_door(edit players[first..first + street_size], author)
     }
   }
 
@@ -87,10 +117,11 @@ fn play(port: net.Port) {
   }
 
   // Each door overwrites half of the words from the door before, so a player keeps five words from
-  // each of eight doors, and all ten from the last.
+  // each of eight doors, and all ten from the last. One of those is caught, and their 18 right
+  // guesses earn 36.
   for edit player in players {
     _ = player.read_to("=== Final scores ===")
-    if player.read_to("It's a tie!").count("  50  ") != street_size { panic("wrong scores") }
+    if player.read_to("It's a tie!").count("  85  ") != street_size { panic("wrong scores") }
   }
 }
 
