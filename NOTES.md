@@ -53,8 +53,8 @@ None.
   long as the game lasts. Whoever isn't connected when it ends moves out.
 - A round that ends because a player's minute is over makes nobody late. Only its deadline does.
 - Everyone may see who's done with a round, and who's still being waited for.
-- While the table guesses, everyone is handed the version that came home, with its author's name.
-  The opening sentence and the versions in between stay hidden.
+- While the table guesses, everyone is shown the version that came home, with its author's name.
+  The opening sentence and the versions in between stay hidden, apart from those in their own notes.
 - There's one reveal, after the guesses on every rumor.
 - A player may guess once about a word of a rumor, and can't name themselves or its author. That goes
   for `dropped` too, which also reads its word as `guess` does, and shares its other refusals.

@@ -86,19 +86,28 @@ move for the right player, writing the screens and sending them are only tested.
 - **What a move leaves alone.** The secret words and the order of the doors last the whole game.
   Passing, guessing and ending a round change no rumor's words or credits. Once the writing is over,
   a rumor's history is only added to.
-- **Secrecy.** Until the reveal, the game gives you only the version handed to you and your own secret
-  words, and then the versions that came home. What it shows you and how it answers your moves,
-  refusals included, don't depend on any other version, the order of the doors, or anyone else's
-  secrets or guesses. All that another player's move shows you in that round is whether it ended
-  their turn. This covers the moves listed in src/proofs/secrecy.stet, and says nothing of timing.
-  That the street shows each player their own view, and adds nothing hidden to it, is only tested.
-- **Guesses.** One is accepted exactly when you still have your turn, its word came home, you haven't
-  guessed about that word in that rumor, and it names neither you nor the author. Nobody gets more
-  than two at a rumor.
+- **Secrecy.** Until the reveal, the game gives you only your own sentences and secret words, the
+  versions handed to you, and then the versions that came home. What it shows you, your notes and how
+  it answers your moves, refusals included, don't depend on any other version, the order of the
+  doors, or anyone else's secrets or guesses. All that another player's move shows you in that round
+  is whether it ended their turn. This covers the moves listed in src/proofs/secrecy.stet, and says
+  nothing of timing. That the street shows each player their own view and notes, and adds nothing
+  hidden to them, is only tested.
+- **Notes.** They have your secret words from door 1 on, your own rumor once your turn at writing is
+  over, and what you were handed and passed on at every door so far. Asking for them is refused only
+  in a lobby, changes nothing on the street, and sends nothing to anyone else.
+- **Guesses.** A `guess` needs a word that came home, and a `dropped` needs one that didn't, but was in
+  a sentence that you started, were handed or passed on. With such a word, it's accepted exactly when
+  you still have your turn, you haven't guessed about that word in that rumor, and it names neither
+  you nor the author. Nobody gets more than two in all at a rumor. Which refusal you get is only
+  tested.
 - **The reveal.** It has every version, names the player who had the rumor at each door, and judges
-  the guesses about that rumor and no others. Its scores follow the table above, over the rumors
-  revealed so far, and the final scores cover them all. Ranking the players and naming the winners
-  are only tested.
+  the guesses of both kinds about that rumor and no others. Its scores follow the table above, over
+  the rumors revealed so far, and the final scores cover them all. Ranking the players and naming the
+  winners are only tested.
+- **Catches.** A word earns nothing if a `guess` about its rumor names it and its planter, and its full
+  points otherwise. Its catchers are the players who made such a guess, in the order of their seats.
+  You never lose a point by a wrong guess, by one about someone else, or by a `dropped`.
 - **The deal.** `start` hands the street a generator with a new seed, which the system draws from 63
   bits. That the secret words, the spare rumors and the order of the doors come from it, and that no
   word is dealt twice, are only tested.
@@ -121,8 +130,8 @@ move for the right player, writing the screens and sending them are only tested.
 
 - Generated games are played in two worlds that differ in all that's hidden from one player, who has
   to read the same text in both until the reveal, refusals included.
-- Every history, credit, verdict and score on the screens of generated games is compared with a plain
-  model.
+- Every history, credit, catch, verdict, score and page of notes on the screens of generated games is
+  compared with a plain model.
 - Generated moves, pauses, losses of connection and rejoins are compared with a plain model of the
   clock, which says who's late, who's waited for, which round it is and whose key still works.
 - The real server runs on a simulated network and clock, with players acting at once. That covers the
@@ -133,7 +142,7 @@ move for the right player, writing the screens and sending them are only tested.
 - Every separator is tried between many kinds of words, and every other character inside one.
   Generated text, and every short mix of awkward marks, has to be typed back as the same words.
 - test/run.stet plays ten of the largest games at once on the built server, and cuts everyone off
-  once.
+  once. Its players read their notes and make both kinds of guess.
 
 Indexes and arithmetic that aren't proved safe are checked at run time. If such a check fails in a
 command, that command is undone and its connection ends.
