@@ -2,12 +2,16 @@
 
 ## Open questions about the spec
 
-None.
+- May a `fix` take a version over the allowance? The ticket that added `fix` lists three refusals,
+  and this isn't one of them. But a player could then rewrite a whole rumor a word at a time, against
+  SPEC.md and rule 1. So such a `fix` is refused as `say` would refuse the corrected sentence, after
+  those three.
 
 ## Rules that must always hold
 
 1. My revision is accepted only if the fewest word insertions, deletions and replacements that make
-   it fit the allowance, and it's never refused for its edits when they do fit.
+   it fit the allowance, and it's never refused for its edits when they do fit. That goes for a fixed
+   one too, whose edits are counted from the version that I was handed.
 2. Every word in a final rumor, caught or not, is credited to exactly one player: the one who put it
    there. Nobody takes my word by passing it on.
 3. Until the reveal, I see only my own words and the versions handed to me, and nobody else sees my
@@ -24,6 +28,10 @@ None.
 9. Typing a rumor back as it was shown is never an edit.
 10. A word of mine earns nothing if it's caught, and its full points if it isn't. Nobody learns of a
     catch before that rumor's reveal.
+11. If I've said a sentence in a round, what goes next door is the last one that the server whispered
+    back to me. My notes, the reveal and the scores show no trace of a slip that I fixed.
+12. Once a round has ended, nothing that I said in it can change.
+13. Nobody else can tell that I fixed a word.
 
 ## Other rules
 
@@ -42,7 +50,17 @@ None.
 - A connection is closed after an hour of silence, after a line of over 4096 bytes, or when it's
   256 KB behind in reading. Time in the lobby counts as silence.
 - Any player on a street can start its game. Nobody can join until that game is over.
-- An accepted sentence is final. A refused one costs nothing.
+- Only `fix` can change an accepted sentence. A refused `say` or `fix` costs nothing.
+- In a lobby, or for a player who's late, `fix` is refused as any move is. After that it's refused if
+  they've said nothing in this round, then if WRONG isn't in what they said, then if RIGHT isn't one
+  word, and last if the corrected version is over the allowance.
+- A player who passed has said nothing, even if they got a spare rumor. One who said a rumor just as
+  they heard it can fix it, and so can one who typed `done` or `pass` after their sentence.
+- RIGHT is all of the line after WRONG, so `fix goat big pig` and `fix goat` are told to give one
+  word. So is a RIGHT with a character that can't be shown. A WRONG that isn't one word is in no
+  sentence.
+- A fix that puts back a word that the player was handed undoes that edit, so the word keeps the
+  credit that it had, and wasn't dropped.
 - If time runs out on a player in the last reveal, and a new game starts within 5 seconds, their
   moves are refused for the rest of those 5 seconds. Rejoining doesn't end the 5 seconds either.
 - A player who passes instead of writing a rumor gets a spare one, which counts as theirs.
@@ -62,7 +80,7 @@ None.
   only then for naming themselves or the author, or for a second try at the word.
 - A word is in a player's notes if it's in a sentence that they started, were handed at a door or
   passed on, in any rumor of this game. Their list of secret words doesn't count, and nor does a
-  refused sentence, or a version that they only saw come home.
+  refused sentence, a slip that they fixed, or a version that they only saw come home.
 - Notes have the secret words from door 1 on, and the player's own rumor, even a spare one, once
   their turn at writing is over. They have every door so far, even one that the player was away for,
   and never say whose rumor it was. A version that was passed on unchanged is shown with no marks.
