@@ -53,19 +53,22 @@ pub data Notes { secrets: List<Text> = [], started: List<Text>? = none, visits: 
 // A rumor's stop at a player's door. `passed_on` is set once their turn there is over.
 pub data Visit { handed: List<Text>, passed_on: Frozen<Version>? }
 
-// `rumors` is indexed by author, and `secrets` and `is_done` by player.
+// `rumors` is indexed by author, and `secrets`, `is_done` and `before_saying` by player. If a
+// player has said a sentence in this round, `before_saying` has its rumor as it was until then.
 pub type Game {
   pub readonly allowance: Size,
   pub readonly round: Round,
   pub readonly is_done: List<Bool>,
   route: Route,
   rumors: List<Rumor>,
+  before_saying: List<Frozen<Rumor>?>,
   secrets: List<List<Text>>,
   guesses: List<Guess> = [],
 }
   claim min_players <= @is_done.size <= max_players
   claim @route.size() == @is_done.size
     and @rumors.size == @is_done.size
+    and @before_saying.size == @is_done.size
     and @secrets.size == @is_done.size
   claim every rumor in @rumors { rumor.allowance == @allowance }
   claim if @round is :passing(door) { 1 <= door < @is_done.size }
@@ -100,15 +103,26 @@ pub type Game {
   claim every method except [end_round] { @round == old @round }
   claim every method except [guess] { @guesses == old @guesses }
 
-  // Only saying something changes a rumor's words, or who is credited with them.
-  claim every method except [say] {
+  // Only saying or fixing something changes a rumor's words, or who is credited with them.
+  claim every method except [say, fix] {
     every author, rumor in @rumors { reads_the_same(rumor, (old @rumors)[author]) }
   }
 
-  // Once a rumor has left home, its history is only ever added to.
-  claim every method {
+  // Once a rumor has left home, its history is only ever added to, apart from a fix.
+  claim every method except [fix] {
     if old @round is not :writing {
       every author, rumor in @rumors { (old @rumors)[author].versions.is_prefix_of(rumor.versions) }
+    }
+  }
+
+  // Once a round has ended, nothing that was said in it can change, even by a fix.
+  claim every method {
+    every author, was in old @rumors {
+      every door, version in was.versions {
+        if door < rounds_before(old @round, @is_done.size) {
+          @rumors[author].versions.get(door) == version
+        }
+      }
     }
   }
 
@@ -144,6 +158,7 @@ pub fn Game.new(player_count: Size, allowance: Size, edit rng: random.Rng) -> Ga
     route: Route.new(player_count, edit rng),
     rumors: deck.deal_spare_rumors(player_count, edit rng)
       .map(words => Rumor.new(words, allowance)),
+    before_saying: List.filled(player_count, none),
     secrets: deck.deal_secrets(player_count, edit rng),
   }
 }
@@ -358,13 +373,43 @@ pub fn Game.say(edit self, player: Size, words: [Text]) {
   }
 
   if @is_done[player] { fail Refusal.already_done }
-  match @round {
-    :writing => @rumors[player] = Rumor.new(words, @allowance)
-    :passing(door) => @rumors[@route.author_at(player, door)].revise(words)
-    :guessing(_) | :revealing(_) | :over => fail Refusal.nothing_to_say
-  }
-
+  author = @author_at_door(player) else fail Refusal.nothing_to_say
+  retold = @retold(@rumors[author], words)
+  @before_saying[player] = Frozen.of(replace(edit @rumors[author], retold))
   @is_done[player] = true
+}
+
+// Puts `right` in place of every `wrong` in what the player has said in this round, and returns the
+// corrected sentence. Each is none if what the player typed for it isn't one word.
+pub fn Game.fix(edit self, player: Size, wrong: Text?, right: Text?) -> List<Text> {
+  require player < @size()
+
+  before = @before_saying[player] else fail Refusal.nothing_said
+  author = @author_at_door(player) else panic("a sentence outlasted its round")
+  said = @rumors[author].latest()
+  if not said.any(word => word == wrong) { fail Refusal.word_not_said }
+  mended = right else fail Refusal.not_one_word
+  words = said.map(word => if word == wrong { copy mended } else { copy word })
+
+  // Starting again from before the slip keeps to the allowance, and gives back any credit it took.
+  @rumors[author] = @retold(before.value, words)
+  words
+}
+
+// Whose rumor the player may say in this round.
+fn Game.author_at_door(self, player: Size) -> Size? {
+  match @round {
+    :writing => player
+    :passing(door) => @route.author_at(player, door)
+    :guessing(_) | :revealing(_) | :over => none
+  }
+}
+
+// What a rumor becomes when a player says these words in this round.
+fn Game.retold(self, take rumor: Rumor, words: [Text]) -> Rumor {
+  if @round is :writing { return Rumor.new(words, @allowance) }
+  rumor.revise(words)
+  rumor
 }
 
 // Records a guess about the rumor that has come home. A player's last guess ends their turn.
@@ -445,6 +490,7 @@ pub fn Game.end_round(edit self) {
   }
 
   (next, nobody) = (@next_round(), List.filled(@size(), false))
+  @before_saying = List.filled(@size(), none)
   @round = next
   @is_done = nobody
 }

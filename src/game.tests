@@ -34,13 +34,50 @@ test "every rumor goes through everybody else's hands once" {
   }
 }
 
-test "a refused revision can be tried again, and an accepted one is final" {
+test "a refused revision can be tried again, and an accepted one can't be said again" {
   var game = written_game(4)
   heard = game.heard(0)
   expect game.say(0, heard + words("a b c")) fails TooManyEdits { .. }
   game.say(0, heard + words("a b"))
   expect game.say(0, heard + words("a b c")) fails Refusal.already_done
   expect game.heard(0) == heard
+}
+
+test "a fixed rumor is as if the corrected sentence had been said" {
+  var fixed = written_game(4), direct = written_game(4)
+  heard = fixed.heard(0)
+  fixed.say(0, words("form {heard[1]} form"))
+  expect fixed.fix(0, "form", "from") == heard + words("from")
+  direct.say(0, heard + words("from"))
+  expect fixed.rumors == direct.rumors and fixed.is_done == direct.is_done
+}
+
+test "fixes can't add up to more than the allowance" {
+  var game = written_game(4)
+  heard = game.heard(0)
+  game.say(0, heard + words("a b"))
+  before = game.rumors
+  expect game.fix(0, "from", "to") fails TooManyEdits { .. }
+  expect game.rumors == before
+  expect game.fix(0, "a", "c") == heard + words("c b")
+}
+
+test "only a sentence that the player said in this round can be fixed" {
+  var game = written_game(4)
+  expect game.fix(0, "from", "to") fails Refusal.nothing_said
+  game.pass(0)
+  expect game.fix(0, "from", "to") fails Refusal.nothing_said
+
+  game.say(1, game.heard(1))
+  game.pass(1)
+  expect game.fix(1, "goat", none) fails Refusal.word_not_said
+  expect game.fix(1, none, "to") fails Refusal.word_not_said
+  expect game.fix(1, "from", none) fails Refusal.not_one_word
+  expect game.fix(1, "from", "to")[0] == "to"
+  for _ in 0..11 {
+    game.end_round()
+    expect game.fix(1, "to", "from") fails Refusal.nothing_said
+  }
 }
 
 test "silent players start spare rumors, and pass them on unchanged" {

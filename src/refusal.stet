@@ -19,4 +19,7 @@ pub table Refusal  | message: Str {
   not_a_suspect    | "Name someone other than yourself and the rumor's author."
   guessed_already  | "You've guessed about that word already."
   nothing_to_say   | "There's no rumor at your door just now."
+  nothing_said     | "You haven't said anything in this round."
+  word_not_said    | "That word isn't in what you said."
+  not_one_word     | "Give one word to put in its place."
 }
