@@ -31,6 +31,12 @@ Once everyone has joined, anyone types `start`. A round ends when everyone is do
 4. **The reveal.** The server prints each rumor's history, its credits and the scores. Type `done`
    for the next.
 
+If you mistype a word in your rumor or at a door, `fix sogy soggy` puts the second word in place of
+every copy of the first, and whispers the sentence back. That's the one that goes next door, and the
+slip leaves no trace. You stay done, nobody else hears of it, and you may fix as often as you like.
+At a door, the corrected sentence still has to fit the allowance. It's too late once the round has
+ended, so the last player to speak gets no chance.
+
 These separate words as a space does: `,` `;` `:` `!` `?` `–` `—` `…`, and a run of two or more full
 stops or of two or more hyphens. The exception is a comma or colon with a digit, 0 to 9, on each
 side, as in `1,000` and `10:30`. Any other mark inside a word stays, so a chain of single hyphens,
@@ -50,9 +56,9 @@ You drop a word if it's in the version handed to you, and isn't in the one that 
 replacing it counts, but moving it, or removing one of two copies, doesn't. A right `dropped` earns
 2 like any right guess, and costs the dropper nothing.
 
-If time runs out on you, your `say`, `guess`, `dropped`, `done` and `pass` are refused for the first
-5 seconds of the next round, at no cost. The server can't know which round a line was meant for, so
-a line that's more than 5 seconds late still counts in the new round.
+If time runs out on you, your `say`, `fix`, `guess`, `dropped`, `done` and `pass` are refused for the
+first 5 seconds of the next round, at no cost. The server can't know which round a line was meant
+for, so a line that's more than 5 seconds late still counts in the new round.
 
 `notes` shows your own record of the game: your secret words, the rumor that you started, and the
 version handed to you at each door, with your edits marked. It works at any time in a game, costs no

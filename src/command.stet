@@ -7,6 +7,7 @@ pub type Command =
   | rejoin(street: Text, key: Text)
   | start
   | say(Text)
+  | fix(wrong: Text, right: Text)
   | guess(deed: Deed, word: Text, name: Text)
   | done
   | look
@@ -22,6 +23,7 @@ pub fn parse(line: Str) -> Command? {
     ("rejoin", [street, key]) => :rejoin(street, key)
     ("start", []) => :start
     ("say", rest) => :say(rest.join(" "))
+    ("fix", [wrong, ..]) => :fix(wrong, words[2..].join(" "))
     ("guess", [word, name]) => :guess(:planted, word, name)
     ("dropped", [word, name]) => :guess(:dropped, word, name)
     ("done" | "pass", []) => :done
@@ -35,4 +37,5 @@ pub fn parse(line: Str) -> Command? {
 
 expect parse("  JOIN Elm  Ann ") == :join("Elm", "Ann")
 expect parse("say It's  true!") == :say("It's true!")
-expect parse(each("", "join Elm", "join Elm Ann Lee", "look out", "dance")) is none
+expect parse("Fix goat big  pig") == :fix("goat", "big pig")
+expect parse(each("", "join Elm", "join Elm Ann Lee", "look out", "fix", "dance")) is none

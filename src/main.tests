@@ -1021,3 +1021,182 @@ test "the help and the screen for guessing explain notes, drops and catches" wit
     }
   })
 }
+
+const nothing_said = "! You haven't said anything in this round.\n"
+const word_not_said = "! That word isn't in what you said.\n"
+const not_one_word = "! Give one word to put in its place.\n"
+
+// Plays the known deal until Bob, who is first to move at door 1, has fixed a slip there.
+fn fix_bobs_slip() {
+  _ = write_known_rumors()
+  _ = send("Bob", "say the old mayor keeps a sogy goat\n")
+  expect send("Bob", "fix sogy soggy\n")
+    == "You whisper: the old mayor keeps a soggy goat\nWaiting for Ann, Cat, Dan.\n"
+  for name in four { expect receive(name) == "" }
+}
+
+test "a fixed sentence goes next door, and scores as if there had been no slip" with scenarios {
+  with_known_deal(() => {
+    fix_bobs_slip()
+    for name in ["Ann", "Cat", "Dan"] { _ = send(name, "pass\n") }
+    expect heard_by("Cat") == "the old mayor keeps a soggy goat"
+    pass_rounds(2)
+    screen = reveal_after_guesses()
+    expect screen.contains("\n  Bob  the [+old] mayor keeps a [+soggy] goat\n")
+    expect screen.contains("\nScores: Bob 6, Ann 0, Cat 0, Dan 0\n") and not screen.contains("sogy")
+  })
+}
+
+test "a slip isn't in the notes, and the word that fixed it can be caught" with scenarios {
+  with_known_deal(() => {
+    fix_bobs_slip()
+    expect send("Bob", "notes\n").ends_with("\nDoor 1: the [+old] mayor keeps a [+soggy] goat\n")
+    for name in ["Ann", "Cat", "Dan"] { _ = send(name, "pass\n") }
+    pass_rounds(2)
+    expect send("Bob", "dropped sogy Cat\n") == not_in_notes
+    _ = send("Dan", "guess soggy Bob\n")
+    expect reveal_after_guesses().contains("\nScores: Dan 2, Bob 1, Ann 0, Cat 0\n")
+  })
+}
+
+const after_anns_rumor: [(Str, Str); 3] = [
+  ("Bob", "say the vicar won a prize"),
+  ("Cat", "say the baker sold his van"),
+  ("Dan", "say our postman reads the cards"),
+]
+
+// The others write their rumors, once Ann has.
+fn finish_writing() {
+  for (name, line) in after_anns_rumor { _ = send(name, "{line}\n") }
+  for name in four { _ = receive(name) }
+}
+
+test "a player's own rumor can be fixed again and again, in every copy of a word" with scenarios {
+  with_known_deal(() => {
+    start_game(four)
+    _ = send("Ann", "say teh mayor keeps teh gaot\n")
+    expect send("Ann", "fix Teh the\n")
+      == "You whisper: the mayor keeps the gaot\nWaiting for Bob, Cat, Dan.\n"
+    expect send("Ann", "fix gaot Goat!\n")
+      == "You whisper: the mayor keeps the goat\nWaiting for Bob, Cat, Dan.\n"
+    expect send("Ann", "notes\n").ends_with("\nYou started: the mayor keeps the goat\n")
+    finish_writing()
+    expect heard_by("Bob") == "the mayor keeps the goat"
+    pass_rounds(3)
+    expect reveal_after_guesses().contains("rumor (1 of 4) ===\n  Ann  the mayor keeps the goat\n")
+  })
+}
+
+test "a fix's refusals come in order, and change nothing" with scenarios {
+  with_known_deal(() => {
+    for name in four { _ = join(name) }
+    _ = receive("Ann")
+    expect send("Ann", "fix goat pig\n") == no_game
+    expect send("Ann", "fix goat ...\n") == no_game
+    _ = send("Ann", "start\n")
+    for rest in ["goat pig", "... ..."] { expect send("Ann", "fix {rest}\n") == nothing_said }
+
+    _ = send("Ann", "say the mayor keeps a goat\n")
+    for rest in ["zebra pig", "zebra ...", "... pig", "a,goat pig", "go pig"] {
+      expect send("Ann", "fix {rest}\n") == word_not_said
+    }
+
+    for right in ["...", "pig,hen", "a".repeat(65), "big pig", "", "p\u{8}ig"] {
+      expect send("Ann", "fix goat {right}\n") == not_one_word
+    }
+
+    expect send("Ann", "fix goat goat\n")
+      == "You whisper: the mayor keeps a goat\nWaiting for Bob, Cat, Dan.\n"
+    expect send("Ann", "say the mayor keeps a pig\n")
+      == "! You've had your turn. Type look to see who we're waiting for.\n"
+    finish_writing()
+    expect heard_by("Bob") == "the mayor keeps a goat"
+  })
+}
+
+test "there's nothing to fix after a round, after a pass, or once rumors are home" with scenarios {
+  with_known_deal(() => {
+    start_game(four)
+    _ = send("Ann", "say the mayor keeps a goat\n")
+    for (name, line) in after_anns_rumor[..2] { _ = send(name, "{line}\n") }
+    expect send("Dan", "say our postman raeds the cards\n").contains("=== Door 1 of 3 ===")
+    expect send("Dan", "fix raeds reads\n") == nothing_said
+    expect heard_by("Ann") == "our postman raeds the cards"
+    _ = send("Cat", "pass\n")
+    expect send("Cat", "fix vicar bishop\n") == nothing_said
+
+    for name in ["Ann", "Bob", "Dan"] { _ = send(name, "pass\n") }
+    pass_rounds(2)
+    expect send("Ann", "fix goat pig\n") == nothing_said
+    expect reveal_after_guesses().contains("=== The truth about")
+    expect send("Ann", "fix goat pig\n") == nothing_said
+  })
+}
+
+test "a ready-made rumor can't be fixed" with scenarios {
+  with_server(() => {
+    start_game(four)
+    _ = send("Ann", "pass\n")
+    spare = send("Ann", "notes\n").trim_prefix("{notes_heading}You started: ")
+    for word in spare.words() { expect send("Ann", "fix {word} pig\n") == nothing_said }
+  })
+}
+
+test "a player can fix a word after a rejoin, but not after time is up" with scenarios {
+  with_known_deal(["--seconds", "20"], () => {
+    rejoin = start_with_keys("Elm")[1]
+    _ = send("Ann", "say the mayor keeps a goat\n")
+    finish_writing()
+    _ = send("Bob", "say the mayor keeps a sogy goat\n")
+    close("Bob")
+    _ = send("Bob", rejoin)
+    expect send("Bob", "fix sogy soggy\n")
+      == "You whisper: the mayor keeps a soggy goat\nWaiting for Ann, Cat, Dan.\n"
+
+    for name in four[2..] { _ = send(name, "pass\n") }
+    _ = read_until("Ann", "Time's up.")
+    wait(1s)
+    _ = receive("Bob")
+    expect send("Ann", "fix cards mail\n") == too_late
+    expect send("Bob", "fix soggy damp\n") == nothing_said
+    expect heard_by("Cat") == "the mayor keeps a soggy goat"
+  })
+}
+
+test "a fix has to fit the allowance, counted from the version that was handed over"
+    with scenarios {
+  with_known_deal(() => {
+    _ = write_known_rumors()
+    _ = send("Bob", "say the old mayor keeps a soggy goat\n")
+    expect send("Bob", "fix goat pig,hen\n") == not_one_word
+    expect send("Bob", "fix mayor vicar\n")
+      == "! That's 3 edits, and you may make 2: the [mayor -> old] [+vicar] keeps a [+soggy] goat\n"
+    for name in ["Ann", "Cat", "Dan"] { _ = send(name, "pass\n") }
+    expect heard_by("Cat") == "the old mayor keeps a soggy goat"
+  })
+}
+
+test "fixing a slip in somebody else's word gives it back to them" with scenarios {
+  with_known_deal(() => {
+    _ = write_known_rumors()
+    play_round([("Bob", "say the mayor keeps a soggy goat")])
+    play_round([("Cat", "say the mayor keeps a sogy goat"), ("Cat", "fix sogy soggy")])
+    pass_rounds(1)
+    screen = reveal_after_guesses()
+    expect screen.contains("\n  Cat  (passed it on)\n")
+    expect screen.contains("\nScores: Bob 5, Ann 0, Cat 0, Dan 0\n")
+  })
+}
+
+test "if a fix races the end of the round, the last whisper is what goes next door" with scenarios {
+  with_known_deal(() => {
+    fix_bobs_slip()
+    lines = [("Ann", "pass\n"), ("Cat", "pass\n"), ("Bob", "fix soggy damp\n"), ("Dan", "pass\n")]
+    replies = simulate(only: [], () => tasks.map(lines, ((name, line)) => send(name, line)))
+    is_fixed = replies[2].starts_with("You whisper: the old mayor keeps a damp goat\n")
+    expect is_fixed != replies[2].contains(nothing_said)
+    expect heard_by("Cat") == "the old mayor keeps a {if is_fixed { "damp" } else { "soggy" }} goat"
+  })
+}
+
+expect screens.help.contains("fix WRONG RIGHT") and screens.help.contains("too late once the round")

@@ -36,6 +36,9 @@ pub const help = """
     rejoin STREET KEY  take your seat back, if you were cut off during a game
     start              begin a game, once four to ten have joined
     say SENTENCE       start your rumor, or pass on your version of another
+    fix WRONG RIGHT    put RIGHT in place of every WRONG in what you said in this
+                       round, within your edits. It's too late once the round
+                       has ended, which it does as soon as everyone is done.
     guess WORD NAME    say who put a word into a rumor that has come home
     dropped WORD NAME  say who took a word out of it. This uses a guess too, the
                        word has to be in your notes, and they lose no points.

@@ -29,6 +29,12 @@ pub fn parse(text: Str) -> List<Text> fails SentenceError {
   words
 }
 
+// Returns the word that `parse` makes of this text, if it makes exactly one.
+pub fn one_word(text: Str) -> Text? {
+  words = parse(text) catch _ { return none }
+  if words is [word] { word } else { none }
+}
+
 // Puts a space in place of each mark that separates words. Invisible characters go first, or one
 // could hide a run of marks that the next player then sees, and types back.
 fn spaced_out(text: Str) -> Text {

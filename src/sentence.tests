@@ -17,6 +17,10 @@ expect parse("a ".repeat(61)) fails :too_many_words
 expect parse("a".repeat(64)).size == 1
 expect parse("a".repeat(65)) fails :word_too_long
 
+expect one_word(each("goat", "Goat!", "...goat", "goat ?")) == "goat"
+expect one_word(each("1,000", "mother-in-law", "a".repeat(64))) is not none
+expect one_word(each("", "...", "\u{301}", "pig,hen", "pig hen", "a".repeat(65), "a\u{8}b")) is none
+
 test "a sentence that's typed back as it was shown has the same words" (text: Text) {
   words = parse(text) catch _ { return }
   expect parse(words.join(" ")) == words

@@ -314,6 +314,17 @@ pub fn Street.say(edit self, client: ClientId, text: Str, now: MonotonicTime) {
   @after_turn(player)
 }
 
+pub fn Street.fix(edit self, client: ClientId, wrong: Str, right: Str, now: MonotonicTime) {
+  claim (old self).is_late(client, now) == fails Refusal.too_late
+  claim if fails { identical(self, old self) }
+
+  player = @mover_at(client, now)
+  edit playing = @game else fail Refusal.no_game
+  words = playing.fix(player, sentence.one_word(wrong), sentence.one_word(right))
+  @tell(player, screens.said(words))
+  @tell(player, @waiting_line())
+}
+
 pub fn Street.guess(
   edit self,
   client: ClientId,

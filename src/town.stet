@@ -84,6 +84,8 @@ pub fn Town.obey(edit self, edit tx: Tx, client: ClientId, command: Command) {
     }
     :say(text) =>
       @change_street(edit tx, @address_of(client), street => street.say(client, text, now))
+    :fix(wrong, right) =>
+      @change_street(edit tx, @address_of(client), street => street.fix(client, wrong, right, now))
     :guess(deed, typed, name) => {
       word = sentence.spoken(typed)
       @change_street(
