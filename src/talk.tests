@@ -94,7 +94,8 @@ const far_fetched = "they say red wet goat hat twice"
 
 // Plays one game in two worlds that differ in all that's hidden from one player, the snoop: the
 // keys, the order of the doors, the secret words, the versions that don't reach the snoop, and what
-// the others guess or have refused. Until the reveal, the snoop must read the same text in both.
+// the others guess, fix or have refused. Until the reveal, the snoop must read the same text in
+// both.
 //
 // `shown` draws what's the same in both worlds, and `hidden` draws what isn't. `probes` are the
 // words that the snoop asks about.
@@ -149,9 +150,24 @@ fn World.play_door(edit self, door: Size, home: Str) {
     }
 
     @party.must_send(player, line)
+    @try_fixes(player)
   }
 
   if snoop_dawdles { @wait_for_clock() }
+}
+
+// The snoop probes with fixes. The player who has just moved may make a slip and fix it, which
+// leaves their sentence as it was.
+fn World.try_fixes(edit self, player: Size) {
+  for probe in @probes.first_items(8) { expect not @party.send(@snoop, "fix {probe} ...") }
+  for word in ["they", pick(edit @shown, common_words)] { @party.slip_and_fix(@snoop, word) }
+  if player != @snoop and @hidden.chance(0.5) {
+    @party.slip_and_fix(player, pick(edit @hidden, common_words + ["they"]))
+  }
+}
+
+fn Party.slip_and_fix(edit self, player: Size, word: Str) {
+  if @send(player, "fix {word} slip") { @must_send(player, "fix slip {word}") }
 }
 
 // Tries up to four guesses, about words that came home or may have been dropped, and ends the
@@ -331,6 +347,18 @@ fn Party.answer(edit self, player: Size, line: Str) -> List<Text> {
   rows.filter(row => row != "")
 }
 
+// The players take their turns in order, and all but the last first mistype the word at `at`. The
+// model knows nothing of that, since a slip that's fixed has to leave no trace.
+fn Party.say_by_way_of_a_slip(edit self, player: Size, words: [Text], at: Size) {
+  if player == @clients.size - 1 { return @must_send(player, "say {words.join(" ")}") }
+  var typed = copy words
+  typed[at] = "slip"
+  @must_send(player, "say {typed.join(" ")}")
+  awaited = List.filled_by(@clients.size, other => "P{other}")[player + 1..].join(", ")
+  expect @answer(player, "fix slip {words[at]}")
+    == ["You whisper: {words.join(" ")}", "Waiting for {awaited}."]
+}
+
 // `tales` is indexed by author, and `hands`, `notes` and `scores` by player.
 type Model {
   party: Party,
@@ -344,7 +372,7 @@ type Model {
 fn Model.start(player_count: Size, seed: Int) -> Model {
   var party = Party.start(player_count), tales = List<Tale>(), hands = List<List<Text>>()
   for player in 0..player_count {
-    party.must_send(player, "say {player} keeps a goat")
+    party.say_by_way_of_a_slip(player, ["{player}", "keeps", "a", "goat"], 3)
     words = ["{player}", "keeps", "a", "goat"].map(text => Word { text, player, door: 0 })
     tales.push(Tale { words, history: ["P{player} {player} keeps a goat"] })
   }
@@ -373,7 +401,13 @@ fn Model.revise(edit self, player: Size, door: Size) {
   is_secret = @rng.chance(0.5)
   text = if is_secret { pick(edit @rng, @hands[player]) } else { "word{door}" }
   telling = @tales[author].edit_once(Word { text, player, door, is_secret }, edit @rng)
-  @party.must_send(player, "say {@tales[author].texts().join(" ")}")
+  words = @tales[author].texts()
+  if @rng.chance(0.5) {
+    @party.say_by_way_of_a_slip(player, words, @rng.below(words.size))
+  } else {
+    @party.must_send(player, "say {words.join(" ")}")
+  }
+
   @notes[player].push("Door {door}: {telling}")
 }
 
@@ -499,7 +533,7 @@ test "every history, credit, verdict and score on the screen agrees with a plain
 // its clock on each whole second and the players act halfway between, so there are no ties.
 type Player = Int where 0 <= it < 4
 type Pause = Int where 1 <= it <= 7
-type Verb = say | guess | dropped | done | pass
+type Verb = say | fix | guess | dropped | done | pass
 
 type Event =
   | move(Player, Verb)
@@ -515,6 +549,7 @@ type Event =
 // `minute_ends` is set while a player who was cut off is still waited for.
 data Seat {
   is_done: Bool = false,
+  has_spoken: Bool = false,
   refused_until: Int = 0,
   is_connected: Bool = true,
   minute_ends: Int? = none,
@@ -563,6 +598,7 @@ fn Timetable.next_round(edit self, is_time_up: Bool) {
   for edit seat in @seats {
     seat.refused_until = if is_time_up and not seat.is_done { @now + 5000 } else { 0 }
     seat.is_done = false
+    seat.has_spoken = false
   }
 
   @round += 1
@@ -585,19 +621,29 @@ fn Timetable.wait_a_second(edit self) {
   @now += 500
 }
 
-// `say` repeats the rumor at the door, and the guesses are about a word that no rumor has.
+// `say` repeats the rumor at the door, and fixes and guesses are about a word that no rumor has.
 fn Timetable.move(edit self, player: Size, verb: Verb) {
   if @is_over() or not @seats[player].is_connected { return }
   line = match verb {
     :say => "say {@party.answer(player, "look")[2]}"
-    :guess | :dropped => "{verb.name} xyzzy P0"
+    :fix | :guess | :dropped => "{verb.name} xyzzy P0"
     :done | :pass => "{verb.name}"
   }
 
   is_late = @now < @seats[player].refused_until
   complaint = run_line(@party.clients[player], line)
   expect (complaint == too_late) == is_late
-  if is_late or verb is (:guess | :dropped) or (verb is :say and @round > 3) { return }
+  if verb is :fix and not is_late {
+    expect complaint
+      == if @seats[player].has_spoken {
+        "That word isn't in what you said."
+      } else {
+        "You haven't said anything in this round."
+      }
+  }
+
+  if is_late or verb is (:fix | :guess | :dropped) or (verb is :say and @round > 3) { return }
+  if verb is :say and not @seats[player].is_done { @seats[player].has_spoken = true }
   @seats[player].is_done = true
   @move_on_if_all_are_done()
 }
