@@ -1,7 +1,7 @@
 // The rules of one game. It's played in rounds, and in each of them all the players act at once.
 // The rumors and the secrets are private to this module, which gives them out only through `view`
 // and `notes`.
-part proofs/secrecy
+part proofs/fixing, proofs/secrecy
 
 import random
 import ./align { Step, align, edits, turns_into }
@@ -83,6 +83,17 @@ pub type Game {
     }
   }
 
+  // A fix starts from the very history that the player was handed.
+  claim every player, before in @before_saying {
+    if before is some(was) {
+      @is_done[player] and was.allowance == @allowance and match @round {
+        :writing => true
+        :passing(door) => was.versions == @rumors[@route.author_at(player, door)].versions[..door]
+        :guessing(_) | :revealing(_) | :over => false
+      }
+    }
+  }
+
   // Nobody gets more than two guesses at a rumor, or any before it has come home.
   claim every guess in @guesses {
     rounds_before(:guessing(guess.author), @is_done.size) <= rounds_before(@round, @is_done.size)
@@ -102,6 +113,7 @@ pub type Game {
 
   claim every method except [end_round] { @round == old @round }
   claim every method except [guess] { @guesses == old @guesses }
+  claim every method except [say, end_round] { identical(@before_saying, old @before_saying) }
 
   // Only saying or fixing something changes a rumor's words, or who is credited with them.
   claim every method except [say, fix] {
@@ -135,6 +147,16 @@ pub type Game {
 
 pub spec fn reads_the_same(a: Rumor, b: Rumor) -> Bool {
   a.latest() == b.latest() and a.credits == b.credits and a.versions[0] == b.versions[0]
+}
+
+// The sentence that the player has said in this round, as it now stands.
+pub spec fn Game.said_by(self, player: Size) -> [Text]? {
+  if player >= @size() or @before_saying[player] is none { return none }
+  match @round {
+    :writing => @rumors[player].latest()
+    :passing(door) => @rumors[@route.author_at(player, door)].latest()
+    :guessing(_) | :revealing(_) | :over => none
+  }
 }
 
 pub spec fn guesses_by(guesses: [Guess], guesser: Int, author: Int) -> [Guess] {
@@ -338,6 +360,7 @@ pub fn Game.say(edit self, player: Size, words: [Text]) {
   claim if fails { identical(self, old self) }
   claim if (old @is_done)[player] or @round is not (:writing | :passing(_)) { fails }
   claim if succeeds { @is_done == (old @is_done).with_item_at(player, true) }
+  claim if succeeds { @said_by(player) == words }
 
   // An opening sentence is always accepted, and becomes the player's own rumor.
   claim if @round is :writing and not (old @is_done)[player] {
@@ -364,6 +387,7 @@ pub fn Game.say(edit self, player: Size, words: [Text]) {
       if @route.teller(author, door) == player {
         was = (old @rumors)[author]
         rumor.latest() == words
+          and @before_saying[player] == Frozen.of(was)
           and rumor.versions.size == door + 1
           and follows(rumor.credits, was.credits, align(was.latest(), words), door)
       } else {
@@ -383,6 +407,49 @@ pub fn Game.say(edit self, player: Size, words: [Text]) {
 // corrected sentence. Each is none if what the player typed for it isn't one word.
 pub fn Game.fix(edit self, player: Size, wrong: Text?, right: Text?) -> List<Text> {
   require player < @size()
+  claim if fails { identical(self, old self) }
+  claim @is_done == old @is_done
+
+  // The refusals come in this order, and only the allowance can refuse any other fix.
+  claim match (old self).said_by(player) {
+    none => fails Refusal.nothing_said
+    some(was) => if not (wrong is some(word) and was.has(word)) {
+      fails Refusal.word_not_said
+    } else if right is none {
+      fails Refusal.not_one_word
+    } else {
+      succeeds or (fails TooManyEdits { .. } and @round is :passing(_))
+    }
+  }
+
+  // That happens only if the corrected sentence can't fit it, counting from the version handed
+  // over.
+  claim if fails TooManyEdits { .. }
+      and @round is :passing(door)
+      and @said_by(player) is some(was)
+      and right is some(word) {
+    handed = @rumors[@route.author_at(player, door)].versions[door - 1].words
+    every steps: List<Step> {
+      if turns_into(steps, handed, corrected(was, wrong, word)) { edits(steps) > @allowance }
+    }
+  }
+
+  // Every copy is replaced, no other word is, and the result is what the player has now said.
+  claim if succeeds and (old self).said_by(player) is some(was) and right is some(word) {
+    result == corrected(was, wrong, word) and @said_by(player) == result
+  }
+
+  // The credits follow from those that the rumor had before the player spoke.
+  claim if succeeds and @round is :passing(door) and @before_saying[player] is some(was) {
+    rumor = @rumors[@route.author_at(player, door)]
+    follows(rumor.credits, was.credits, align(was.latest(), result), door)
+  }
+
+  // No other rumor changes.
+  claim every author, rumor in @rumors {
+    @route.teller(author, if @round is :passing(door) { door } else { 0 }) == player
+      or identical(rumor, (old @rumors)[author])
+  }
 
   before = @before_saying[player] else fail Refusal.nothing_said
   author = @author_at_door(player) else panic("a sentence outlasted its round")
@@ -394,6 +461,10 @@ pub fn Game.fix(edit self, player: Size, wrong: Text?, right: Text?) -> List<Tex
   // Starting again from before the slip keeps to the allowance, and gives back any credit it took.
   @rumors[author] = @retold(before.value, words)
   words
+}
+
+spec fn corrected(words: [Text], wrong: Text?, right: Text) -> [Text] {
+  words.map(word => if word == wrong { right } else { word })
 }
 
 // Whose rumor the player may say in this round.
@@ -482,6 +553,7 @@ pub fn Game.end_round(edit self) {
   }
 
   claim not @is_done.has(true)
+  claim every player in 0..@size() { @said_by(player) is none }
 
   for player in 0..@size() {
     invariant every earlier in 0..player { @is_done[earlier] }

@@ -318,6 +318,12 @@ pub fn Street.fix(edit self, client: ClientId, wrong: Str, right: Str, now: Mono
   claim (old self).is_late(client, now) == fails Refusal.too_late
   claim if fails { identical(self, old self) }
 
+  // It ends no round, and nobody else hears of it.
+  claim @game?.round == (old @game)?.round
+  claim identical(self, Street { ..old self, game: @game, mail: @mail })
+  claim (old @mail).is_prefix_of(@mail)
+    and every at in old @mail.size..@mail.size { @mail[at].to == client }
+
   player = @mover_at(client, now)
   edit playing = @game else fail Refusal.no_game
   words = playing.fix(player, sentence.one_word(wrong), sentence.one_word(right))

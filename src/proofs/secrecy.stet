@@ -3,10 +3,14 @@
 part of game
 
 // Everything that a player can do to a game. Add a case for each new method that takes a player.
-pub type Move = say(List<Text>) | guess(deed: Deed, word: Text, suspect: Size) | pass
+pub type Move =
+  | say(List<Text>)
+  | fix(wrong: Text?, right: Text?)
+  | guess(deed: Deed, word: Text, suspect: Size)
+  | pass
 
 // The answer to a move, with all that a refusal carries.
-type Answer = accepted | refused(Refusal) | too_many_edits(TooManyEdits)
+type Answer = accepted | fixed(List<Text>) | refused(Refusal) | too_many_edits(TooManyEdits)
 
 // The two games agree on what this player may know. They may differ in the order of the doors, in
 // the other players' secrets and guesses, and in every version but the one that's been handed over.
@@ -70,8 +74,12 @@ pub fn hidden_things_change_no_answer(
 
   // Only the answer to a guess at a dropped word depends on the player's past.
   proved require if move is :guess(:dropped, _, _) { share_a_past(a, b, player) }
+
+  // Only the answer to a fix depends on what they've said in this round.
+  proved require if move is :fix(_, _) { a.said_by(player) == b.said_by(player) }
   claim result
 
+  spec had_said_the_same = a.said_by(player) == b.said_by(player)
   spec had_same_past = share_a_past(a, b, player)
   prove if had_same_past { a.notes(player) == b.notes(player) } by {
     hidden_things_change_no_notes(a, b, player)
@@ -82,7 +90,10 @@ pub fn hidden_things_change_no_answer(
   prove look_alike(a, b, player)
   prove if had_same_past { share_a_past(a, b, player) }
   proof_only(
-    in_a == in_b and look_alike(a, b, player) and (share_a_past(a, b, player) or not had_same_past)
+    in_a == in_b
+      and look_alike(a, b, player)
+      and (share_a_past(a, b, player) or not had_same_past)
+      and (a.said_by(player) == b.said_by(player) or not had_said_the_same)
   )
 }
 
@@ -109,10 +120,33 @@ pub fn another_players_move_shows_nothing(
   )
 }
 
+// Another player can't tell that a word was fixed: the game looks as it did before, so by the
+// claims above, they get the same view, notes and answers.
+pub fn a_fix_shows_nothing(
+  edit game: Game,
+  player: Size,
+  other: Size,
+  wrong: Text?,
+  right: Text?,
+) -> ProofOnly<Bool> fails nothing {
+  proved require player < game.size() and other < game.size() and other != player
+  proved require not is_revealed(game.round)
+  claim result
+
+  before = copy game
+  _ = answer_to(edit game, other, :fix(wrong, right))
+  proof_only(
+    look_alike(game, before, player)
+      and share_a_past(game, before, player)
+      and game.said_by(player) == before.said_by(player)
+  )
+}
+
 fn answer_to(edit game: Game, player: Size, move: Move) -> Answer {
   {
     match move {
       :say(words) => game.say(player, words)
+      :fix(wrong, right) => return :fixed(game.fix(player, wrong, right))
       :guess(deed, word, suspect) => game.guess(player, deed, word, suspect)
       :pass => game.pass(player)
     }
