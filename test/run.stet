@@ -1,7 +1,8 @@
 // Plays the largest games on the built server, over real sockets: ten full streets at once, whose
 // rumors have 60 words of 64 bytes, and whose players replace ten of them at every door. They
 // open with commas in place of spaces, and are all cut off together before the last door. Then
-// they read their notes and make both kinds of guess about every rumor.
+// they read their notes and make both kinds of guess about every rumor. All but the last to speak
+// on each street make a slip in every sentence, and fix it.
 import exec
 import net
 import settings
@@ -36,12 +37,21 @@ fn Player.read_to(edit self, end: Str) -> Text {
 
 fn long_word(label: Str) -> Text { label.pad_end(64, 'x') }
 
+// The fix has to be answered before the street's last player speaks, and so ends the round.
+fn Player.say(edit self, words: [Text], separator: Str, slip_at: Size) {
+  if @number % street_size == street_size - 1 { return @send("say {words.join(separator)}") }
+  var typed = copy words
+  typed[slip_at] = long_word("slip")
+  @send("say {typed.join(separator)}\nfix {typed[slip_at]} {words[slip_at]}")
+  _ = @read_to("You whisper: {words.join(" ")}\n")
+}
+
 fn pass_rumor(edit player: Player, door: Int) {
   _ = player.read_to("Have you heard?\n")
   var words = player.read_to("\n").words().map(word => copy word)
   player.last_heard = words[0]
   for i in 0..allowance { words[door * 5 + i] = long_word("door{door}word{i}") }
-  player.send("say {words.join(" ")}")
+  player.say(words, " ", slip_at: door * 5)
 }
 
 fn cut_off_and_rejoin(edit players: List<Player>, port: net.Port) {
@@ -92,7 +102,7 @@ fn play(port: net.Port) {
 
   for edit player in players {
     _ = player.read_to("=== Start a rumor ===")
-    player.send("say {List.filled_by(60, i => long_word("by{player.number}word{i}")).join(",")}")
+    player.say(List.filled_by(60, i => long_word("by{player.number}word{i}")), ",", slip_at: 0)
   }
 
   for door in 1..street_size {
