@@ -80,6 +80,13 @@ move for the right player, writing the screens and sending them are only tested.
 - **Revisions.** One is accepted only if some insertions, deletions and replacements of words make it
   within the allowance. If you still have your turn, the game refuses it only when none do. The
   alignment has the fewest edits, and of those that tie, it keeps the most words.
+- **Fixes.** One replaces every copy of the word, and nothing else. The game refuses it only if you've
+  said nothing in this round, the word isn't in what you said, there isn't one word to put in, or the
+  corrected version can't fit the allowance, in that order. Saying and then fixing leaves the game
+  just as saying the corrected sentence would have. Nobody else's move changes your sentence, and as
+  it stands when the round ends, it's what goes next door. A fix ends no round, sends nothing to
+  anyone else, and changes none of their views, notes or answers before the reveal. That the whisper
+  shows your sentence as the game has it is only tested.
 - **Credit.** Every word of a final rumor is credited to exactly one player: the one at the door where
   the alignment brought it in. That word is in every version from theirs on. Saying a rumor as you
   heard it takes nobody's word, and no door but the author's is credited with more words than the
@@ -91,7 +98,8 @@ move for the right player, writing the screens and sending them are only tested.
   make a guess.
 - **What a move leaves alone.** The secret words and the order of the doors last the whole game.
   Passing, guessing and ending a round change no rumor's words or credits. Once the writing is over,
-  a rumor's history is only added to.
+  a rumor's history is only added to, except by a fix. Once a round has ended, nothing that was said
+  in it can change at all.
 - **Secrecy.** Until the reveal, the game gives you only your own sentences and secret words, the
   versions handed to you, and then the versions that came home. What it shows you, your notes and how
   it answers your moves, refusals included, don't depend on any other version, the order of the
@@ -137,7 +145,7 @@ move for the right player, writing the screens and sending them are only tested.
 - Generated games are played in two worlds that differ in all that's hidden from one player, who has
   to read the same text in both until the reveal, refusals included.
 - Every history, credit, catch, verdict, score and page of notes on the screens of generated games is
-  compared with a plain model.
+  compared with a plain model. Their players make slips and fix them, which the model never hears of.
 - Generated moves, pauses, losses of connection and rejoins are compared with a plain model of the
   clock, which says who's late, who's waited for, which round it is and whose key still works.
 - The real server runs on a simulated network and clock, with players acting at once. That covers the
@@ -148,7 +156,7 @@ move for the right player, writing the screens and sending them are only tested.
 - Every separator is tried between many kinds of words, and every other character inside one.
   Generated text, and every short mix of awkward marks, has to be typed back as the same words.
 - test/run.stet plays ten of the largest games at once on the built server, and cuts everyone off
-  once. Its players read their notes and make both kinds of guess.
+  once. Its players fix slips, read their notes and make both kinds of guess.
 
 Indexes and arithmetic that aren't proved safe are checked at run time. If such a check fails in a
 command, that command is undone and its connection ends.
