@@ -74,71 +74,73 @@ over. The server keeps 100 streets like that, and any more go at once. NOTES.md 
 
 ## What's proved
 
-The proofs are about a game and a street. Reading a typed line, splitting it into words, making its
-move for the right player, writing the screens and sending them are only tested.
+The proofs cover the rules of the game, its seats and its clock. The steps around those rules are only
+tested: reading a typed line, splitting it into words, making the move that it asks for as the right
+player, telling the time, and writing each screen and sending it to the right player. So where a rule
+below says what you see, what's proved is what the game hands over to be shown.
 
-- **Revisions.** One is accepted only if some insertions, deletions and replacements of words make it
-  within the allowance. If you still have your turn, the game refuses it only when none do. The
-  alignment has the fewest edits, and of those that tie, it keeps the most words.
-- **Fixes.** One replaces every copy of the word, and nothing else. The game refuses it only if you've
-  said nothing in this round, the word isn't in what you said, there isn't one word to put in, or the
-  corrected version can't fit the allowance, in that order. Saying and then fixing leaves the game
-  just as saying the corrected sentence would have. Nobody else's move changes your sentence, and as
-  it stands when the round ends, it's what goes next door. A fix ends no round, sends nothing to
-  anyone else, and changes none of their views, notes or answers before the reveal. That the whisper
-  shows your sentence as the game has it is only tested.
-- **Credit.** Every word of a final rumor is credited to exactly one player: the one at the door where
-  the alignment brought it in. That word is in every version from theirs on. Saying a rumor as you
-  heard it takes nobody's word, and no door but the author's is credited with more words than the
-  allowance.
+Where a rule says that a move is accepted, it assumes that you aren't late, and that a sentence keeps
+to the limits on words in NOTES.md.
+
+- **Revisions.** While you have your turn, your revision is accepted exactly when the allowance is
+  enough to make it by adding, dropping and replacing words. It's counted by the fewest edits, and if
+  several ways tie, by one that keeps the most words.
+- **Fixes.** A fix replaces every copy of the word, and nothing else. It's refused only for these
+  reasons, in this order: you've said nothing in this round, the word isn't in what you said, you
+  didn't give one word to put in, or the result is over the allowance. Saying and then fixing leaves
+  the game just as saying the corrected sentence would have. A fix ends no round, and until the reveal
+  it changes nothing that anyone else sees.
+- **Your sentence.** Nobody else's move changes it, and it goes next door as it stands when the round
+  ends. After that, it can't change at all. Passing, guessing and ending a round change no rumor's
+  words or credits.
+- **Credit.** Every word of a final rumor is credited to exactly one player: the one whose opening
+  sentence or edit brought it in. That word is in every version from theirs on. Saying a rumor as you
+  heard it takes nobody's word, and only the author can be credited with more words than the allowance.
 - **Rounds.** A game has four to ten players. It goes through the writing, each door, the guesses on
-  each rumor and then each reveal, and skips or repeats none. Nobody can restart it or cut it short,
-  though it's lost with its street if that isn't kept. Each rumor stops once at every other player's
-  door, and gets exactly one version there. From the first reveal on, nobody can change a rumor or
-  make a guess.
-- **What a move leaves alone.** The secret words and the order of the doors last the whole game.
-  Passing, guessing and ending a round change no rumor's words or credits. Once the writing is over,
-  a rumor's history is only added to, except by a fix. Once a round has ended, nothing that was said
-  in it can change at all.
-- **Secrecy.** Until the reveal, the game gives you only your own sentences and secret words, the
-  versions handed to you, and then the versions that came home. What it shows you, your notes and how
-  it answers your moves, refusals included, don't depend on any other version, the order of the
-  doors, or anyone else's secrets or guesses. All that another player's move shows you in that round
-  is whether it ended their turn. This covers the moves listed in src/proofs/secrecy.stet, and says
-  nothing of timing. That the street shows each player their own view and notes, and adds nothing
-  hidden to them, is only tested.
+  each rumor and then each reveal, and skips or repeats none. No player can restart it or cut it short,
+  though it can be lost once nobody is connected. Each rumor stops once at every other player's door,
+  and gets exactly one version there. The secret words and the order of the doors last the whole game.
+  From the first reveal on, nobody can change a rumor or make a guess.
+- **Secrecy.** Until the first reveal, you see only your own sentences and secret words, the versions
+  handed to you, and then the versions that came home. Your notes and the answers to your `say`, `fix`,
+  `guess`, `dropped` and `pass` add nothing about other versions, the order of the doors, or anyone
+  else's secrets or guesses, even when you're refused. In a round, all that another player's move
+  shows you is whether it ended their turn. This doesn't cover how long things take, or what you can
+  work out. If you recognize the rumors that come home, your notes can tell you the order of the doors.
 - **Notes.** They have your secret words from door 1 on, your own rumor once your turn at writing is
   over, and what you were handed and passed on at every door so far. Asking for them is refused only
-  in a lobby, changes nothing on the street, and sends nothing to anyone else.
-- **Guesses.** A `guess` needs a word that came home, and a `dropped` needs one that didn't, but was in
-  a sentence that you started, were handed or passed on. With such a word, it's accepted exactly when
+  in a lobby, changes nothing, and sends nothing to anyone else.
+- **Guesses.** A `guess` needs a word that came home. A `dropped` needs one that didn't, but was in a
+  sentence that you started, were handed or passed on. With such a word, it's accepted exactly when
   you still have your turn, you haven't guessed about that word in that rumor, and it names neither
   you nor the author. Nobody gets more than two in all at a rumor. Which refusal you get is only
   tested.
 - **The reveal.** It has every version, names the player who had the rumor at each door, and judges
   the guesses of both kinds about that rumor and no others. Its scores follow the table above, over
-  the rumors revealed so far, and the final scores cover them all. Ranking the players and naming the
-  winners are only tested.
-- **Catches.** A word earns nothing if a `guess` about its rumor names it and its planter, and its full
-  points otherwise. Its catchers are the players who made such a guess, in the order of their seats.
-  You never lose a point by a wrong guess, by one about someone else, or by a `dropped`.
-- **The deal.** `start` hands the street a generator with a new seed, which the system draws from 63
-  bits. That the secret words, the spare rumors and the order of the doors come from it, and that no
-  word is dealt twice, are only tested.
-- **Seats.** A seat goes to another connection only for its key. Nobody joins during a game, and every
-  seat keeps its name and key until the game ends. Once a connection has been told goodbye, its
-  commands change nothing. That keys are random, and are sent only to their owners, is only tested.
-- **Time.** Every round has a deadline, which is the time limit after it began, and nothing that a
-  player does puts it off. A round ends sooner only if everyone who isn't away is done. Once the
-  deadline has passed, two checks of the street's clock end the round. That the server makes those
-  checks, and that a round does end as soon as everyone is done, are only tested.
-- **Late lines.** When time runs out and the game goes on, whoever hadn't finished is late for 5
-  seconds, and nobody else is. Nothing but the end of the new round stops that sooner. A move is
-  refused as too late exactly when its player is late, and then changes nothing. That the street is
-  told the right time, and that being late carries into a new game, are only tested.
-- **Being cut off.** It changes nothing in the game, and starts a new minute. Nothing makes you away
-  before that minute is over, so until then no round ends early while you have your turn. Telling
-  `quit` from a lost connection, and which streets are kept, are only tested.
+  the rumors revealed so far, and the final scores cover them all. The points and catchers that it
+  lists beside each word, the ranking and the winners are only tested.
+- **Catches.** A word adds nothing to your score if a `guess` about its rumor names it and you, and
+  otherwise adds its full points. You never lose a point by a wrong guess, by one about someone else,
+  or by a `dropped`.
+- **The deal.** Each `start` draws a new random number to shuffle with. That the secret words, the
+  spare rumors and the order of the doors are shuffled with it, and that no word is dealt twice, are
+  only tested.
+- **Seats.** Your seat goes to another connection only if that connection gives your key. Nobody joins
+  during a game, and every seat keeps its name and key until the game ends. A connection that's marked
+  to be closed can change nothing more. That every goodbye marks it so, and that keys are random, are
+  only tested.
+- **Time.** Every round's deadline is the time limit after it began, and nothing that a player does
+  puts it off. A round ends sooner only if everyone who isn't away is done. Once the deadline has
+  passed, the round ends by the second time that the server checks its clock. That the server keeps
+  checking, and that a round does end as soon as everyone is done, are only tested.
+- **Late lines.** When time runs out and the game goes on, whoever hadn't finished is late, and nobody
+  else is. That lasts 5 seconds, or until the new round ends if that's sooner. A move is refused as too
+  late exactly when its player is late, and then changes nothing. That a round which ends early makes
+  nobody late, and that being late carries into a new game, are only tested.
+- **Being cut off.** Losing your connection changes nothing in the game, and you aren't counted as away
+  for a minute. Until then, no round ends early while you have your turn. That your key lets you back
+  in with your turn as you left it is only tested. So are telling `quit` from a lost connection, and
+  keeping a game while nobody is connected.
 
 ## How the rest is tested
 
