@@ -1200,3 +1200,45 @@ test "if a fix races the end of the round, the last whisper is what goes next do
 }
 
 expect screens.help.contains("fix WRONG RIGHT") and screens.help.contains("too late once the round")
+
+const round_had_ended = "! That round had ended. Type done again to end your turn in this one.\n"
+
+test "a spare done after a second guess is refused, and costs no guess" with scenarios {
+  with_known_deal(() => {
+    bring_home([])
+    for name in four[..3] { _ = send(name, "done\n") }
+    _ = send("Dan", "guess goat Cat\n")
+    expect send("Dan", each("guess mayor Bob\n", "dropped vicar Bob\n"))
+      .contains("=== Bob's rumor comes home")
+    for name in four[..3] { _ = receive(name) }
+    wait(600ms)
+    expect send("Dan", "done\n") == round_had_ended
+    for name in four[..3] { expect receive(name) == "" }
+    expect send("Dan", "guess prize Cat\n") == "You suspect Cat of \"prize\".\n"
+    expect send("Dan", "done\n") == "Waiting for Ann, Bob, Cat.\n"
+  })
+}
+
+test "a spare done is refused once, and only within 5 seconds of a sentence" with scenarios {
+  with_known_deal(() => {
+    // Each line takes a tenth of a second, so these four write 2 seconds apart.
+    start_game(four)
+    _ = send("Ann", "say the mayor keeps a goat\n")
+    wait(1900ms)
+    _ = send("Bob", "say the vicar won a prize\n")
+    wait(1900ms)
+    _ = send("Cat", "say the baker sold his van\n")
+    expect send("Cat", "done\n") == "Waiting for Dan.\n"
+    wait(1800ms)
+    _ = send("Dan", "say our postman reads the cards\n")
+    for name in four[..3] { expect receive(name).contains("=== Door 1 of 3 ===") }
+
+    expect send("Dan", "pass\n") == round_had_ended
+    expect send("Dan", "say the baker sold his old van\n")
+      == "You whisper: the baker sold his old van\nWaiting for Ann, Bob, Cat.\n"
+    expect send("Bob", "done\n") == round_had_ended
+    expect send("Bob", "done\n") == "Waiting for Ann, Cat.\n"
+    expect send("Cat", "done\n") == "Waiting for Ann.\n"
+    expect send("Ann", "done\n").starts_with("\n=== Door 2 of 3 ===")
+  })
+}
