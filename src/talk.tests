@@ -533,10 +533,13 @@ test "every history, credit, verdict and score on the screen agrees with a plain
 // its clock on each whole second and the players act halfway between, so there are no ties.
 type Player = Int where 0 <= it < 4
 type Pause = Int where 1 <= it <= 7
+type RoundCount = Int where 0 <= it <= 8
 type Verb = say | fix | guess | dropped | done | pass
 
 type Event =
   | move(Player, Verb)
+  | fair_guess(Player)
+  | all_play(last: Player)
   | others_pass(Player)
   | cut_off(Player)
   | all_cut_off
@@ -546,10 +549,15 @@ type Event =
   | long_pause
   | run_out_the_clock
 
-// `minute_ends` is set while a player who was cut off is still waited for.
+data Finish { round: Size, at: Int }
+
+// `minute_ends` is set while a player who was cut off is still waited for. `finish` is set if their
+// last accepted move was a sentence or a second guess, and no `done` has been refused for it.
 data Seat {
   is_done: Bool = false,
   has_spoken: Bool = false,
+  guess_count: Size = 0,
+  finish: Finish? = none,
   refused_until: Int = 0,
   is_connected: Bool = true,
   minute_ends: Int? = none,
@@ -568,6 +576,7 @@ type Timetable {
 }
 
 const too_late = "Time ran out on the last round. Read this one, and try again in a moment."
+const round_had_ended = "! That round had ended. Type done again to end your turn in this one.\n"
 
 fn Timetable.start(round_time: Int) -> Timetable {
   var party = Party.start(4), keys = List<Text>()
@@ -599,6 +608,7 @@ fn Timetable.next_round(edit self, is_time_up: Bool) {
     seat.refused_until = if is_time_up and not seat.is_done { @now + 5000 } else { 0 }
     seat.is_done = false
     seat.has_spoken = false
+    seat.guess_count = 0
   }
 
   @round += 1
@@ -643,9 +653,53 @@ fn Timetable.move(edit self, player: Size, verb: Verb) {
   }
 
   if is_late or verb is (:fix | :guess | :dropped) or (verb is :say and @round > 3) { return }
-  if verb is :say and not @seats[player].is_done { @seats[player].has_spoken = true }
+  if verb is :say {
+    if @seats[player].is_done { return }
+    @seats[player].has_spoken = true
+    @seats[player].finish = Finish { round: @round, at: @now }
+  } else {
+    is_spare = @seats[player].finish.take() is some(finish)
+      and finish.round < @round
+      and @now - finish.at < 5000
+    @party.read(player)
+    expect @party.pages[player].ends_with(round_had_ended) == is_spare
+    @party.pages[player].clear()
+    if is_spare { return }
+  }
+
   @seats[player].is_done = true
   @move_on_if_all_are_done()
+}
+
+// Guesses about the next word of the rumor that has come home, if the player may.
+fn Timetable.guess_fairly(edit self, player: Size) {
+  seat = @seats[player]
+  if @is_over() or @round is not 4..=7 or seat.is_done or not seat.is_connected { return }
+  word = sentence.parse(@party.answer(player, "look")[1])[seat.guess_count]
+  suspect = [0, 1, 2].first_where(other => other != player and other != @round % 4)
+    else panic("two players can't rule out three")
+  is_late = @now < seat.refused_until
+  expect @party.send(player, "guess {word} P{suspect}") == not is_late
+  if is_late { return }
+
+  is_second = seat.guess_count == 1
+  @seats[player].guess_count += 1
+  @seats[player].is_done = is_second
+  @seats[player].finish = if is_second { Finish { round: @round, at: @now } } else { none }
+  @move_on_if_all_are_done()
+}
+
+// Everyone says a sentence or makes both guesses, whichever the round takes.
+fn Timetable.all_play(edit self, last: Size) {
+  is_guessing = @round > 3
+  for turn in 1..=4 {
+    player = (last + turn) % 4
+    if is_guessing {
+      for _ in 0..2 { @guess_fairly(player) }
+    } else {
+      @move(player, :say)
+    }
+  }
 }
 
 fn Timetable.hang_up(edit self, player: Size, has_quit: Bool) {
@@ -670,6 +724,8 @@ fn Timetable.rejoin(edit self, player: Size) {
 fn Timetable.play(edit self, event: Event) {
   match event {
     :move(player, verb) => @move(player, verb)
+    :fair_guess(player) => @guess_fairly(player)
+    :all_play(last) => @all_play(last)
     :others_pass(slow) => for player in 0..4 {
       if player != slow { @move(player, :pass) }
     }
@@ -702,15 +758,12 @@ fn Timetable.compare_screens(edit self) {
   }
 }
 
-test "whenever people move, leave or come back, the game agrees with a plain model of the clock" (
-  events: List<Event>,
-  has_long_rounds: Bool,
-) {
-  round_time = if has_long_rounds { 90s } else { 20s }
+fn compare_with_timetable(round_time: Duration, rounds_passed: Size, events: [Event]) {
   with Shared = town.new(HouseRules { ..rules, round_time }) {
     tasks.cancel_when(() => {
       _ = tasks.sleep(500ms)
       var table = Timetable.start(round_time.ms())
+      for turn in 0..4 * rounds_passed { table.move(turn % 4, :pass) }
       for event in events {
         if table.is_over() { break }
         table.play(event)
@@ -721,4 +774,29 @@ test "whenever people move, leave or come back, the game agrees with a plain mod
       table.compare_screens()
     }, town.keep_time)
   }
+}
+
+test "whenever people move, leave or come back, the game agrees with a plain model of the clock" (
+  events: List<Event>,
+  has_long_rounds: Bool,
+  rounds_passed: RoundCount,
+) {
+  compare_with_timetable(if has_long_rounds { 90s } else { 20s }, rounds_passed, events)
+}
+
+// Drawn events seldom put a `done` this soon after a round that everyone has played.
+test "in any round, and whatever comes between, a spare done agrees with the model of the clock" {
+  between: List<Event> = each(
+    [],
+    [:pause(4)],
+    [:pause(5)],
+    [:cut_off(0), :rejoin(0)],
+    [:quit(0), :others_pass(0), :rejoin(0)],
+    [:move(0, :fix), :move(0, :guess)],
+    [:move(0, :say)],
+    [:fair_guess(0)],
+    [:pause(3), :all_play(0), :pause(3)],
+  )
+  events = [Event.all_play(each(0, 1))] + between + [:move(0, :done), :move(0, :pass)]
+  compare_with_timetable(20s, rounds_passed: each(0..8), events)
 }
