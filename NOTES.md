@@ -32,6 +32,7 @@
     back to me. My notes, the reveal and the scores show no trace of a slip that I fixed.
 12. Once a round has ended, nothing that I said in it can change.
 13. Nobody else can tell that I fixed a word.
+14. One spare `done`, within 5 seconds of my sentence or second guess, never costs me a turn.
 
 ## Other rules
 
@@ -63,6 +64,8 @@
   credit that it had, and wasn't dropped.
 - If time runs out on a player in the last reveal, and a new game starts within 5 seconds, their
   moves are refused for the rest of those 5 seconds. Rejoining doesn't end the 5 seconds either.
+- The 5 seconds for a spare `done` run from the sentence or second guess. A `fix`, a refused move or a
+  `rejoin` neither ends them nor starts them again. A `dropped` counts as a guess.
 - A player who passes instead of writing a rumor gets a spare one, which counts as theirs.
 - A player is cut off when their connection ends during a game for any reason but `quit`, even if
   it's the server that closes it. Each new loss starts a new minute. In a lobby, they move out at

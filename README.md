@@ -60,6 +60,11 @@ If time runs out on you, your `say`, `fix`, `guess`, `dropped`, `done` and `pass
 first 5 seconds of the next round, at no cost. The server can't know which round a line was meant
 for, so a line that's more than 5 seconds late still counts in the new round.
 
+Your `say` or second guess ends your turn, so it needs no `done`. If you type `done` or `pass` anyway,
+less than 5 seconds later, and a new round has begun, it's refused at no cost. That happens only once,
+and not if you've had another `say`, guess, `done` or `pass` accepted since. After 5 seconds, a spare
+`done` ends your turn in the new round.
+
 `notes` shows your own record of the game: your secret words, the rumor that you started, and the
 version handed to you at each door, with your edits marked. It works at any time in a game, costs no
 turn, and nobody else hears of it.

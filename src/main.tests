@@ -26,12 +26,19 @@ fn start_game(players: [Text]) {
   for name in players { _ = receive(name) }
 }
 
+// These players have just ended a turn by a sentence or a second guess, and type `done` as well.
+// That costs them nothing, and then a `pass` of theirs counts in the next round without a wait.
+fn type_spare_done(players: [Text]) {
+  for name in players { _ = send(name, "done\n") }
+  for name in four { _ = receive(name) }
+}
+
 // Starts a game of four, and plays up to the first door. Ann's rumor is "Ann has a goat", and so
 // on.
 fn reach_first_door() {
   start_game(four)
   for name in four { _ = send(name, "say {name} has a goat.\n") }
-  for name in four { _ = receive(name) }
+  type_spare_done(four)
 }
 
 fn pass_rounds(count: Size) {
@@ -178,6 +185,7 @@ test "a space after a comma is no edit" with scenarios {
     holder = four.first_where(name => heard_by(name) == shown) else panic("it's lost")
     expect send(holder, "say {typed.replace("cake,and", "cake, and")}\n")
       .starts_with("You whisper: {shown}\n")
+    wait(5s)
     pass_rounds(7)
     expect send("Ann", "look\n").contains("  Ann  {shown}\n  {holder}  (passed it on)\n")
   })
@@ -238,6 +246,7 @@ fn secrets_of(name: Str) -> List<Text> {
 fn revise_anns_rumor(revision: fn(Str) -> Text) -> Text {
   holder = four.first_where(name => heard_by(name).starts_with("ann ")) else panic("it's lost")
   _ = send(holder, "say {revision(holder)}\n")
+  type_spare_done([holder])
   for name in four.filter(name => name != holder) { _ = send(name, "pass\n") }
   holder
 }
@@ -254,6 +263,7 @@ test "a whole game ends with each history, the scores and a new lobby" with scen
     second = revise_anns_rumor(_ => "ann has a {secret} goat")
     third = revise_anns_rumor(_ => "ann stole {secret} goat")
     _ = send("Ann", "guess stole {third}\nguess {secret} {second}\n")
+    type_spare_done(["Ann"])
     for name in four[1..] { _ = send(name, "done\n") }
     pass_rounds(3)
 
@@ -623,6 +633,8 @@ test "scores add up over the reveals, and a guess counts for one rumor only" wit
       for name in four[..3] { _ = send(name, "pass\n") }
     }
 
+    type_spare_done(["Dan"])
+
     // Dan's word is in three rumors. Ann catches it in the first, and Bob in the third.
     _ = send("Ann", "guess too Dan\n")
     pass_rounds(2)
@@ -737,10 +749,9 @@ fn with_known_deal(flags: [Str] = [], scenario: fn()) {
 // Plays a round in which these players type these lines, in this order, and the others pass.
 fn play_round(lines: [(Str, Str)]) {
   for (name, line) in lines { expect not send(name, "{line}\n").contains("! ") }
-  for name in four {
-    if not lines.any(((mover, _)) => mover == name) { _ = send(name, "pass\n") }
-  }
-
+  movers = four.filter(name => lines.any(((mover, _)) => mover == name))
+  type_spare_done(movers)
+  for name in four.filter(name => not movers.has(name)) { _ = send(name, "pass\n") }
   for name in four { _ = receive(name) }
 }
 
@@ -766,7 +777,8 @@ fn bring_home(versions: [Str]) {
 }
 
 // Ends the guesses about Ann's rumor, passes on the other three, and returns the reveal of hers.
-fn reveal_after_guesses(already_done: [Str] = []) -> Text {
+fn reveal_after_guesses(already_done: [Text] = []) -> Text {
+  type_spare_done(already_done)
   for name in four {
     if not already_done.has(name) { _ = send(name, "done\n") }
   }
@@ -890,7 +902,7 @@ test "a ready-made rumor is in a player's notes once they've passed" with scenar
     expect notes == "{notes_heading}You started: {spare}\n"
 
     for name in four[1..] { _ = send(name, "say {name} has a goat\n") }
-    _ = receive("Ann")
+    type_spare_done(four[1..])
     expect send("Ann", "dropped postman Bob\n") == "! There's no rumor to guess about just now.\n"
     pass_rounds(7)
     expect send("Ann", "look\n").contains("Ann's rumor (1 of 4) ===\n  Ann  {spare}\n")
@@ -1033,6 +1045,7 @@ fn fix_bobs_slip() {
   expect send("Bob", "fix sogy soggy\n")
     == "You whisper: the old mayor keeps a soggy goat\nWaiting for Ann, Cat, Dan.\n"
   for name in four { expect receive(name) == "" }
+  type_spare_done(["Bob"])
 }
 
 test "a fixed sentence goes next door, and scores as if there had been no slip" with scenarios {
@@ -1068,7 +1081,7 @@ const after_anns_rumor: [(Str, Str); 3] = [
 // The others write their rumors, once Ann has.
 fn finish_writing() {
   for (name, line) in after_anns_rumor { _ = send(name, "{line}\n") }
-  for name in four { _ = receive(name) }
+  type_spare_done(four)
 }
 
 test "a player's own rumor can be fixed again and again, in every copy of a word" with scenarios {
@@ -1122,6 +1135,7 @@ test "there's nothing to fix after a round, after a pass, or once rumors are hom
     expect send("Dan", "say our postman raeds the cards\n").contains("=== Door 1 of 3 ===")
     expect send("Dan", "fix raeds reads\n") == nothing_said
     expect heard_by("Ann") == "our postman raeds the cards"
+    type_spare_done(four)
     _ = send("Cat", "pass\n")
     expect send("Cat", "fix vicar bishop\n") == nothing_said
 

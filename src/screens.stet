@@ -225,6 +225,9 @@ fn charge(deed: Deed, word: Str) -> Text {
   }
 }
 
+pub const round_had_ended =
+  "! That round had ended. Type done again to end your turn in this one.\n"
+
 pub fn waiting_for(names: [Text]) -> Text { "Waiting for {names.join(", ")}.\n" }
 
 pub fn too_many_edits(steps: [Step], allowance: Size) -> Text {

@@ -19,6 +19,10 @@ const warning_time = 15s
 // player, their moves are taken to be for the round that has ended.
 const late_time = 5s
 
+// For this long after a sentence or a second guess has ended a player's turn, one `done` is taken
+// to be for that same turn.
+const spare_done_time = 5s
+
 // How long the street waits for a player who has lost their connection during a game.
 const grace_time = 60s
 
@@ -35,8 +39,15 @@ pub data Letter { to: ClientId, text: Text }
 type Presence = connected(ClientId) | cut_off(until: MonotonicTime) | away
 
 // A resident who isn't connected keeps their seat until the game ends. Whoever knows the `key` can
-// take the seat. `late_until` is set if time ran out on them in the last round.
-data Resident { name: Text, key: Text, presence: Presence, late_until: MonotonicTime? = none }
+// take the seat. `late_until` is set if time ran out on them in the last round, and
+// `spare_done_until` if their last move ended their turn without a `done`.
+data Resident {
+  name: Text,
+  key: Text,
+  presence: Presence,
+  late_until: MonotonicTime? = none,
+  spare_done_until: MonotonicTime? = none,
+}
 
 fn Resident.client(self) -> ClientId? {
   if @presence is :connected(client) { client } else { none }
@@ -310,6 +321,7 @@ pub fn Street.say(edit self, client: ClientId, text: Str, now: MonotonicTime) {
   words = sentence.parse(text)
   edit playing = @game else fail Refusal.no_game
   playing.say(player, words)
+  @residents[player].spare_done_until = now + spare_done_time
   @tell(player, screens.said(words))
   @after_turn(player)
 }
@@ -347,6 +359,7 @@ pub fn Street.guess(
   suspect = named else fail Refusal.no_such_player
   playing.guess(player, deed, word, suspect)
   is_done = playing.is_done[player]
+  @residents[player].spare_done_until = if is_done { now + spare_done_time } else { none }
   @tell(player, screens.guessed(deed, word, @residents[suspect].name))
   if is_done { @after_turn(player) }
 }
@@ -357,6 +370,11 @@ pub fn Street.pass(edit self, client: ClientId, now: MonotonicTime) {
 
   player = @mover_at(client, now)
   edit playing = @game else fail Refusal.no_game
+  is_spare = @residents[player].spare_done_until.take() is some(until) and now < until
+
+  // They have a turn again only if a new round has begun. This refusal isn't a failure, since that
+  // would undo the change above, and their next `done` would be refused too.
+  if is_spare and not playing.is_done[player] { return @tell(player, screens.round_had_ended) }
   playing.pass(player)
   @after_turn(player)
 }

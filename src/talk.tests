@@ -40,6 +40,9 @@ fn Party.send(edit self, player: Size, line: Str) -> Bool {
 
 fn Party.must_send(edit self, player: Size, line: Str) { expect @send(player, line) }
 
+// This follows a sentence or a second guess, and costs nothing even if that ended the round.
+fn Party.type_spare_done(edit self, player: Size) { @must_send(player, "done") }
+
 // The rest of the line on which the player first read `label`.
 fn Party.read_after(edit self, player: Size, label: Str) -> Text {
   @read(player)
@@ -151,6 +154,7 @@ fn World.play_door(edit self, door: Size, home: Str) {
 
     @party.must_send(player, line)
     @try_fixes(player)
+    if line != "pass" { @party.type_spare_done(player) }
   }
 
   if snoop_dawdles { @wait_for_clock() }
@@ -178,7 +182,7 @@ fn Party.guess(edit self, player: Size, home: [Text], edit rng: Rng) {
     (verb, words) = if rng.chance(0.5) { ("guess", home) } else { ("dropped", common_words[..]) }
     line = "{verb} {pick(edit rng, words)} P{rng.below(@clients.size)}"
     if @send(player, line) { accepted += 1 }
-    if accepted == 2 { return }
+    if accepted == 2 { return @type_spare_done(player) }
   }
 
   @must_send(player, "done")
@@ -408,6 +412,7 @@ fn Model.revise(edit self, player: Size, door: Size) {
     @party.must_send(player, "say {words.join(" ")}")
   }
 
+  @party.type_spare_done(player)
   @notes[player].push("Door {door}: {telling}")
 }
 
@@ -467,7 +472,8 @@ fn Model.guess(edit self, player: Size, author: Size) {
     }
   }
 
-  if not (has_guessed and is_fair) { @party.must_send(player, "done") }
+  // After two guesses, this is a spare one.
+  @party.must_send(player, "done")
 }
 
 fn Model.ranking(self) -> List<Int> {

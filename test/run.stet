@@ -2,7 +2,8 @@
 // rumors have 60 words of 64 bytes, and whose players replace ten of them at every door. They
 // open with commas in place of spaces, and are all cut off together before the last door. Then
 // they read their notes and make both kinds of guess about every rumor. All but the last to speak
-// on each street make a slip in every sentence, and fix it.
+// on each street make a slip in every sentence, and fix it. Everyone types a spare `done` after a
+// sentence or a second guess.
 import exec
 import net
 import settings
@@ -39,10 +40,10 @@ fn long_word(label: Str) -> Text { label.pad_end(64, 'x') }
 
 // The fix has to be answered before the street's last player speaks, and so ends the round.
 fn Player.say(edit self, words: [Text], separator: Str, slip_at: Size) {
-  if @number % street_size == street_size - 1 { return @send("say {words.join(separator)}") }
+  if @number % street_size == street_size - 1 { return @send("say {words.join(separator)}\ndone") }
   var typed = copy words
   typed[slip_at] = long_word("slip")
-  @send("say {typed.join(separator)}\nfix {typed[slip_at]} {words[slip_at]}")
+  @send("say {typed.join(separator)}\nfix {typed[slip_at]} {words[slip_at]}\ndone")
   _ = @read_to("You whisper: {words.join(" ")}\n")
 }
 
@@ -83,7 +84,7 @@ fn accuse_last_door(edit street: [Player], author: Int) {
       player.send("done")
     } else {
       player.send("dropped {long_word("door8word5")} player{culprit}")
-      player.send("guess {long_word("door9word0")} player{culprit}")
+      player.send("guess {long_word("door9word0")} player{culprit}\ndone")
     }
   }
 }
