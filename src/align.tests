@@ -20,3 +20,7 @@ expect steps("a b c", "c d e") == [:replace("a", "c"), :replace("b", "d"), :repl
 
 expect steps("very", "very very") == [:keep("very"), :insert("very")]
 expect steps("very very", "very") == [:keep("very"), :delete("very")]
+
+// Of two words that are swapped, the one that came first is kept.
+expect steps("the big soggy goat", "the soggy big goat")
+  == [:keep("the"), :insert("soggy"), :keep("big"), :delete("soggy"), :keep("goat")]

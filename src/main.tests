@@ -740,10 +740,10 @@ test "a line may have 4096 bytes, and a connection may be quiet for an hour" wit
   })
 }
 
-// With this seed, the first game's rumors go from Ann to Bob to Cat to Dan, and "soggy" is one of
-// Bob's secret words.
+// With this seed, the first game's rumors go from Ann to Bob to Cat to Dan, and "soggy" and
+// "peacock" are among Bob's secret words.
 fn with_known_deal(flags: [Str] = [], scenario: fn()) {
-  with Random = FakeRandom { seed: 608 } { with_server(flags, scenario) }
+  with Random = FakeRandom { seed: 5929 } { with_server(flags, scenario) }
 }
 
 // Plays a round in which these players type these lines, in this order, and the others pass.
@@ -765,7 +765,7 @@ fn write_known_rumors() -> Text {
     ("Dan", "say our postman reads the cards"),
   ])
   expect heard_by("Bob") == "the mayor keeps a goat" and heard_by("Cat") == "the vicar won a prize"
-  expect secrets_of("Bob").has("soggy")
+  expect secrets_of("Bob").has("soggy") and secrets_of("Bob").has("peacock")
   rejoin
 }
 
@@ -1254,5 +1254,45 @@ test "a spare done is refused once, and only within 5 seconds of a sentence" wit
     expect send("Bob", "done\n") == "Waiting for Ann, Cat.\n"
     expect send("Cat", "done\n") == "Waiting for Ann.\n"
     expect send("Ann", "done\n").starts_with("\n=== Door 2 of 3 ===")
+  })
+}
+
+const doubled_peacock: [Str; 2] = [
+  "the mayor keeps a peacock goat",
+  "the mayor keeps a peacock peacock goat",
+]
+
+test "with another edit beside it, undoubling a word keeps the earlier copy" with scenarios {
+  with_known_deal(() => {
+    bring_home(doubled_peacock + ["the mayor keeps a very peacock old goat"])
+    is_caught = each(false, true)
+    if is_caught { _ = send("Cat", "guess peacock Bob\n") }
+    screen = reveal_after_guesses()
+    expect screen.contains("\n  Dan  the mayor keeps a [+very] peacock [peacock -> old] goat\n")
+    expect screen.contains("\n  Cat  +2  rightly suspected Bob of \"peacock\"\n") == is_caught
+    scores = if is_caught { "Cat 2, Dan 2, Ann 0, Bob 0" } else { "Bob 5, Dan 2, Ann 0, Cat 0" }
+    expect screen.contains("\nScores: {scores}\n")
+  })
+}
+
+test "the later copy of a word is kept if that takes fewer edits" with scenarios {
+  with_known_deal(() => {
+    bring_home(doubled_peacock + ["the mayor keeps a very peacock goat"])
+    screen = reveal_after_guesses()
+    expect screen.contains("\n  Dan  the mayor keeps a [peacock -> very] peacock goat\n")
+    expect screen.contains("\nScores: Cat 1, Dan 1, Ann 0, Bob 0\n")
+  })
+}
+
+test "with another edit beside it, doubling a word adds the later copy" with scenarios {
+  with_known_deal(() => {
+    bring_home([
+      "the mayor keeps a peacock old goat",
+      "the mayor keeps peacock peacock goat",
+      "the mayor keeps peacock goat",
+    ])
+    screen = reveal_after_guesses()
+    expect screen.contains("\n  Cat  the mayor keeps [-a] peacock [old -> peacock] goat\n")
+    expect screen.contains("\nScores: Bob 5, Ann 0, Cat 0, Dan 0\n")
   })
 }
