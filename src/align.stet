@@ -30,6 +30,28 @@ pub spec fn turns_into(steps: [Step], before: [Text], after: [Text]) -> Bool {
 pub spec fn edits(steps: [Step]) -> Int { steps.count(step => step is not :keep(_)) }
 pub spec fn kept(steps: [Step]) -> Int { steps.count(step => step is :keep(_)) }
 
+// Where a kept word is, in the sentence that the steps start from and in the one they end with.
+spec data KeptAt { was: Int, now: Int }
+
+// The steps begin at word `was` of the one sentence, and word `now` of the other.
+spec fn kept_places(steps: [Step], was: Int, now: Int) -> [KeptAt] {
+  first = steps.first() else return []
+  match first {
+    :keep(_) => [KeptAt { was, now }] + kept_places(steps[1..], was + 1, now + 1)
+    :replace(_, _) => kept_places(steps[1..], was + 1, now + 1)
+    :insert(_) => kept_places(steps[1..], was, now + 1)
+    :delete(_) => kept_places(steps[1..], was + 1, now)
+  }
+}
+
+// Reading from the left, the first place where two lists of one size differ is earlier in `a`.
+spec fn is_no_later(a: [KeptAt], b: [KeptAt]) -> Bool {
+  if a.is_empty() or b.is_empty() { return true }
+  if a[0].was != b[0].was { return a[0].was < b[0].was }
+  if a[0].now != b[0].now { return a[0].now < b[0].now }
+  is_no_later(a[1..], b[1..])
+}
+
 // Returns the fewest edits that turn `before` into `after`. Of the ways that tie, it picks one that
 // keeps the most words. So "big pickle" becomes "pickle jar" by a deletion and an insertion, and
 // not by two replacements, which would take "pickle" from whoever planted it.
@@ -40,6 +62,16 @@ pub fn align(before: [Text], after: [Text]) -> List<Step> {
     if turns_into(other, before, after) {
       edits(result) <= edits(other)
         and (edits(result) < edits(other) or kept(result) >= kept(other))
+    }
+  }
+
+  // Of the ways that still tie, each kept word is as early as it can be in `before`, and then in
+  // `after`. So of two copies of a word, it's the earlier that stays with whoever planted it.
+  claim every other: List<Step> {
+    if turns_into(other, before, after)
+        and edits(other) == edits(result)
+        and kept(other) == kept(result) {
+      is_no_later(kept_places(result, 0, 0), kept_places(other, 0, 0))
     }
   }
 

@@ -24,3 +24,53 @@ expect steps("very very", "very") == [:keep("very"), :delete("very")]
 // Of two words that are swapped, the one that came first is kept.
 expect steps("the big soggy goat", "the soggy big goat")
   == [:keep("the"), :insert("soggy"), :keep("big"), :delete("soggy"), :keep("goat")]
+
+// Every list of steps that turns one sentence into the other.
+fn all_ways(before: [Text], after: [Text]) -> List<List<Step>> {
+  if before.is_empty() and after.is_empty() { return [[]] }
+  var firsts = List<Step>()
+  if before is [was, ..] { firsts.push(:delete(was)) }
+  if after is [now, ..] { firsts.push(:insert(now)) }
+  if before is [was, ..] and after is [now, ..] {
+    firsts.push(if was == now { :keep(now) } else { :replace(was, now) })
+  }
+
+  firsts.flat_map(first => {
+    (used, made) = lengths([first])
+    all_ways(before[used..], after[made..]).map(rest => [first] + rest)
+  })
+}
+
+fn lengths(way: [Step]) -> (Int, Int) {
+  (way.count(step => step is not :insert(_)), way.count(step => step is not :delete(_)))
+}
+
+// The lowest rank is the best: the fewest edits, the most words kept, and then the earliest.
+fn rank(way: [Step]) -> (Int, Int, List<(Int, Int)>) {
+  var places = List<(Int, Int)>()
+  for at, step in way {
+    if step is :keep(_) { places.push(lengths(way[..at])) }
+  }
+
+  (way.size - places.size, -places.size, places)
+}
+
+// Every sentence of up to four words, out of three.
+fn short_sentences() -> List<List<Text>> {
+  var found: List<List<Text>> = [[]]
+  for size in 0..4 {
+    shorter = found.filter(words => words.size == size)
+    for word in "a b c".words() { found += shorter.map(words => words + [copy word]) }
+  }
+
+  found
+}
+
+test "of all the ways to revise a short sentence, the one that ranks best is taken" {
+  for before in short_sentences() {
+    for after in short_sentences() {
+      best = all_ways(before, after).map(way => rank(way)).min()
+      expect (before, after, some(rank(align(before, after)))) == (before, after, best)
+    }
+  }
+}
