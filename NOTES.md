@@ -33,6 +33,8 @@
 12. Once a round has ended, nothing that I said in it can change.
 13. Nobody else can tell that I fixed a word.
 14. One spare `done`, within 5 seconds of my sentence or second guess, never costs me a turn.
+15. When either copy of a word could be kept, with as few edits and as many words kept, the earlier
+    one is.
 
 ## Other rules
 
@@ -95,7 +97,9 @@
   no other. The reveal names the catchers in the order that they joined. Of two caught copies of a
   secret word, it calls only the first a secret word.
 - If several ways to make a revision have the fewest edits, the one that keeps the most words decides
-  the credit. When a word is doubled or undoubled, the earlier copy is the one that's kept.
+  the credit. If they still tie, then reading from the left, each kept word is as early as it can be
+  in the version handed over, and then in the new one. So if two doubled words can't both keep their
+  earlier copy, the one on the left does, and of two swapped neighbors, the first is kept.
 - A word that's moved, or dropped and later put back, is credited to whoever put it in last.
 - Players who tie for the highest score all win. Each game starts from no points.
 - A seat's key takes it over even from a connection that's still open. A wrong key closes the

@@ -89,7 +89,8 @@ to the limits on words in NOTES.md.
 
 - **Revisions.** While you have your turn, your revision is accepted exactly when the allowance is
   enough to make it by adding, dropping and replacing words. It's counted by the fewest edits, and if
-  several ways tie, by one that keeps the most words.
+  several ways tie, by one that keeps the most words. If they still tie, then reading from the left,
+  each kept word is as early as it can be in the version handed over, and then in yours.
 - **Fixes.** A fix replaces every copy of the word, and nothing else. It's refused only for these
   reasons, in this order: you've said nothing in this round, the word isn't in what you said, you
   didn't give one word to put in, or the result is over the allowance. Saying and then fixing leaves
@@ -158,6 +159,8 @@ to the limits on words in NOTES.md.
 - The real server runs on a simulated network and clock, with players acting at once. That covers the
   lobby, commands, limits on sizes, time limits, leaving, rejoining, the 100 kept streets and a new
   deal for each game.
+- For sentences of up to four words, every way to make each revision is listed, and the best is
+  compared with the one that's taken.
 - Every capital in Unicode is compared with its small letter, and every assigned character is tried
   for a word or a name that can't be seen.
 - Every separator is tried between many kinds of words, and every other character inside one.

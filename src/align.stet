@@ -75,82 +75,96 @@ pub fn align(before: [Text], after: [Text]) -> List<Step> {
     }
   }
 
-  proof no_change_is_free(before, after, before.size)
+  proof no_change_is_free(before, after, 0)
   prove every other: List<Step> {
-    if turns_into(other, before, after) {
-      is_no_worse(best(before, after, before.size, after.size), other)
-    }
+    if turns_into(other, before, after) { is_no_worse(before, after, 0, 0, other) }
   } by {
-    none_is_better(before, after, before.size, after.size, other)
+    none_is_better(before, after, 0, 0, other)
   }
 
-  trace_back(best_costs(before, after), before, after, before.size, after.size)
+  steps_from(best_costs(before, after), before, after, 0, 0)
 }
 
-// What it takes to turn one sentence into another.
-data Cost { edits: Int, kept: Int }
+// What it takes to turn the rest of one sentence into the rest of another. If any word is kept,
+// `was` and `now` say where the first one is in each.
+data Cost { edits: Int, kept: Int = 0, was: Int = 0, now: Int = 0 }
 
-fn Cost.after_edit(self) -> Cost { Cost { ..self, edits: @edits + 1 } }
-fn Cost.after_keep(self) -> Cost { Cost { ..self, kept: @kept + 1 } }
+fn Cost.with_edit(self) -> Cost { Cost { ..self, edits: @edits + 1 } }
 
+// Adds the step that keeps or replaces `before[i]`, to make `after[j]`.
+fn Cost.with_pair(self, before: [Text], after: [Text], i: Size, j: Size) -> Cost {
+  if before[i] != after[j] { return @with_edit() }
+  Cost { edits: @edits, kept: @kept + 1, was: i, now: j }
+}
+
+// The fewest edits win, then the most words kept, and then the earliest first one. Two best ways
+// that keep the same word first go on alike from there, so there's no need to compare the rest.
 fn better(a: Cost, b: Cost) -> Cost {
-  if a.edits < b.edits or (a.edits == b.edits and a.kept >= b.kept) { a } else { b }
+  if (a.edits, b.kept, a.was, a.now) <= (b.edits, a.kept, b.was, b.now) { a } else { b }
 }
 
-// Row i, column j has the best cost of turning `before[..i]` into `after[..j]`.
+// Row i, column j has the best cost of turning `before[i..]` into `after[j..]`.
 fn best_costs(before: [Text], after: [Text]) -> List<List<Cost>> {
   claim result.size == before.size + 1
   claim every i in 0..result.size { is_best_row(result[i], before, after, i) }
 
-  var rows: List<List<Cost>> = [List.filled_by(after.size + 1, j => Cost { edits: j, kept: 0 })]
-  for i in 0..before.size { rows.push(next_row(rows[i], before, after, i)) }
+  var rows = List.filled(before.size + 1, List<Cost>())
+  rows[before.size] = List.filled_by(after.size + 1, j => Cost { edits: after.size - j })
+  for i in reverse 0..before.size {
+    invariant every done in i..rows.size { is_best_row(rows[done], before, after, done) }
+
+    rows[i] = row_above(rows[i + 1], before, after, i)
+  }
 
   rows
 }
 
-fn next_row(above: [Cost], before: [Text], after: [Text], i: Size) -> List<Cost> {
-  proved require i < before.size and is_best_row(above, before, after, i)
-  claim is_best_row(result, before, after, i + 1)
+fn row_above(below: [Cost], before: [Text], after: [Text], i: Size) -> List<Cost> {
+  proved require i < before.size and is_best_row(below, before, after, i + 1)
+  claim is_best_row(result, before, after, i)
 
-  var row: List<Cost> = [Cost { edits: i + 1, kept: 0 }]
-  for j, word in after {
+  var row = List.filled(after.size + 1, Cost { edits: before.size - i })
+  for j in reverse 0..after.size {
     // Each cell is what the recurrence in `best` says it is.
-    invariant every done in 0..row.size { is_same(row[done], best(before, after, i + 1, done)) }
+    invariant every done in j..row.size { is_same(row[done], best(before, after, i, done)) }
 
-    paired = if before[i] == word { above[j].after_keep() } else { above[j].after_edit() }
-    row.push(better(paired, better(above[j + 1], row[j]).after_edit()))
+    paired = below[j + 1].with_pair(before, after, i, j)
+    row[j] = better(paired, better(below[j], row[j + 1]).with_edit())
   }
 
   row
 }
 
-// Returns steps that turn `before[..i]` into `after[..j]` at the best cost. It tries a deletion and
-// an insertion first, so when a word is doubled or undoubled, the earlier copy is the one that's
-// kept.
+// Returns the best steps that turn `before[i..]` into `after[j..]`. Between two kept words, the
+// replacements come first.
 // allow(deep-input): it goes one level deeper for each word, and a rumor has at most 60.
-fn trace_back(costs: [List<Cost>], before: [Text], after: [Text], i: Size, j: Size) -> List<Step> {
+fn steps_from(costs: [List<Cost>], before: [Text], after: [Text], i: Size, j: Size) -> List<Step> {
   proved require i <= before.size and j <= after.size and costs.size == before.size + 1
   proved require every row in 0..costs.size { is_best_row(costs[row], before, after, row) }
-  claim turns_into(result, before[..i], after[..j])
+  claim turns_into(result, before[i..], after[j..])
   claim edits(result) == costs[i][j].edits and kept(result) == costs[i][j].kept
+  claim kept_places(result, i, j) == best_places(before, after, i, j)
   claim terminates
-  decreases i + j
+  decreases before.size - i + after.size - j
 
-  if i == 0 and j == 0 { return [] }
-  if i > 0 and costs[i][j] == costs[i - 1][j].after_edit() {
-    return then(trace_back(costs, before, after, i - 1, j), :delete(before[i - 1]))
+  if i == before.size and j == after.size { return [] }
+  if i < before.size
+      and j < after.size
+      and costs[i][j] == costs[i + 1][j + 1].with_pair(before, after, i, j) {
+    (was, now) = (before[i], after[j])
+    later = steps_from(costs, before, after, i + 1, j + 1)
+    return ahead_of(later, if was == now { :keep(now) } else { :replace(was, now) })
   }
 
-  if j > 0 and costs[i][j] == costs[i][j - 1].after_edit() {
-    return then(trace_back(costs, before, after, i, j - 1), :insert(after[j - 1]))
+  if i < before.size and costs[i][j] == costs[i + 1][j].with_edit() {
+    return ahead_of(steps_from(costs, before, after, i + 1, j), :delete(before[i]))
   }
 
-  (was, now) = (before[i - 1], after[j - 1])
-  earlier = trace_back(costs, before, after, i - 1, j - 1)
-  then(earlier, if was == now { :keep(now) } else { :replace(was, now) })
+  ahead_of(steps_from(costs, before, after, i, j + 1), :insert(after[j]))
 }
 
-fn then(take steps: List<Step>, take step: Step) -> List<Step> {
-  steps.push(step)
+fn ahead_of(take steps: List<Step>, take step: Step) -> List<Step> {
+  steps.insert(0, step)
+  proof first_step_splits_off(steps)
   steps
 }
