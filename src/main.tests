@@ -1296,3 +1296,49 @@ test "with another edit beside it, doubling a word adds the later copy" with sce
     expect screen.contains("\nScores: Bob 5, Ann 0, Cat 0, Dan 0\n")
   })
 }
+
+// Plays a game in which everyone passes every turn, and returns the rumors that its reveals open
+// with.
+fn pass_whole_game(players: [Text]) -> List<Text> {
+  var page = send(players[0], "start\n")
+  for _ in 0..3 * players.size {
+    for name in players[1..] { _ = send(name, "pass\n") }
+    page.add(send(players[0], "pass\n"))
+  }
+
+  reveals = page.split_text("=== The truth about").list()[1..]
+  reveals.map(screen => screen.lines()[1].words().list()[1..].join(" "))
+}
+
+test "ten games of ten have a hundred ready-made rumors, and an eleventh starts as usual"
+    with scenarios {
+  with_server(() => {
+    var players = List.filled_by(10, i => "P{i}"), openings = Set<Text>()
+    for name in players { _ = join(name) }
+    for game in 1..=10 {
+      openings.extend(pass_whole_game(players))
+      if game == 5 {
+        _ = send(players[3], "quit\n")
+        players[3] = "Eve"
+        _ = join("Eve")
+      }
+    }
+
+    expect openings.size == 100
+    expect Set.of(pass_whole_game(players)).size == 10
+  })
+}
+
+test "twenty new streets don't all get the same ready-made rumors" with scenarios {
+  with_server(() => {
+    deals = List.filled_by(20, i => {
+      _ = start_with_keys("Street{i}", "{i}-")
+      four.map(name => {
+        notes = send("{i}-{name}", "pass\nnotes\n").lines().map(line => copy line)
+        notes.first_where(line => line.starts_with("You started: ")) else panic("no rumor")
+      })
+    })
+
+    expect Set.of(deals.map(deal => deal.sorted())).size == 20
+  })
+}
