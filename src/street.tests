@@ -107,3 +107,34 @@ test "until the reveal, mail has only the reader's own version and secrets" (
     }
   }
 }
+
+// Before a game, some players move out, though never the last. Others move in, up to `size`.
+data Turnover { leavers: List<Pick>, size: PlayerCount }
+
+test "whoever comes and goes, a street gets no ready-made rumor twice in its first ten games" (
+  seed: Int,
+  turnovers: [Turnover; 10],
+) {
+  var street = Street.new("Elm", HouseRules { allowance: 2, round_time: 60s })
+  var rng = random.new(seed), newcomers = 0, dealt = Set<List<Text>>()
+  for Turnover { leavers, size } in turnovers {
+    for pick in leavers {
+      if street.residents.size > 1 and street.residents.get(pick)?.client() is some(client) {
+        street.leave(client)
+      }
+    }
+
+    while street.residents.size < size {
+      newcomers += 1
+      street.join(ClientId(newcomers), "P{newcomers}")
+    }
+
+    street.start(street.residents[0].client() else panic("a seat is empty"), edit rng)
+    street.end_round()
+    for player in 0..street.residents.size {
+      expect street.game?.notes(player).started is some(words) and dealt.add(words)
+    }
+
+    street.end_game()
+  }
+}
