@@ -6,6 +6,9 @@
   and this isn't one of them. But a player could then rewrite a whole rumor a word at a time, against
   SPEC.md and rule 1. So such a `fix` is refused as `say` would refuse the corrected sentence, after
   those three.
+- Is a street that everyone has left still the same street, for rule 16? An empty street is gone, and
+  remembering every name would let anyone fill the server's memory. So friends who all leave, and join
+  again under the same name, have a new street, and can get a ready-made rumor that they've had.
 
 ## Rules that must always hold
 
@@ -35,6 +38,7 @@
 14. One spare `done`, within 5 seconds of my sentence or second guess, never costs me a turn.
 15. When either copy of a word could be kept, with as few edits and as many words kept, the earlier
     one is.
+16. No street gets a ready-made rumor twice in its first ten games, whoever comes and goes.
 
 ## Other rules
 
@@ -69,6 +73,8 @@
 - The 5 seconds for a spare `done` run from the sentence or second guess. A `fix`, a refused move or a
   `rejoin` neither ends them nor starts them again. A `dropped` counts as a guess.
 - A player who passes instead of writing a rumor gets a spare one, which counts as theirs.
+- Each game uses up a spare rumor for every player, even one who writes their own. When too few of
+  the 100 are left for a game, it draws from all of them again.
 - A player is cut off when their connection ends during a game for any reason but `quit`, even if
   it's the server that closes it. Each new loss starts a new minute. In a lobby, they move out at
   once.

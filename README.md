@@ -65,6 +65,11 @@ less than 5 seconds later, and a new round has begun, it's refused at no cost. T
 and not if you've had another `say`, guess, `done` or `pass` accepted since. After 5 seconds, a spare
 `done` ends your turn in the new round.
 
+If you pass instead of writing, you get one of 100 ready-made rumors, which come in a random order for
+each street. No street gets one twice in its first ten games, whoever comes and goes. After that they
+can repeat, and whoever remembers one can see what was planted in it. A street that everyone has left
+is gone, so a new one of the same name starts afresh.
+
 `notes` shows your own record of the game: your secret words, the rumor that you started, and the
 version handed to you at each door, with your edits marked. It works at any time in a game, costs no
 turn, and nobody else hears of it.

@@ -163,7 +163,12 @@ pub spec fn guesses_by(guesses: [Guess], guesser: Int, author: Int) -> [Guess] {
   guesses.filter(guess => guess.guesser == guesser and guess.author == author)
 }
 
-pub fn Game.new(player_count: Size, allowance: Size, edit rng: random.Rng) -> Game {
+pub fn Game.new(
+  player_count: Size,
+  allowance: Size,
+  edit spares: deck.Spares,
+  edit rng: random.Rng,
+) -> Game {
   claim fails == not (min_players <= player_count <= max_players)
   claim if succeeds {
     result.allowance == allowance and result.size() == player_count
@@ -178,8 +183,7 @@ pub fn Game.new(player_count: Size, allowance: Size, edit rng: random.Rng) -> Ga
     round: :writing,
     is_done: List.filled(player_count, false),
     route: Route.new(player_count, edit rng),
-    rumors: deck.deal_spare_rumors(player_count, edit rng)
-      .map(words => Rumor.new(words, allowance)),
+    rumors: spares.deal(player_count, edit rng).map(words => Rumor.new(words, allowance)),
     before_saying: List.filled(player_count, none),
     secrets: deck.deal_secrets(player_count, edit rng),
   }

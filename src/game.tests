@@ -2,9 +2,14 @@ import ./rumor { TooManyEdits }
 
 fn words(text: Str) -> List<Text> { text.words().map(word => copy word) }
 
+fn new_game(player_count: Size) -> Game {
+  var rng = random.new(7), spares = deck.Spares.new()
+  Game.new(player_count, 2, edit spares, edit rng)
+}
+
 // A game at its first door, in which player 2's rumor is "from 2", and so on.
 fn written_game(player_count: Size) -> Game {
-  var rng = random.new(7), game = Game.new(player_count, 2, edit rng)
+  var game = new_game(player_count)
   for player in 0..player_count { game.say(player, words("from {player}")) }
   game.end_round()
   game
@@ -81,7 +86,7 @@ test "only a sentence that the player said in this round can be fixed" {
 }
 
 test "silent players start spare rumors, and pass them on unchanged" {
-  var rng = random.new(7), game = Game.new(4, 2, edit rng)
+  var game = new_game(4)
   for _ in 0..4 { game.end_round() }
   for rumor in game.rumors {
     expect rumor.versions.size == 4 and rumor.latest().size >= 8

@@ -2,6 +2,7 @@
 import codec
 import random
 import sha256
+import ./deck { Spares }
 import ./game { Game, max_players, rounds_before }
 import ./names { is_name, name_key }
 import ./refusal { Refusal }
@@ -62,6 +63,7 @@ pub type Street {
   name: Text,
   rules: HouseRules,
   residents: List<Resident> = [],
+  spares: Spares = Spares.new(),
   game: Game? = none,
   alarm: Alarm? = none,
   mail: List<Letter> = [],
@@ -305,7 +307,7 @@ pub fn Street.start(edit self, client: ClientId, edit rng: random.Rng) {
   claim @residents == old @residents
 
   if @game is not none { fail Refusal.game_under_way }
-  @game = Game.new(@residents.size, @rules.allowance, edit rng)
+  @game = Game.new(@residents.size, @rules.allowance, edit @spares, edit rng)
   starter = @residents[@resident_at(client)].name
   @tell_everyone(
     "{starter} starts the game. A round lasts {@rules.round_time.seconds()} seconds at most.\n"
