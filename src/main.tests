@@ -1342,3 +1342,37 @@ test "twenty new streets don't all get the same ready-made rumors" with scenario
     expect Set.of(deals.map(deal => deal.sorted())).size == 20
   })
 }
+
+test "money and percentages keep their signs, and can be typed back" with scenarios {
+  with_known_deal(() => {
+    shown = "he won £500 and 10% off 20€ $5 at 5"
+    start_game(four)
+    expect send("Ann", "say He won (£500), and 10% off: 20€ & $$5 at -5 ❤ $ %!\n")
+      .starts_with("You whisper: {shown}\n")
+    finish_writing()
+    expect heard_by("Bob") == shown
+    play_round([("Bob", "say {shown}")])
+    pass_rounds(2)
+    expect reveal_after_guesses().contains("\n  Ann  {shown}\n  Bob  (passed it on)\n")
+  })
+}
+
+test "a sign is part of its word in every command" with scenarios {
+  with_known_deal(() => {
+    start_game(four)
+    _ = send("Ann", "say the mayor owes £500\n")
+    finish_writing()
+    _ = send("Bob", "say the mayor owes 500\n")
+    expect send("Bob", "fix 500 $500\n").starts_with("You whisper: the mayor owes $500\n")
+    play_round([("Bob", "done")])
+    pass_rounds(2)
+
+    expect send("Cat", "guess 500 Bob\n")
+      == "! That word isn't in the rumor. Type: guess WORD NAME\n"
+    expect send("Cat", "guess $500 Bob\n") == "You suspect Bob of \"$500\".\n"
+    expect send("Ann", "dropped £500 Bob\n") == "You suspect Bob of dropping \"£500\".\n"
+    screen = reveal_after_guesses()
+    expect screen.contains("\n  Bob  the mayor owes [£500 -> $500]\n")
+    expect screen.contains("\nScores: Ann 2, Cat 2, Bob 0, Dan 0\n")
+  })
+}
