@@ -109,7 +109,7 @@ test "of all characters, only spaces and the separators part two words" {
 }
 
 // An invisible character or a Greek question mark can turn into a separator as it's shown.
-const awkward = "aΣ1,:.- \u{200b}\u{301}\u{37e}"
+const awkward = "aΣ1£%,:.- \u{200b}\u{301}\u{37e}"
 
 test "any short mix of marks is shown as words that can be typed back" {
   var texts: List<Text> = [""]
@@ -128,3 +128,26 @@ test "any short mix of marks is shown as words that can be typed back" {
 expect parse("a,".repeat(60)).size == 60
 expect parse("a,".repeat(61)) fails :too_many_words
 expect parse("{"a".repeat(64)},{"b".repeat(64)}").size == 2
+
+test "of all marks and symbols, only a currency sign or % stays at a word's end, beside a digit" {
+  for mark in all_chars().filter(char => unicode.is_punctuation_or_symbol(char)) {
+    is_sign = mark == '%' or unicode.category(mark).label == "Sc"
+    stays = if is_sign { "{mark}" } else { "" }
+    for (typed, word) in [
+      ("{mark}0", "{stays}0"),
+      ("9{mark}", "9{stays}"),
+      ("({mark}{mark}1,000{mark}{mark}).", "{stays}1,000{stays}"),
+      ("{mark}\u{200b}5K{mark}", "{stays}5k"),
+      ("{mark}No5{mark}", "no5{stays}"),
+      ("{mark}-5*{mark}", "5"),
+      ("{mark}٣{mark}", "٣"),
+      ("{mark} 5 {mark}", "5"),
+    ] {
+      expect (typed, parse(typed)) == (typed, [word])
+      expect parse(word) == [word]
+
+      // A guess is read without being split, and has to name the same word.
+      if not typed.has(' ') { expect spoken(typed) == word }
+    }
+  }
+}
