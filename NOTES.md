@@ -45,8 +45,9 @@
 - A name of a player or a street is 1 to 20 letters, digits, hyphens or underscores, in any script.
   It can't be blank, or only accents. Case is ignored when names are compared.
 - A word is what lies between spaces or the separators in README.md, in lower case, without
-  invisible characters, and without the punctuation or symbols at its ends. So "Goat!" is "goat". An
-  accent with no letter isn't a word.
+  invisible characters, and without the punctuation or symbols at its ends, apart from the signs in
+  README.md. So "Goat!" is "goat", "$$5" is "$5", and "$.50" is "50". A currency sign is whatever
+  Unicode calls one. An accent with no letter isn't a word.
 - Invisible characters are dropped before the words are separated. The Greek question mark counts as
   a semicolon. Other look-alikes, such as a full-width comma, separate nothing.
 - Two words are the same only if they have the same letters and the same marks inside. So "dont" and

@@ -37,6 +37,10 @@ slip leaves no trace. You stay done, nobody else hears of it, and you may fix as
 At a door, the corrected sentence still has to fit the allowance. It's too late once the round has
 ended, so the last player to speak gets no chance.
 
+At either end of a word, a currency sign or `%` stays if it's directly beside a digit, 0 to 9. It's
+part of the word in every command, so `£500`, `$500` and `500` all differ. Any other symbol at a word's
+end goes, minus signs and emoji too, so `-5` is `5`.
+
 These separate words as a space does: `,` `;` `:` `!` `?` `–` `—` `…`, and a run of two or more full
 stops or of two or more hyphens. The exception is a comma or colon with a digit, 0 to 9, on each
 side, as in `1,000` and `10:30`. Any other mark inside a word stays, so a chain of single hyphens,
@@ -168,7 +172,8 @@ to the limits on words in NOTES.md.
   compared with the one that's taken.
 - Every capital in Unicode is compared with its small letter, and every assigned character is tried
   for a word or a name that can't be seen.
-- Every separator is tried between many kinds of words, and every other character inside one.
+- Every separator is tried between many kinds of words, and every other character inside one. Every
+  mark and symbol is tried at a word's ends, beside a digit and not.
   Generated text, and every short mix of awkward marks, has to be typed back as the same words.
 - test/run.stet plays ten of the largest games at once on the built server, and cuts everyone off
   once. Its players fix slips, read their notes and make both kinds of guess.

@@ -1376,3 +1376,5 @@ test "a sign is part of its word in every command" with scenarios {
     expect screen.contains("\nScores: Ann 2, Cat 2, Bob 0, Dan 0\n")
   })
 }
+
+expect screens.help.contains("£500, $500") and screens.help.contains("minus signs and")

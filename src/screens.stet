@@ -19,8 +19,11 @@ pub const help = """
   words. When the rumors come home, the table guesses who slipped in what, and
   all is revealed.
 
-  Capitals don't count, and nor does punctuation around a word. These separate
-  words as a space does, except for a comma or colon between two digits:
+  Capitals don't count, and nor does punctuation around a word. A currency sign
+  or % that's directly beside a digit, 0 to 9, is part of the word, so £500, $500
+  and 500 all differ. Any other symbol at a word's end goes, minus signs and
+  emoji too. These separate words as a space does, except for a comma or colon
+  between two digits:
     ,  ;  :  !  ?  –  —  …  ..  --
   Any other mark inside a word stays, so mother-in-law is one word.
 

@@ -66,5 +66,26 @@ pub fn spoken(typed: Str) -> Text {
   }
 
   folded = letters.without_extra_dots(unicode.lower(visible.replace("’", "'")))
-  unicode.trim_where(folded, unicode.is_punctuation_or_symbol)
+  trimmed(folded.char_list())
 }
+
+// Drops the punctuation and symbols at a word's ends, apart from a sign that's beside a digit.
+fn trimmed(chars: [Char]) -> Text {
+  are_symbols = List.filled_by(chars.size, at => is_symbol(chars.get(at - 1) else ' ', chars[at]))
+  var first = are_symbols.find(false) else return ""
+  var last = are_symbols.find_last_where(is_one => not is_one) else panic("there was a first")
+  if chars[first] is '0'..='9' and is_sign(chars.get(first - 1) else ' ') { first -= 1 }
+  if chars[last] is '0'..='9' and is_sign(chars.get(last + 1) else ' ') { last += 1 }
+  Text.from_chars(chars[first..last + 1])
+}
+
+// Punctuation counts too. NFC spells a few symbols in two or three parts, which all have to go.
+fn is_symbol(before: Char, char: Char) -> Bool {
+  match char {
+    '\u{338}' => before == '\u{2add}'                // the slash of the forking sign
+    '\u{1d165}' | '\u{1d16e}'..='\u{1d172}' => true  // the stem and flags of a musical note
+    else => unicode.is_punctuation_or_symbol(char)
+  }
+}
+
+fn is_sign(char: Char) -> Bool { char == '%' or unicode.category(char) is :currency_symbol }

@@ -10,6 +10,9 @@ expect parse(each("café", "CAFÉ", "cafe\u{301}", "ca\u{200b}fé", "\u{202e}caf
 expect parse("we're #\u{fe0f}\u{20e3} 1 in अनु") == ["we're", "1", "in", "अनु"]
 expect parse("two\u{a0}words") == ["two", "words"]
 
+// NFC spells each of these symbols in several parts, and none may stay behind on the word.
+expect parse(each("\u{2adc}0\u{2adc}", "\u{1d160}0\u{1d160}")) == ["0"]
+
 expect parse(each("", "  ", "?! ...")) fails :no_words
 expect parse(each("up \u{1b}[A arrow", "back \u{8} space")) fails :unprintable
 expect parse("a ".repeat(60)).size == 60
