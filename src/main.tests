@@ -225,7 +225,7 @@ test "the table guesses about each rumor in turn" with scenarios {
     reach_first_door()
     pass_rounds(3)
     for name in four { expect heard_by(name) == "ann has a goat" }
-    expect send("Bob", "guess goat Eve\n").starts_with("! Nobody here has that name.")
+    expect send("Bob", "guess goat Eve\n") == "! Nobody here has that name. Type: guess WORD NAME\n"
     expect send("Bob", "guess Goat! cat\n") == "You suspect Cat of \"goat\".\n"
     expect send("Bob", "guess has Dan\n")
       == "You suspect Dan of \"has\".\nWaiting for Ann, Cat, Dan.\n"
@@ -1370,6 +1370,8 @@ test "a sign is part of its word in every command" with scenarios {
     expect send("Cat", "guess 500 Bob\n")
       == "! That word isn't in the rumor. Type: guess WORD NAME\n"
     expect send("Cat", "guess $500 Bob\n") == "You suspect Bob of \"$500\".\n"
+    expect send("Ann", "dropped £500 Zed\n")
+      == "! Nobody here has that name. Type: dropped WORD NAME\n"
     expect send("Ann", "dropped £500 Bob\n") == "You suspect Bob of dropping \"£500\".\n"
     screen = reveal_after_guesses()
     expect screen.contains("\n  Bob  the mayor owes [£500 -> $500]\n")
@@ -1378,3 +1380,54 @@ test "a sign is part of its word in every command" with scenarios {
 }
 
 expect screens.help.contains("£500, $500") and screens.help.contains("minus signs and")
+
+test "after a turn at a door, look and rejoin show what was said, and invite no move"
+    with scenarios {
+  with_known_deal(() => {
+    rejoin = start_with_keys("Elm")[1]
+    _ = send("Ann", "say the mayor keeps a goat\n")
+    finish_writing()
+    secrets = secrets_of("Bob").join(", ")
+    _ = send("Bob", "say the mayor keeps a sogy goat\nfix sogy soggy\n")
+    screen = """
+
+      === Door 1 of 3 ===
+      Knock knock. Have you heard?
+          the mayor keeps a goat
+      Secret words to slip in: {secrets}
+      You've had your turn.
+      You said: the mayor keeps a soggy goat
+      To correct a word, type: fix WRONG RIGHT
+      Waiting for Ann, Cat, Dan.
+
+      """
+    expect send("Bob", "look\n") == screen
+    close("Bob")
+    expect send("Bob", rejoin) == "{screens.welcome}Bob is back.\n{screen}"
+
+    _ = send("Cat", "pass\n")
+    expect send("Cat", "look\n").ends_with("\nYou've had your turn.\nWaiting for Ann, Dan.\n")
+  })
+}
+
+test "look counts the guesses that are left, and then invites no more" with scenarios {
+  with_known_deal(() => {
+    bring_home(["the mayor keeps a soggy goat"])
+    expect send("Dan", "look\n").contains(" You have 2 guesses.\n")
+    _ = send("Dan", "guess soggy Bob\n")
+    expect send("Dan", "look\n").contains(" You have 1 guess.\n")
+    expect send("Cat", "look\n").contains(" You have 2 guesses.\n")
+    _ = send("Dan", "guess goat Cat\n")
+    expect send("Dan", "look\n") == """
+
+      === Ann's rumor comes home (1 of 4) ===
+          the mayor keeps a soggy goat
+      Neighbors: Bob, Cat, Dan
+      A word that's caught by a right guess earns its planter nothing.
+      To see what you heard and passed on at each door, type: notes
+      You've had your turn.
+      Waiting for Ann, Bob, Cat.
+
+      """
+  })
+}
