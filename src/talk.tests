@@ -561,7 +561,7 @@ data Finish { round: Size, at: Int }
 // last accepted move was a sentence or a second guess, and no `done` has been refused for it.
 data Seat {
   is_done: Bool = false,
-  has_spoken: Bool = false,
+  said: Text? = none,
   guess_count: Size = 0,
   finish: Finish? = none,
   refused_until: Int = 0,
@@ -613,7 +613,7 @@ fn Timetable.next_round(edit self, is_time_up: Bool) {
   for edit seat in @seats {
     seat.refused_until = if is_time_up and not seat.is_done { @now + 5000 } else { 0 }
     seat.is_done = false
-    seat.has_spoken = false
+    seat.said = none
     seat.guess_count = 0
   }
 
@@ -637,11 +637,12 @@ fn Timetable.wait_a_second(edit self) {
   @now += 500
 }
 
-// `say` repeats the rumor at the door, and fixes and guesses are about a word that no rumor has.
+// `say` signs the rumor at the door, and fixes and guesses are about a word that no rumor has.
 fn Timetable.move(edit self, player: Size, verb: Verb) {
   if @is_over() or not @seats[player].is_connected { return }
   line = match verb {
-    :say => "say {@party.answer(player, "look")[2]}"
+    :say if @round == 0 => "say p{player} keeps a goat"
+    :say => "say {@party.answer(player, "look")[2]} p{player}"
     :fix | :guess | :dropped => "{verb.name} xyzzy P0"
     :done | :pass => "{verb.name}"
   }
@@ -651,7 +652,7 @@ fn Timetable.move(edit self, player: Size, verb: Verb) {
   expect (complaint == too_late) == is_late
   if verb is :fix and not is_late {
     expect complaint
-      == if @seats[player].has_spoken {
+      == if @seats[player].said is not none {
         "That word isn't in what you said."
       } else {
         "You haven't said anything in this round."
@@ -661,7 +662,7 @@ fn Timetable.move(edit self, player: Size, verb: Verb) {
   if is_late or verb is (:fix | :guess | :dropped) or (verb is :say and @round > 3) { return }
   if verb is :say {
     if @seats[player].is_done { return }
-    @seats[player].has_spoken = true
+    @seats[player].said = line.trim_prefix("say ")
     @seats[player].finish = Finish { round: @round, at: @now }
   } else {
     is_spare = @seats[player].finish.take() is some(finish)
@@ -723,6 +724,7 @@ fn Timetable.rejoin(edit self, player: Size) {
   answer = @party.answer(player, "rejoin Elm {@keys[player]}")
   expect answer[0]
     == if @is_over() { "! That key opens no door there. Goodbye." } else { "P{player} is back." }
+  if not @is_over() { expect answer[1..] == @party.answer(player, "look") }
   @seats[player].is_connected = not @is_over()
   @seats[player].minute_ends = none
 }
@@ -748,6 +750,38 @@ fn Timetable.play(edit self, event: Event) {
   }
 }
 
+// The rows of a player's screen that speak to them about their turn.
+fn Timetable.rows_about_turn(self, player: Size) -> List<Text> {
+  seat = @seats[player]
+  if seat.is_done {
+    said = seat.said else return ["You've had your turn."]
+    return ["You've had your turn.", "You said: {said}", "To correct a word, type: fix WRONG RIGHT"]
+  }
+
+  match @round {
+    0 => [
+      "Make up some gossip. About ten words works well.",
+      "Type: say YOUR SENTENCE. Or, for a ready-made one, type: pass",
+    ]
+    1..=3 => [
+      "You may add, drop or replace 2 words in all.",
+      "Type: say THE WHOLE SENTENCE, your way. Or type: pass",
+    ]
+    4..=7 => [
+      "Who slipped in which word? You have {["2 guesses", "1 guess"][seat.guess_count]}.",
+      "To spend a guess on who took a word out, type: dropped WORD NAME",
+      "Type: guess WORD NAME. Or type: done",
+    ]
+    else => ["When you've read it, type: done"]
+  }
+}
+
+// Rumors are in lower case and have no such colon, and `notes` works at any time.
+fn is_about_turn(row: Str) -> Bool {
+  ["You", "Make up", "Type: ", "type: "].any(words => row.contains(words))
+    and not row.ends_with("type: notes")
+}
+
 fn Timetable.compare_screens(edit self) {
   for player in 0..4 {
     if not @seats[player].is_connected { continue }
@@ -757,6 +791,12 @@ fn Timetable.compare_screens(edit self) {
     } else {
       expect screen[0] == "=== {@heading()} ==="
       expect screen.last() == "Waiting for {@awaited().join(", ")}."
+      about_turn = @rows_about_turn(player)
+      expect screen.filter(row => is_about_turn(row)) == about_turn
+      if @seats[player].is_done {
+        expect screen[..screen.size - 1].last_items(about_turn.size) == about_turn
+      }
+
       notes = @party.answer(player, "notes")
       expect notes.count(row => row.starts_with("Door ")) == min(@round, 3)
       expect (notes[1] == "Nothing yet.") == (@round == 0 and not @seats[player].is_done)
