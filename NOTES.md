@@ -39,6 +39,8 @@
 15. When either copy of a word could be kept, with as few edits and as many words kept, the earlier
     one is.
 16. No street gets a ready-made rumor twice in its first ten games, whoever comes and goes.
+17. `look` and `rejoin` show my turn as it stands, and of anyone else's only whether they're waited
+    for.
 
 ## Other rules
 
@@ -83,6 +85,9 @@
   long as the game lasts. Whoever isn't connected when it ends moves out.
 - A round that ends because a player's minute is over makes nobody late. Only its deadline does.
 - Everyone may see who's done with a round, and who's still being waited for.
+- Once a player's turn is over, `look` and `rejoin` leave out each line that invites a move or counts
+  edits or guesses. The rumor, the secret words, the neighbors and the lines about catches and `notes`
+  stay. A player who passed is shown no sentence of their own, even if they got a spare rumor.
 - While the table guesses, everyone is shown the version that came home, with its author's name.
   The opening sentence and the versions in between stay hidden, apart from those in their own notes.
 - There's one reveal, after the guesses on every rumor.

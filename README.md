@@ -78,7 +78,8 @@ is gone, so a new one of the same name starts afresh.
 version handed to you at each door, with your edits marked. It works at any time in a game, costs no
 turn, and nobody else hears of it.
 
-`look` shows where things stand, `help` has the rules, and `quit` leaves. If you're cut off during a
+`look` shows where things stand: the guesses that you have left, or that you've had your turn, and any
+sentence that you said in it. `help` has the rules, and `quit` leaves. If you're cut off during a
 game, connect again and type the `rejoin` line that you were given when you joined. Rounds wait for
 you for a minute, though never past their deadline. After that, or at once if you `quit`, you're
 away, and the others play on.
@@ -164,7 +165,8 @@ to the limits on words in NOTES.md.
 - Every history, credit, catch, verdict, score and page of notes on the screens of generated games is
   compared with a plain model. Their players make slips and fix them, which the model never hears of.
 - Generated moves, pauses, losses of connection and rejoins are compared with a plain model of the
-  clock, which says who's late, who's waited for, which round it is and whose key still works.
+  clock, which says who's late, which `done` is a spare one, who's waited for, which round it is,
+  what `look` and `rejoin` say of each turn, and whose key still works.
 - The real server runs on a simulated network and clock, with players acting at once. That covers the
   lobby, commands, limits on sizes, time limits, leaving, rejoining, the 100 kept streets and a new
   deal for each game.

@@ -1,6 +1,6 @@
 // The rules of one game. It's played in rounds, and in each of them all the players act at once.
-// The rumors and the secrets are private to this module, which gives them out only through `view`
-// and `notes`.
+// The rumors and the secrets are private to this module, which gives them out only through `view`,
+// `turn` and `notes`.
 part proofs/fixing, proofs/secrecy
 
 import random
@@ -43,6 +43,9 @@ pub type View =
   | homecoming(author: Size, words: List<Text>)
   | reveal_of(story: Story, scores: List<Int>)
   | final_scores(scores: List<Int>, secrets: List<List<Text>>)
+
+// How far one player has got in this round. `said` is their sentence, with any fixes.
+pub data Turn { is_over: Bool, guesses_left: Int, said: List<Text>? }
 
 // A rumor's full history. `tellers` has the player who made each version.
 pub data Story { author: Size, tellers: List<Size>, versions: List<Frozen<Version>>, tally: Tally }
@@ -260,6 +263,24 @@ pub fn Game.view(self, player: Size) -> View {
       :reveal_of(Story { author, tellers, versions, tally: @tally(author) }, @scores(author + 1))
     }
     :over => :final_scores(@scores(@size()), @secrets)
+  }
+}
+
+pub fn Game.turn(self, player: Size) -> Turn {
+  require player < @size()
+
+  Turn {
+    is_over: @is_done[player],
+    guesses_left: if @round is :guessing(author) and not @is_done[player] {
+      guesses_each - @guesses.count(guess => guess.guesser == player and guess.author == author)
+    } else {
+      0
+    },
+    said: if @before_saying[player] is not none and @author_at_door(player) is some(author) {
+      copy @rumors[author].latest()
+    } else {
+      none
+    },
   }
 }
 

@@ -12,7 +12,8 @@ pub table Refusal  | message: Str {
   already_done     | "You've had your turn. Type look to see who we're waiting for."
   too_late         | "Time ran out on the last round. Read this one, and try again in a moment."
   nothing_to_guess | "There's no rumor to guess about just now."
-  no_such_player   | "Nobody here has that name. Type: guess WORD NAME"
+  no_such_planter  | "Nobody here has that name. Type: guess WORD NAME"
+  no_such_dropper  | "Nobody here has that name. Type: dropped WORD NAME"
   no_such_word     | "That word isn't in the rumor. Type: guess WORD NAME"
   word_came_home   | "That word came home. Type: guess WORD NAME"
   not_in_notes     | "That word isn't in your notes. Type notes to see them."

@@ -1,7 +1,7 @@
 // The text that players read. Each screen ends with a newline.
 import unicode
 import ./align { Step }
-import ./game { Notes, Story, View, guesses_each, min_players }
+import ./game { Notes, Story, Turn, View, min_players }
 import ./rumor { edit_count }
 import ./scoring { Deed, Survivor, Verdict, points_for_guess }
 
@@ -63,52 +63,73 @@ pub fn door_key(street: Str, key: Str) -> Text {
   "If you're cut off during a game, connect again and type: rejoin {street} {key}\n"
 }
 
-// Shows a player the round that's being played.
-pub fn round(view: View, names: [Text], allowance: Size) -> Text {
+// A prompt invites a move, or counts edits or guesses, so it's left out once the turn is over.
+type Line = fact(Text) | prompt(Text)
+
+// Shows a player the round that's being played, and their turn as it stands.
+pub fn round(view: View, turn: Turn, names: [Text], allowance: Size) -> Text {
+  var page = ""
+  for line in round_lines(view, names, allowance, turn.guesses_left) {
+    match line {
+      :prompt(_) if turn.is_over => {}
+      :fact(text) | :prompt(text) => page.add("{text}\n")
+    }
+  }
+
+  if turn.is_over { page.add("You've had your turn.\n") }
+  if turn.said is some(words) {
+    page.add("You said: {words.join(" ")}\nTo correct a word, type: fix WRONG RIGHT\n")
+  }
+
+  page
+}
+
+fn round_lines(view: View, names: [Text], allowance: Size, guesses_left: Int) -> List<Line> {
   match view {
-    :blank_page => """
-      {heading("Start a rumor")}
-      Make up some gossip. About ten words works well.
-      Type: say YOUR SENTENCE. Or, for a ready-made one, type: pass
-
-      """
-    :doorstep(door, heard, secrets) => """
-      {heading("Door {door} of {names.size - 1}")}
-      Knock knock. Have you heard?
-          {heard.join(" ")}
-      Secret words to slip in: {secrets.join(", ")}
-      You may add, drop or replace {allowance.with_noun("word", "words")} in all.
-      Type: say THE WHOLE SENTENCE, your way. Or type: pass
-
-      """
-    :homecoming(author, words) => """
-      {heading("{names[author]}'s rumor comes home ({author + 1} of {names.size})")}
-          {words.join(" ")}
-      Who slipped in which word? You have {guesses_each} guesses.
-      Neighbors: {names.filter(name => name != names[author]).join(", ")}
-      A word that's caught by a right guess earns its planter nothing.
-      To spend a guess on who took a word out, type: dropped WORD NAME
-      To see what you heard and passed on at each door, type: notes
-      Type: guess WORD NAME. Or type: done
-
-      """
-    :reveal_of(story, scores) => """
-      {heading("The truth about {names[story.author]}'s rumor ({story.author + 1} of {names.size})")}
-      {history(story, names)}
-      Who gets the credit:
-      {credits(story.tally.survivors, names)}
-      {verdicts(story.tally.verdicts, names)}
-      Scores: {ranked(scores).map(player => "{names[player]} {scores[player]}").join(", ")}
-      When you've read it, type: done
-
-      """
-    :final_scores(scores, secrets) => """
-      {heading("Final scores")}
-      {standings(scores, secrets, names)}
-      {winners(scores, names)}
-
-
-      """
+    :blank_page => [
+      :fact(heading("Start a rumor")),
+      :prompt("Make up some gossip. About ten words works well."),
+      :prompt("Type: say YOUR SENTENCE. Or, for a ready-made one, type: pass"),
+    ]
+    :doorstep(door, heard, secrets) => [
+      :fact(heading("Door {door} of {names.size - 1}")),
+      :fact("Knock knock. Have you heard?"),
+      :fact("    {heard.join(" ")}"),
+      :fact("Secret words to slip in: {secrets.join(", ")}"),
+      :prompt("You may add, drop or replace {allowance.with_noun("word", "words")} in all."),
+      :prompt("Type: say THE WHOLE SENTENCE, your way. Or type: pass"),
+    ]
+    :homecoming(author, words) => [
+      :fact(heading("{names[author]}'s rumor comes home ({author + 1} of {names.size})")),
+      :fact("    {words.join(" ")}"),
+      :prompt("Who slipped in which word? You have {guesses_left.with_noun("guess", "guesses")}."),
+      :fact("Neighbors: {names.filter(name => name != names[author]).join(", ")}"),
+      :fact("A word that's caught by a right guess earns its planter nothing."),
+      :prompt("To spend a guess on who took a word out, type: dropped WORD NAME"),
+      :fact("To see what you heard and passed on at each door, type: notes"),
+      :prompt("Type: guess WORD NAME. Or type: done"),
+    ]
+    :reveal_of(story, scores) => [
+      :fact(
+        heading(
+          "The truth about {names[story.author]}'s rumor ({story.author + 1} of {names.size})"
+        )
+      ),
+      :fact(history(story, names)),
+      :fact("Who gets the credit:"),
+      :fact(credits(story.tally.survivors, names)),
+      :fact(verdicts(story.tally.verdicts, names)),
+      :fact(
+        "Scores: {ranked(scores).map(player => "{names[player]} {scores[player]}").join(", ")}"
+      ),
+      :prompt("When you've read it, type: done"),
+    ]
+    :final_scores(scores, secrets) => [
+      :fact(heading("Final scores")),
+      :fact(standings(scores, secrets, names)),
+      :fact(winners(scores, names)),
+      :fact(""),
+    ]
   }
 }
 

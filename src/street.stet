@@ -358,7 +358,11 @@ pub fn Street.guess(
 
   (player, named) = (@mover_at(client, now), @resident_named(name))
   edit playing = @game else fail Refusal.no_game
-  suspect = named else fail Refusal.no_such_player
+  suspect = named else fail match deed {
+    :planted => Refusal.no_such_planter
+    :dropped => Refusal.no_such_dropper
+  }
+
   playing.guess(player, deed, word, suspect)
   is_done = playing.is_done[player]
   @residents[player].spare_done_until = if is_done { now + spare_done_time } else { none }
@@ -496,7 +500,7 @@ fn Street.end_game(edit self) {
 
 fn Street.screen_for(self, player: Size) -> Text {
   playing = @game else return @lobby()
-  screens.round(playing.view(player), @names(), playing.allowance)
+  screens.round(playing.view(player), playing.turn(player), @names(), playing.allowance)
 }
 
 fn Street.lobby(self) -> Text { screens.lobby(@name, @names()) }
