@@ -118,11 +118,14 @@ to the limits on words in NOTES.md.
   and gets exactly one version there. The secret words and the order of the doors last the whole game.
   From the first reveal on, nobody can change a rumor or make a guess.
 - **Secrecy.** Until the first reveal, you see only your own sentences and secret words, the versions
-  handed to you, and then the versions that came home. Your notes and the answers to your `say`, `fix`,
-  `guess`, `dropped` and `pass` add nothing about other versions, the order of the doors, or anyone
+  handed to you, and then the versions that came home. Your notes, the state of your turn and the
+  answers to your `say`, `fix`, `guess`, `dropped` and `pass` add nothing about other versions, the order of the doors, or anyone
   else's secrets or guesses, even when you're refused. In a round, all that another player's move
   shows you is whether it ended their turn. This doesn't cover how long things take, or what you can
   work out. If you recognize the rumors that come home, your notes can tell you the order of the doors.
+- **Your turn.** `look` and `rejoin` are given whether your turn is over, what's left of your two
+  guesses, and the sentence that you've said in this round, with any fixes. Which lines they leave out
+  is only tested.
 - **Notes.** They have your secret words from door 1 on, your own rumor once your turn at writing is
   over, and what you were handed and passed on at every door so far. Asking for them is refused only
   in a lobby, changes nothing, and sends nothing to anyone else.

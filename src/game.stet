@@ -268,6 +268,16 @@ pub fn Game.view(self, player: Size) -> View {
 
 pub fn Game.turn(self, player: Size) -> Turn {
   require player < @size()
+  claim result.is_over == @is_done[player] and result.said == @said_by(player)
+  claim if result.said is not none { result.is_over }
+
+  // A player who still has their turn has what's left of two guesses, which is at least one.
+  claim if @round is :guessing(author) and not @is_done[player] {
+    result.guesses_left == 2 - guesses_by(@guesses, player, author).size
+      and result.guesses_left >= 1
+  } else {
+    result.guesses_left == 0
+  }
 
   Turn {
     is_over: @is_done[player],

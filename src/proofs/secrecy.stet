@@ -56,11 +56,22 @@ spec fn Game.seen_at(self, player: Size, door: Size, version: Int) -> List<Text>
 pub proof fn hidden_things_change_no_notes(a: Game, b: Game, player: Size) {
   require look_alike(a, b, player) and share_a_past(a, b, player)
   claim a.notes(player) == b.notes(player)
+
+  // A version's steps come from its words and those of the version before.
+  prove every door in 1..a.doors_so_far() + 1 {
+    a.rumors[a.route.author_at(player, door)].versions.get(door)
+      == b.rumors[b.route.author_at(player, door)].versions.get(door)
+  }
 }
 
 pub proof fn hidden_things_change_no_view(a: Game, b: Game, player: Size) {
   require look_alike(a, b, player)
   claim a.view(player) == b.view(player)
+}
+
+pub proof fn hidden_things_change_no_turn(a: Game, b: Game, player: Size) {
+  require look_alike(a, b, player) and a.said_by(player) == b.said_by(player)
+  claim a.turn(player) == b.turn(player)
 }
 
 // The games still look alike afterward, so a series of moves finds out no more than one does.
@@ -112,6 +123,7 @@ pub fn another_players_move_shows_nothing(
   _ = answer_to(edit game, other, move)
   proof_only(
     game.view(player) == before.view(player)
+      and game.turn(player) == before.turn(player)
       and game.notes(player) == before.notes(player)
       and game.is_done == before.is_done.with_item_at(other, game.is_done[other])
       and every author in 0..game.size() {
@@ -121,7 +133,7 @@ pub fn another_players_move_shows_nothing(
 }
 
 // Another player can't tell that a word was fixed: the game looks as it did before, so by the
-// claims above, they get the same view, notes and answers.
+// claims above, they get the same view, turn, notes and answers.
 pub fn a_fix_shows_nothing(
   edit game: Game,
   player: Size,
