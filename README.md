@@ -142,8 +142,8 @@ to the limits on words in NOTES.md.
   otherwise adds its full points. You never lose a point by a wrong guess, by one about someone else,
   or by a `dropped`.
 - **The deal.** Each `start` draws a new random number to shuffle with. That the secret words, the
-  spare rumors and the order of the doors are shuffled with it, and that no word is dealt twice, are
-  only tested.
+  spare rumors and the order of the doors are shuffled with it, that no word is dealt twice, and that a
+  street's first ten games repeat no spare rumor, are only tested.
 - **Seats.** Your seat goes to another connection only if that connection gives your key. Nobody joins
   during a game, and every seat keeps its name and key until the game ends. A connection that's marked
   to be closed can change nothing more. That every goodbye marks it so, and that keys are random, are
@@ -156,6 +156,9 @@ to the limits on words in NOTES.md.
   else is. That lasts 5 seconds, or until the new round ends if that's sooner. A move is refused as too
   late exactly when its player is late, and then changes nothing. That a round which ends early makes
   nobody late, and that being late carries into a new game, are only tested.
+- **A spare `done`.** Your sentence or second guess starts the 5 seconds, and only another `say`, guess,
+  `done` or `pass` of yours ends them early. In that time, if you have a turn again, one `done` changes
+  nothing in the game, and nobody else hears of it. Any other `done` that's accepted ends your turn.
 - **Being cut off.** Losing your connection changes nothing in the game, and you aren't counted as away
   for a minute. Until then, no round ends early while you have your turn. That your key lets you back
   in with your turn as you left it is only tested. So are telling `quit` from a lost connection, and
@@ -175,13 +178,15 @@ to the limits on words in NOTES.md.
   deal for each game.
 - For sentences of up to four words, every way to make each revision is listed, and the best is
   compared with the one that's taken.
+- Ten games are dealt on one street, with generated comings and goings, and may repeat no ready-made
+  rumor.
 - Every capital in Unicode is compared with its small letter, and every assigned character is tried
   for a word or a name that can't be seen.
 - Every separator is tried between many kinds of words, and every other character inside one. Every
   mark and symbol is tried at a word's ends, beside a digit and not.
   Generated text, and every short mix of awkward marks, has to be typed back as the same words.
 - test/run.stet plays ten of the largest games at once on the built server, and cuts everyone off
-  once. Its players fix slips, read their notes and make both kinds of guess.
+  once. Its players fix slips, type spare `done`s, read their notes and make both kinds of guess.
 
 Indexes and arithmetic that aren't proved safe are checked at run time. If such a check fails in a
 command, that command is undone and its connection ends.

@@ -110,6 +110,15 @@ pub type Street {
     }
   }
 
+  // Only a move starts or ends the wait for a spare `done`. A fix, a rejoin or a new round doesn't.
+  claim every method except [say, guess, pass] {
+    if old @game is not none and @game is not none {
+      every player, resident in @residents {
+        resident.spare_done_until == (old @residents)[player].spare_done_until
+      }
+    }
+  }
+
   // A game moves on by one round at a time, and isn't dropped before its last reveal.
   claim every method except [end_game] {
     if old @game is some(was) { 0 <= @rounds_since(was) <= 1 }
@@ -152,6 +161,41 @@ spec fn Street.is_late(self, client: ClientId, now: MonotonicTime) -> Bool {
     and @residents.first_where(resident => resident.client() == client) is some(mover)
     and mover.late_until is some(until)
     and now < until
+}
+
+spec fn Street.player_at(self, client: ClientId) -> Size? {
+  @residents.find_where(resident => resident.client() == client)
+}
+
+// The client still has their turn in this round.
+spec fn Street.has_turn(self, client: ClientId) -> Bool {
+  @game is some(playing)
+    and @player_at(client) is some(player)
+    and playing.is_done.get(player) == false
+}
+
+spec fn Street.is_spare_done(self, client: ClientId, now: MonotonicTime) -> Bool {
+  @has_turn(client)
+    and @player_at(client) is some(player)
+    and @residents.get(player)?.spare_done_until is some(until)
+    and now < until
+}
+
+// If the game goes on, the client's move has set their `spare_done_until`, and nobody else's.
+spec fn Street.has_set_spare_done(
+  self,
+  was: Street,
+  client: ClientId,
+  until: MonotonicTime?,
+) -> Bool {
+  @game is none or every player, resident in @residents {
+    resident.spare_done_until
+      == if was.player_at(client) == player {
+        until
+      } else {
+        was.residents.get(player)?.spare_done_until
+      }
+  }
 }
 
 spec fn Street.is_timed(self) -> Bool { (@game is none) == (@alarm is none) }
@@ -318,6 +362,7 @@ pub fn Street.start(edit self, client: ClientId, edit rng: random.Rng) {
 pub fn Street.say(edit self, client: ClientId, text: Str, now: MonotonicTime) {
   claim (old self).is_late(client, now) == fails Refusal.too_late
   claim if fails { identical(self, old self) }
+  claim if succeeds { @has_set_spare_done(old self, client, now + 5s) }
 
   player = @mover_at(client, now)
   words = sentence.parse(text)
@@ -356,6 +401,12 @@ pub fn Street.guess(
   claim (old self).is_late(client, now) == fails Refusal.too_late
   claim if fails { identical(self, old self) }
 
+  // A guess that ends the turn starts the wait for a spare `done`, and any other ends it.
+  claim if succeeds {
+    is_first = @game?.round == (old @game)?.round and @has_turn(client)
+    @has_set_spare_done(old self, client, if is_first { none } else { some(now + 5s) })
+  }
+
   (player, named) = (@mover_at(client, now), @resident_named(name))
   edit playing = @game else fail Refusal.no_game
   suspect = named else fail match deed {
@@ -373,6 +424,17 @@ pub fn Street.guess(
 pub fn Street.pass(edit self, client: ClientId, now: MonotonicTime) {
   claim (old self).is_late(client, now) == fails Refusal.too_late
   claim if fails { identical(self, old self) }
+
+  // A spare `done` changes nothing in the game, and nobody else hears of it. Any other ends the
+  // turn. Either way, the next one isn't a spare.
+  claim if (old self).is_spare_done(client, now) {
+    identical(@game, old @game)
+      and every at in old @mail.size..@mail.size { @mail[at].to == client }
+  } else {
+    fails or @game?.round != (old @game)?.round or not @has_turn(client)
+  }
+
+  claim if succeeds { @has_set_spare_done(old self, client, none) }
 
   player = @mover_at(client, now)
   edit playing = @game else fail Refusal.no_game
