@@ -2,10 +2,6 @@
 
 ## Open questions about the spec
 
-- May a `fix` take a version over the allowance? The ticket that added `fix` lists three refusals,
-  and this isn't one of them. But a player could then rewrite a whole rumor a word at a time, against
-  SPEC.md and rule 1. So such a `fix` is refused as `say` would refuse the corrected sentence, after
-  those three.
 - Is a street that everyone has left still the same street, for rule 16? An empty street is gone, and
   remembering every name would let anyone fill the server's memory. So friends who all leave, and join
   again under the same name, have a new street, and can get a ready-made rumor that they've had.
@@ -19,7 +15,8 @@
    there. Nobody takes my word by passing it on.
 3. Until the reveal, I see only my own words and the versions handed to me, and nobody else sees my
    secret words. My notes and the answers to my guesses tell me nothing more. No refusal gives
-   anything away either, and nor does an earlier game.
+   anything away either, and nor does an earlier game, unless a ready-made rumor comes round again,
+   which rule 16 limits.
 4. A game has four to ten players. Every rumor stops once at every other door, and I get one
    revision of it.
 5. A player who goes quiet or loses their connection can't hold up the street for good, and nobody

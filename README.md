@@ -13,6 +13,9 @@ Each player connects, as with `nc 127.0.0.1 9000`, and types `join STREET NAME`.
 the same street play together, and one server holds many streets. To let in other machines, listen
 on `0.0.0.0:9000`. Nothing is encrypted, and nothing is saved when the server stops.
 
+Anyone who can reach the server can join a lobby, or crowd out the streets that are kept while nobody
+is connected. Nobody can remove a player.
+
 `--edits N` sets the allowance at each door (1 to 10, and 2 by default). `--seconds N` sets the time
 limit for each round (20 to 1800, and 120 by default).
 
@@ -81,8 +84,8 @@ turn, and nobody else hears of it.
 `look` shows where things stand: the guesses that you have left, or that you've had your turn, and any
 sentence that you said in it. `help` has the rules, and `quit` leaves. If you're cut off during a
 game, connect again and type the `rejoin` line that you were given when you joined. Rounds wait for
-you for a minute, though never past their deadline. After that, or at once if you `quit`, you're
-away, and the others play on.
+you for a minute, though never past their deadline. After that, or at once if you `quit`, you're away,
+and the others play on.
 
 A street with nobody connected keeps its game, with the clock running, until the last such minute is
 over. The server keeps 100 streets like that, and any more go at once. NOTES.md has the finer rules.
@@ -119,10 +122,11 @@ to the limits on words in NOTES.md.
   From the first reveal on, nobody can change a rumor or make a guess.
 - **Secrecy.** Until the first reveal, you see only your own sentences and secret words, the versions
   handed to you, and then the versions that came home. Your notes, the state of your turn and the
-  answers to your `say`, `fix`, `guess`, `dropped` and `pass` add nothing about other versions, the order of the doors, or anyone
-  else's secrets or guesses, even when you're refused. In a round, all that another player's move
-  shows you is whether it ended their turn. This doesn't cover how long things take, or what you can
-  work out. If you recognize the rumors that come home, your notes can tell you the order of the doors.
+  answers to your `say`, `fix`, `guess`, `dropped` and `pass` add nothing about other versions, the
+  order of the doors, or anyone else's secrets or guesses, even when you're refused. In a round, all
+  that another player's move shows you is whether it ended their turn. This doesn't cover how long
+  things take, or what you can work out. If you recognize the rumors that come home, your notes can
+  tell you the order of the doors.
 - **Your turn.** `look` and `rejoin` are given whether your turn is over, what's left of your two
   guesses, and the sentence that you've said in this round, with any fixes. Which lines they leave out
   is only tested.
@@ -183,8 +187,8 @@ to the limits on words in NOTES.md.
 - Every capital in Unicode is compared with its small letter, and every assigned character is tried
   for a word or a name that can't be seen.
 - Every separator is tried between many kinds of words, and every other character inside one. Every
-  mark and symbol is tried at a word's ends, beside a digit and not.
-  Generated text, and every short mix of awkward marks, has to be typed back as the same words.
+  mark and symbol is tried at a word's ends, beside a digit and not. Generated text, and every short
+  mix of awkward marks, has to be typed back as the same words.
 - test/run.stet plays ten of the largest games at once on the built server, and cuts everyone off
   once. Its players fix slips, type spare `done`s, read their notes and make both kinds of guess.
 
