@@ -1431,3 +1431,105 @@ test "look counts the guesses that are left, and then invites no more" with scen
       """
   })
 }
+
+test "an option that's missing or out of range is explained, with exit code 2" with scenarios {
+  scenarios.run(main, autostart: false, () => {
+    for (arguments, error) in [
+      ("--listen 127.0.0.1:8090 --edits 0", "--edits must be 1 to 10"),
+      ("--listen 127.0.0.1:8090 --edits 11", "--edits must be 1 to 10"),
+      ("--listen 127.0.0.1:8090 --seconds 19", "--seconds must be 20 to 1800"),
+      ("--listen 127.0.0.1:8090 --seconds 1801", "--seconds must be 20 to 1800"),
+      ("", "--listen is needed"),
+    ] {
+      ending = scenarios.run_command(arguments)
+      expect ending.exit_code == 2 and ending.stderr.lines()[0] == "error: {error}"
+    }
+  })
+}
+
+test "a server whose port is in use exits with code 1" with scenarios {
+  with_server(() => {
+    expect scenarios.run_command("--listen 127.0.0.1:8090").exit_code == 1
+  })
+}
+
+test "the players are told the time limit and the allowance that were chosen" with scenarios {
+  with_server(["--edits", "1", "--seconds", "1800"], () => {
+    for name in four { _ = join(name) }
+    _ = receive("Ann")
+    expect send("Ann", "start\n")
+      .starts_with("Ann starts the game. A round lasts 1800 seconds at most.\n")
+    pass_rounds(1)
+    expect send("Ann", "look\n").contains("\nYou may add, drop or replace 1 word in all.\n")
+  })
+}
+
+test "in a lobby, a key takes a seat from a connection that's still open" with scenarios {
+  with_server(() => {
+    (_, rejoin) = join("Ann").cut_text("connect again and type: ")
+    for name in four[1..] { _ = join(name) }
+    for name in four { _ = receive(name) }
+    expect send("new", rejoin else panic("Ann got no key")).trim_prefix(screens.welcome)
+      == "Ann is back.\nOn Elm: Ann, Bob, Cat, Dan. Type start when everyone's here.\n"
+    reply = write_bytes("Ann", "", 1s)
+    expect reply.bytes() == "You've rejoined from somewhere else. Goodbye.\n" and reply.is_closed()
+    expect receive("Bob") == "Ann is back.\n"
+    expect send("new", "start\n").starts_with("Ann starts the game.")
+  })
+}
+
+const no_words = "! A rumor needs at least one word.\n"
+const no_such_planter = "! Nobody here has that name. Type: guess WORD NAME\n"
+const nothing_to_guess = "! There's no rumor to guess about just now.\n"
+const had_your_turn = "! You've had your turn. Type look to see who we're waiting for.\n"
+
+test "in a lobby, a sentence is read before it's refused, and a name isn't" with scenarios {
+  with_server(() => {
+    for name in four { _ = join(name) }
+    _ = receive("Ann")
+    for line in ["say ...", "say"] { expect send("Ann", "{line}\n") == no_words }
+    for line in ["guess goat Zed", "dropped goat Zed", "done"] {
+      expect send("Ann", "{line}\n") == no_game
+    }
+  })
+}
+
+test "while the four write, a bad name or sentence is refused before a move out of turn"
+    with scenarios {
+  with_server(() => {
+    start_game(four)
+    expect send("Ann", "guess goat Zed\n") == no_such_planter
+    expect send("Ann", "guess goat Bob\n") == nothing_to_guess
+    _ = send("Ann", "say the mayor keeps a goat\n")
+    expect send("Ann", "say ...\n") == no_words
+    expect send("Ann", "say a pig\n") == had_your_turn
+    for _ in 0..2 {
+      expect send("Ann", "done\n") == "Waiting for Bob, Cat, Dan.\n"
+    }
+  })
+}
+
+test "a guess's word isn't split, and a name is checked before the turn is" with scenarios {
+  with_known_deal(() => {
+    bring_home([])
+    expect send("Dan", "say a pig\n") == "! There's no rumor at your door just now.\n"
+    for word in ["a,goat", "...", "a".repeat(65)] {
+      expect send("Dan", "guess {word} Bob\n")
+        == "! That word isn't in the rumor. Type: guess WORD NAME\n"
+    }
+
+    expect send("Dan", "dropped a,goat Bob\n") == not_in_notes
+    expect send("Dan", "guess \"Goat?!\" bob\n") == "You suspect Bob of \"goat\".\n"
+
+    expect send("Dan", "done\n") == "Waiting for Ann, Bob, Cat.\n"
+    expect send("Dan", "guess mayor Zed\n") == no_such_planter
+    expect send("Dan", "guess mayor Bob\n") == had_your_turn
+    screen = reveal_after_guesses(already_done: ["Dan"])
+    _ = send("Ann", "done\n")
+    (history, _) = screen.cut_text("Scores: ")
+    expect history.contains("\n  Ann  the mayor keeps a goat\n  Bob  (passed it on)\n")
+    expect send("Ann", "look\n")
+      == "{history}Scores: Ann 0, Bob 0, Cat 0, Dan 0\nYou've had your turn.\nWaiting for Bob, Cat, Dan.\n"
+    expect send("Ann", "guess goat Bob\n") == nothing_to_guess
+  })
+}
