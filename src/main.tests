@@ -26,27 +26,69 @@ fn start_game(players: [Text]) {
   for name in players { _ = receive(name) }
 }
 
-// These players have just ended a turn by a sentence or a second guess, and type `done` as well.
-// That costs them nothing, and then a `pass` of theirs counts in the next round without a wait.
-fn type_spare_done(players: [Text]) {
-  for name in players { _ = send(name, "done\n") }
-  for name in four { _ = receive(name) }
-}
-
 // Starts a game of four, and plays up to the first door. Ann's rumor is "Ann has a goat", and so
 // on.
 fn reach_first_door() {
   start_game(four)
-  for name in four { _ = send(name, "say {name} has a goat.\n") }
-  type_spare_done(four)
+  lines = four.map(name => "say {name} has a goat.")
+  play_round(List.filled_by(4, i => (four[i][..], lines[i][..])))
 }
 
-fn pass_rounds(count: Size) {
-  for _ in 0..count {
-    for name in four { _ = send(name, "pass\n") }
+fn skip_unread() {
+  for name in four { _ = receive(name) }
+}
+
+fn each_passes(players: [Text]) {
+  for name in players { _ = send(name, "pass\n") }
+}
+
+// Plays out the round that the four are in. Each types their own `lines`, if they have any, and
+// then `done`. Those who have had their turn already go first. So nobody is left with a spare
+// `done` to be forgiven, and a `pass` counts at once in the next round.
+fn play_round(lines: [(Str, Str)] = []) {
+  waiting = look().lines().last() else panic("Ann sees nothing")
+  for name in four.sorted_by(name => waiting.contains(name)) {
+    for (mover, line) in lines {
+      if mover == name { expect not send(name, "{line}\n").contains("! ") }
+    }
+
+    _ = send(name, "done\n")
   }
 
-  for name in four { _ = receive(name) }
+  skip_unread()
+}
+
+// Where a game of four has got to. A rumor goes by its author's name.
+type Stage = writing | door(Int) | guesses_on(Text) | reveal_of(Text) | lobby
+
+const stages: List<Stage> = [Stage.writing, :door(1), :door(2), :door(3)]
+  + four.map(author => Stage.guesses_on(author))
+  + four.map(author => Stage.reveal_of(author))
+  + [Stage.lobby]
+
+fn Stage.heading(self) -> Text {
+  match self {
+    :writing => "=== Start a rumor"
+    :door(door) => "=== Door {door} of 3"
+    :guesses_on(author) => "=== {author}'s rumor comes home"
+    :reveal_of(author) => "=== The truth about {author}'s rumor"
+    :lobby => "On Elm: "
+  }
+}
+
+// What Ann's `look` shows, without anything that she hadn't read before it.
+fn look() -> Text {
+  _ = receive("Ann")
+  send("Ann", "look\n")
+}
+
+// The four pass every turn from here to the start of `goal`, which has to take one round a stage.
+fn pass_until(goal: Stage) {
+  screen = look()
+  from = stages.find_where(stage => screen.contains(stage.heading())) else panic("Ann is lost")
+  to = stages.find(goal) else panic("a game of four has no such stage")
+  for _ in from..to { play_round() }
+  expect look().contains(goal.heading())
 }
 
 // The rumor that the player's screen shows.
@@ -137,7 +179,7 @@ test "a revision over the allowance is explained, and can be tried again" with s
     expect send("Ann", "say {author} has a goat\n").starts_with("! You've had your turn.")
     for name in four[1..] { expect receive(name) == "" }
 
-    for name in four[1..] { _ = send(name, "pass\n") }
+    each_passes(four[1..])
     expect four.count(name => heard_by(name) == "{author} has a wet goat suit") == 1
   })
 }
@@ -181,13 +223,11 @@ test "a space after a comma is no edit" with scenarios {
     shown = "she ate the cake and ran yes twice at 10:30 for 1,000 of her mother-in-law's u.s coins"
     start_game(four)
     expect send("Ann", "say {typed}\n").starts_with("You whisper: {shown}\n")
-    for name in four[1..] { _ = send(name, "say {name} has a goat\n") }
+    play_round(after_anns_rumor)
     holder = four.first_where(name => heard_by(name) == shown) else panic("it's lost")
     expect send(holder, "say {typed.replace("cake,and", "cake, and")}\n")
       .starts_with("You whisper: {shown}\n")
-    wait(5s)
-    pass_rounds(7)
-    expect send("Ann", "look\n").contains("  Ann  {shown}\n  {holder}  (passed it on)\n")
+    expect pass_to_anns_reveal().contains("  Ann  {shown}\n  {holder}  (passed it on)\n")
   })
 }
 
@@ -212,7 +252,7 @@ test "players who answer at once all move on by one door" with scenarios {
 test "nobody waits for a player who has left" with scenarios {
   with_server(() => {
     reach_first_door()
-    for name in four[..3] { _ = send(name, "pass\n") }
+    each_passes(four[..3])
     _ = send("Dan", "quit\n")
     screen = receive("Ann")
     expect screen.starts_with("Dan is away.") and screen.contains("=== Door 2 of 3 ===")
@@ -223,7 +263,7 @@ test "nobody waits for a player who has left" with scenarios {
 test "the table guesses about each rumor in turn" with scenarios {
   with_server(() => {
     reach_first_door()
-    pass_rounds(3)
+    pass_until(:guesses_on("Ann"))
     for name in four { expect heard_by(name) == "ann has a goat" }
     expect send("Bob", "guess goat Eve\n") == "! Nobody here has that name. Type: guess WORD NAME\n"
     expect send("Bob", "guess Goat! cat\n") == "You suspect Cat of \"goat\".\n"
@@ -245,9 +285,8 @@ fn secrets_of(name: Str) -> List<Text> {
 // Has whoever holds Ann's rumor revise it, while the others pass. Returns that player's name.
 fn revise_anns_rumor(revision: fn(Str) -> Text) -> Text {
   holder = four.first_where(name => heard_by(name).starts_with("ann ")) else panic("it's lost")
-  _ = send(holder, "say {revision(holder)}\n")
-  type_spare_done([holder])
-  for name in four.filter(name => name != holder) { _ = send(name, "pass\n") }
+  line = "say {revision(holder)}"
+  play_round([(holder, line)])
   holder
 }
 
@@ -263,9 +302,7 @@ test "a whole game ends with each history, the scores and a new lobby" with scen
     second = revise_anns_rumor(_ => "ann has a {secret} goat")
     third = revise_anns_rumor(_ => "ann stole {secret} goat")
     _ = send("Ann", "guess stole {third}\nguess {secret} {second}\n")
-    type_spare_done(["Ann"])
-    for name in four[1..] { _ = send(name, "done\n") }
-    pass_rounds(3)
+    pass_until(:reveal_of("Ann"))
 
     expect send("Bob", "look\n") == """
 
@@ -288,7 +325,7 @@ test "a whole game ends with each history, the scores and a new lobby" with scen
 
       """
 
-    pass_rounds(3)
+    pass_until(:reveal_of("Dan"))
     for name in four[1..] { _ = send(name, "done\n") }
     ending = send("Ann", "done\n")
     expect ending.contains("=== Final scores ===\n  {first}  5  (secret words: {secret}, ")
@@ -303,7 +340,7 @@ test "a slow player is warned, and then the rumor goes on without them" with sce
   with_server(["--seconds", "60"], () => {
     reach_first_door()
     held = heard_by("Dan")
-    for name in four[..3] { _ = send(name, "pass\n") }
+    each_passes(four[..3])
     wait(40s)
     expect receive("Dan") == ""
     wait(10s)
@@ -343,12 +380,10 @@ test "an opening sentence that's too late replaces nobody's rumor" with scenario
     wait(5s)
     expect send("Ann", "pass\n") == "15 seconds left.\nWaiting for Cat, Dan.\n"
 
-    for name in four[2..] { _ = send(name, "pass\n") }
-    pass_rounds(6)
     for author in four {
-      screen = send("Ann", "look\n")
+      pass_until(:reveal_of(author))
+      screen = look()
       expect screen.contains("The truth about {author}'s") and not screen.contains("twin")
-      pass_rounds(1)
     }
   })
 }
@@ -356,7 +391,7 @@ test "an opening sentence that's too late replaces nobody's rumor" with scenario
 test "a pass that's too late uses up no turn, and moves no deadline" with scenarios {
   with_server(["--seconds", "20"], () => {
     reach_first_door()
-    for name in four[1..] { _ = send(name, "pass\n") }
+    each_passes(four[1..])
     _ = read_until("Ann", "Time's up.")
     began = checkpoint()
     wait(1s)
@@ -375,7 +410,7 @@ test "a pass that's too late uses up no turn, and moves no deadline" with scenar
 test "a line that's too late for the last reveal doesn't count in the next game" with scenarios {
   with_server(["--seconds", "20"], () => {
     start_game(four)
-    pass_rounds(11)
+    pass_until(:reveal_of("Dan"))
     for name in four[1..] { _ = send(name, "done\n") }
     _ = read_until("Ann", "=== Final scores ===")
     expect send("Ann", "done\n").starts_with("! The game hasn't started.")
@@ -420,8 +455,8 @@ const no_door = "! That key opens no door there. Goodbye.\n"
 // line.
 fn wait_for_ann() -> Text {
   rejoin = start_with_keys("Elm")[0]
-  pass_rounds(1)
-  for name in four[1..] { _ = send(name, "pass\n") }
+  pass_until(:door(1))
+  each_passes(four[1..])
   wait(10s)
   rejoin
 }
@@ -479,7 +514,7 @@ test "a round's deadline isn't put off for a player who's cut off" with scenario
 test "a game outlasts a short loss of every connection" with scenarios {
   with_server(() => {
     rejoins = start_with_keys("Elm")
-    pass_rounds(2)
+    pass_until(:door(2))
     screen = send("Bob", "look\n")
     for name in four { close(name) }
     wait(30s)
@@ -492,7 +527,7 @@ test "a game outlasts a short loss of every connection" with scenarios {
 test "a street that nobody comes back to within a minute is free again" with scenarios {
   with_server(() => {
     rejoins = start_with_keys("Elm")
-    pass_rounds(2)
+    pass_until(:door(2))
     for name in four { close(name) }
     wait(65s)
     expect send("Bob", rejoins[1]).ends_with(no_door)
@@ -523,7 +558,7 @@ test "a hundred streets are kept with nobody connected, and no more" with scenar
 test "players who are all cut off and all rejoin at once keep their game" with scenarios {
   with_server(() => {
     rejoins = start_with_keys("Elm")
-    pass_rounds(1)
+    pass_until(:door(1))
     heard = four.map(name => heard_by(name))
     _ = simulate(only: [], () => tasks.map_index(4, i => {
       close(four[i])
@@ -546,7 +581,7 @@ fn start_with_dans_key() -> Text {
 test "a player who was cut off comes back to the same door and secrets" with scenarios {
   with_server(() => {
     rejoin = start_with_dans_key()
-    pass_rounds(1)
+    pass_until(:door(1))
     screen = send("Dan", "look\n")
     close("Dan")
     expect receive("Ann").starts_with("Dan is cut off.")
@@ -605,7 +640,7 @@ test "a player who's still away at the end moves out" with scenarios {
 test "a player whose minute isn't over at the end moves out too" with scenarios {
   with_server(() => {
     rejoin = start_with_keys("Elm")[0]
-    pass_rounds(11)
+    pass_until(:reveal_of("Dan"))
     _ = send("Ann", "done\n")
     close("Ann")
     for name in four[1..] { _ = send(name, "done\n") }
@@ -629,17 +664,15 @@ test "scores add up over the reveals, and a guess counts for one rumor only" wit
   with_server(() => {
     reach_first_door()
     for _ in 0..3 {
-      _ = send("Dan", "say {heard_by("Dan")} too\n")
-      for name in four[..3] { _ = send(name, "pass\n") }
+      line = "say {heard_by("Dan")} too"
+      play_round([("Dan", line)])
     }
-
-    type_spare_done(["Dan"])
 
     // Dan's word is in three rumors. Ann catches it in the first, and Bob in the third.
     _ = send("Ann", "guess too Dan\n")
-    pass_rounds(2)
+    pass_until(:guesses_on("Cat"))
     _ = send("Bob", "guess too Dan\n")
-    pass_rounds(2)
+    pass_until(:reveal_of("Ann"))
 
     for scores in [
       "Ann 2, Bob 0, Cat 0, Dan 0",
@@ -647,7 +680,7 @@ test "scores add up over the reveals, and a guess counts for one rumor only" wit
       "Ann 2, Bob 2, Dan 1, Cat 0",
     ] {
       expect send("Cat", "look\n").contains("\nScores: {scores}\n")
-      pass_rounds(1)
+      play_round()
     }
 
     for name in four[1..] { _ = send(name, "done\n") }
@@ -660,9 +693,9 @@ test "scores add up over the reveals, and a guess counts for one rumor only" wit
 // handed at the first door. Then it plays that game to its end.
 fn deal_next_game() -> (List<List<Text>>, List<Text>) {
   _ = send("Ann", "start\n")
-  pass_rounds(1)
+  pass_until(:door(1))
   dealt = (four.map(name => secrets_of(name)), four.map(name => heard_by(name)))
-  pass_rounds(11)
+  pass_until(:lobby)
   dealt
 }
 
@@ -746,15 +779,6 @@ fn with_known_deal(flags: [Str] = [], scenario: fn()) {
   with Random = FakeRandom { seed: 5929 } { with_server(flags, scenario) }
 }
 
-// Plays a round in which these players type these lines, in this order, and the others pass.
-fn play_round(lines: [(Str, Str)]) {
-  for (name, line) in lines { expect not send(name, "{line}\n").contains("! ") }
-  movers = four.filter(name => lines.any(((mover, _)) => mover == name))
-  type_spare_done(movers)
-  for name in four.filter(name => not movers.has(name)) { _ = send(name, "pass\n") }
-  for name in four { _ = receive(name) }
-}
-
 // Plays the known deal up to the first door, and returns the line that takes Ann's seat.
 fn write_known_rumors() -> Text {
   rejoin = start_with_keys("Elm")[0]
@@ -773,18 +797,13 @@ fn write_known_rumors() -> Text {
 fn bring_home(versions: [Str]) {
   _ = write_known_rumors()
   for at, version in versions { play_round([(four[at + 1], "say {version}")]) }
-  pass_rounds(3 - versions.size)
+  pass_until(:guesses_on("Ann"))
 }
 
-// Ends the guesses about Ann's rumor, passes on the other three, and returns the reveal of hers.
-fn reveal_after_guesses(already_done: [Text] = []) -> Text {
-  type_spare_done(already_done)
-  for name in four {
-    if not already_done.has(name) { _ = send(name, "done\n") }
-  }
-
-  pass_rounds(3)
-  send("Ann", "look\n")
+// The four pass until the reveal of Ann's rumor, and this returns its screen.
+fn pass_to_anns_reveal() -> Text {
+  pass_until(:reveal_of("Ann"))
+  look()
 }
 
 test "a caught word scores nothing, and the reveal says who caught it" with scenarios {
@@ -793,7 +812,7 @@ test "a caught word scores nothing, and the reveal says who caught it" with scen
     expect send("Dan", "guess soggy Bob\n") == "You suspect Bob of \"soggy\".\n"
     _ = send("Ann", "guess soggy Bob\nguess old Cat\n")
     expect receive("Bob") == ""
-    screen = reveal_after_guesses(already_done: ["Ann"])
+    screen = pass_to_anns_reveal()
     expect screen.contains("\n  Cat  +0  old  (caught by Ann!)\n")
     expect screen.contains("\n  Bob  +0  soggy  (a secret word, caught by Ann, Dan!)\n")
     expect screen.contains("\nScores: Ann 4, Dan 2, Bob 0, Cat 0\n")
@@ -804,7 +823,7 @@ test "a wrong guess catches nothing" with scenarios {
   with_known_deal(() => {
     bring_home(["the mayor keeps a soggy goat", "the old mayor keeps a soggy goat"])
     _ = send("Ann", "guess soggy Cat\n")
-    screen = reveal_after_guesses()
+    screen = pass_to_anns_reveal()
     expect screen.contains("\nScores: Bob 5, Cat 1, Ann 0, Dan 0\n")
       and not screen.contains("caught")
   })
@@ -817,7 +836,7 @@ test "players who catch a word at once are named in the order that they joined" 
       tasks.map(["Dan", "Cat", "Ann"], name => send(name, "notes\nguess soggy Bob\n"))
     })
 
-    screen = reveal_after_guesses()
+    screen = pass_to_anns_reveal()
     expect screen.contains("\n  Bob  +0  soggy  (a secret word, caught by Ann, Cat, Dan!)\n")
     expect screen.contains("\nScores: Ann 2, Cat 2, Dan 2, Bob 0\n")
   })
@@ -831,9 +850,9 @@ test "a catch covers the planter's copies in that rumor, and no others" with sce
       ("Cat", "say soggy the soggy mayor keeps a soggy goat"),
       ("Bob", "say our soggy postman reads the cards"),
     ])
-    pass_rounds(1)
+    pass_until(:guesses_on("Ann"))
     _ = send("Dan", "guess soggy Bob\n")
-    expect reveal_after_guesses().contains("""
+    expect pass_to_anns_reveal().contains("""
       Who gets the credit:
         Cat  +1  soggy
         Ann      the
@@ -843,7 +862,7 @@ test "a catch covers the planter's copies in that rumor, and no others" with sce
         Ann      goat
       """)
 
-    pass_rounds(3)
+    pass_until(:reveal_of("Dan"))
     screen = send("Ann", "look\n")
     expect screen.contains("\n  Bob  +4  soggy  (a secret word, and it got past 1 door!)\n")
     for name in four[1..] { _ = send(name, "done\n") }
@@ -860,7 +879,7 @@ test "notes show a player's own game so far, and nobody else hears of them" with
     rejoin = write_known_rumors()
     secrets = secrets_of("Ann").join(", ")
     play_round([("Ann", "say our postman burns the old cards")])
-    pass_rounds(1)
+    pass_until(:door(3))
     notes = """
 
       === Your notes ===
@@ -879,12 +898,12 @@ test "notes show a player's own game so far, and nobody else hears of them" with
     expect receive("Bob") == ann_is_cut_off
     _ = send("Ann", rejoin)
     expect send("Ann", "notes\n") == notes
-    for _ in 0..8 {
-      pass_rounds(1)
+    for stage in stages.filter(stage => stage is :guesses_on(_) | :reveal_of(_)) {
+      pass_until(stage)
       expect send("Ann", "notes\n") == notes
     }
 
-    pass_rounds(1)
+    pass_until(:lobby)
     expect send("Ann", "notes\n") == no_game
     _ = send("Ann", "start\n")
     expect send("Ann", "notes\n") == "{notes_heading}Nothing yet.\n"
@@ -901,11 +920,9 @@ test "a ready-made rumor is in a player's notes once they've passed" with scenar
     spare = notes.trim_prefix("{notes_heading}You started: ").trim()
     expect notes == "{notes_heading}You started: {spare}\n"
 
-    for name in four[1..] { _ = send(name, "say {name} has a goat\n") }
-    type_spare_done(four[1..])
+    play_round(after_anns_rumor)
     expect send("Ann", "dropped postman Bob\n") == "! There's no rumor to guess about just now.\n"
-    pass_rounds(7)
-    expect send("Ann", "look\n").contains("Ann's rumor (1 of 4) ===\n  Ann  {spare}\n")
+    expect pass_to_anns_reveal().contains("Ann's rumor (1 of 4) ===\n  Ann  {spare}\n")
   })
 }
 
@@ -913,9 +930,7 @@ test "notes have the doors that a player was away for, and their edits at once" 
   with_known_deal(() => {
     rejoin = write_known_rumors()
     _ = send("Ann", "quit\n")
-    for _ in 0..2 {
-      for name in four[1..] { _ = send(name, "pass\n") }
-    }
+    for _ in 0..2 { each_passes(four[1..]) }
 
     _ = send("back", rejoin)
     expect send("back", "say the bishop lost his hat\n").starts_with("! That's 4 edits")
@@ -939,7 +954,7 @@ test "saying who dropped a word uses a guess, and costs the dropper nothing" wit
     _ = send("Ann", "dropped goat Dan\n")
     expect send("Ann", "guess mayor Bob\n").ends_with("Waiting for Bob, Cat, Dan.\n")
     expect send("Ann", "dropped goat Cat\n").starts_with("! You've had your turn.")
-    expect reveal_after_guesses(already_done: ["Ann"]).contains("""
+    expect pass_to_anns_reveal().contains("""
         Cat  +1  pig
       Guesses:
         Bob  +2  rightly suspected Cat of dropping "soggy"
@@ -962,7 +977,7 @@ test "a dropped word has to be in the guesser's notes, from any rumor" with scen
     expect send("Dan", "dropped baker Bob\n") == "! You've guessed about that word already.\n"
     expect send("Dan", "guess pig Cat\n")
       == "You suspect Cat of \"pig\".\nWaiting for Ann, Bob, Cat.\n"
-    expect reveal_after_guesses(already_done: ["Dan"])
+    expect pass_to_anns_reveal()
       .contains("\n  Dan      wrongly suspected Cat of dropping \"baker\"\n")
   })
 }
@@ -971,10 +986,10 @@ test "secret words, refused sentences and homecomings put no word in the notes" 
   with_known_deal(() => {
     _ = write_known_rumors()
     expect send("Bob", "say a zebra\n").starts_with("! That's ")
-    pass_rounds(2)
+    pass_until(:door(3))
     play_round([("Dan", "say the mayor keeps a pig")])
     expect send("Bob", "dropped pig Bob\n").starts_with("! That word came home.")
-    pass_rounds(1)
+    pass_until(:guesses_on("Bob"))
     for word in ["soggy", "zebra", "pig", "..."] {
       expect send("Bob", "dropped {word} {each("Cat", "Bob")}\n") == not_in_notes
     }
@@ -986,7 +1001,7 @@ test "moving a word doesn't drop it" with scenarios {
     bring_home(["goat the mayor keeps a", "the mayor keeps a"])
     _ = send("Ann", "dropped goat Bob\n")
     _ = send("Bob", "dropped goat Cat\n")
-    expect reveal_after_guesses().contains("""
+    expect pass_to_anns_reveal().contains("""
         Ann      wrongly suspected Bob of dropping "goat"
         Bob  +2  rightly suspected Cat of dropping "goat"
       """)
@@ -999,7 +1014,7 @@ test "if several players dropped a word, any of them is right" with scenarios {
     _ = send("Ann", "dropped goat Bob\n")
     _ = send("Cat", "dropped goat Dan\n")
     _ = send("Bob", "dropped goat Cat\n")
-    expect reveal_after_guesses().contains("""
+    expect pass_to_anns_reveal().contains("""
         Ann  +2  rightly suspected Bob of dropping "goat"
         Cat  +2  rightly suspected Dan of dropping "goat"
         Bob      wrongly suspected Cat of dropping "goat"
@@ -1010,9 +1025,9 @@ test "if several players dropped a word, any of them is right" with scenarios {
 test "a late player can read their notes, but can't yet say who dropped a word" with scenarios {
   with_known_deal(["--seconds", "20"], () => {
     _ = write_known_rumors()
-    pass_rounds(1)
+    pass_until(:door(2))
     play_round([("Cat", "say the mayor keeps a pig")])
-    for name in four[1..] { _ = send(name, "pass\n") }
+    each_passes(four[1..])
     _ = read_until("Ann", "Time's up.")
     wait(1s)
     expect send("Ann", "dropped goat Cat\n") == too_late
@@ -1020,7 +1035,7 @@ test "a late player can read their notes, but can't yet say who dropped a word" 
     wait(5s)
     expect send("Ann", "dropped goat Cat\n")
       == "15 seconds left.\nYou suspect Cat of dropping \"goat\".\n"
-    expect reveal_after_guesses().contains("\nScores: Ann 2, Cat 1, Bob 0, Dan 0\n")
+    expect pass_to_anns_reveal().contains("\nScores: Ann 2, Cat 1, Bob 0, Dan 0\n")
   })
 }
 
@@ -1045,16 +1060,14 @@ fn fix_bobs_slip() {
   expect send("Bob", "fix sogy soggy\n")
     == "You whisper: the old mayor keeps a soggy goat\nWaiting for Ann, Cat, Dan.\n"
   for name in four { expect receive(name) == "" }
-  type_spare_done(["Bob"])
 }
 
 test "a fixed sentence goes next door, and scores as if there had been no slip" with scenarios {
   with_known_deal(() => {
     fix_bobs_slip()
-    for name in ["Ann", "Cat", "Dan"] { _ = send(name, "pass\n") }
+    pass_until(:door(2))
     expect heard_by("Cat") == "the old mayor keeps a soggy goat"
-    pass_rounds(2)
-    screen = reveal_after_guesses()
+    screen = pass_to_anns_reveal()
     expect screen.contains("\n  Bob  the [+old] mayor keeps a [+soggy] goat\n")
     expect screen.contains("\nScores: Bob 6, Ann 0, Cat 0, Dan 0\n") and not screen.contains("sogy")
   })
@@ -1064,11 +1077,10 @@ test "a slip isn't in the notes, and the word that fixed it can be caught" with 
   with_known_deal(() => {
     fix_bobs_slip()
     expect send("Bob", "notes\n").ends_with("\nDoor 1: the [+old] mayor keeps a [+soggy] goat\n")
-    for name in ["Ann", "Cat", "Dan"] { _ = send(name, "pass\n") }
-    pass_rounds(2)
+    pass_until(:guesses_on("Ann"))
     expect send("Bob", "dropped sogy Cat\n") == not_in_notes
     _ = send("Dan", "guess soggy Bob\n")
-    expect reveal_after_guesses().contains("\nScores: Dan 2, Bob 1, Ann 0, Cat 0\n")
+    expect pass_to_anns_reveal().contains("\nScores: Dan 2, Bob 1, Ann 0, Cat 0\n")
   })
 }
 
@@ -1077,12 +1089,6 @@ const after_anns_rumor: [(Str, Str); 3] = [
   ("Cat", "say the baker sold his van"),
   ("Dan", "say our postman reads the cards"),
 ]
-
-// The others write their rumors, once Ann has.
-fn finish_writing() {
-  for (name, line) in after_anns_rumor { _ = send(name, "{line}\n") }
-  type_spare_done(four)
-}
 
 test "a player's own rumor can be fixed again and again, in every copy of a word" with scenarios {
   with_known_deal(() => {
@@ -1093,10 +1099,9 @@ test "a player's own rumor can be fixed again and again, in every copy of a word
     expect send("Ann", "fix gaot Goat!\n")
       == "You whisper: the mayor keeps the goat\nWaiting for Bob, Cat, Dan.\n"
     expect send("Ann", "notes\n").ends_with("\nYou started: the mayor keeps the goat\n")
-    finish_writing()
+    play_round(after_anns_rumor)
     expect heard_by("Bob") == "the mayor keeps the goat"
-    pass_rounds(3)
-    expect reveal_after_guesses().contains("rumor (1 of 4) ===\n  Ann  the mayor keeps the goat\n")
+    expect pass_to_anns_reveal().contains("rumor (1 of 4) ===\n  Ann  the mayor keeps the goat\n")
   })
 }
 
@@ -1122,7 +1127,7 @@ test "a fix's refusals come in order, and change nothing" with scenarios {
       == "You whisper: the mayor keeps a goat\nWaiting for Bob, Cat, Dan.\n"
     expect send("Ann", "say the mayor keeps a pig\n")
       == "! You've had your turn. Type look to see who we're waiting for.\n"
-    finish_writing()
+    play_round(after_anns_rumor)
     expect heard_by("Bob") == "the mayor keeps a goat"
   })
 }
@@ -1135,14 +1140,13 @@ test "there's nothing to fix after a round, after a pass, or once rumors are hom
     expect send("Dan", "say our postman raeds the cards\n").contains("=== Door 1 of 3 ===")
     expect send("Dan", "fix raeds reads\n") == nothing_said
     expect heard_by("Ann") == "our postman raeds the cards"
-    type_spare_done(four)
+    wait(5s)  // Any sooner, Cat's pass would be taken for a spare `done`.
     _ = send("Cat", "pass\n")
     expect send("Cat", "fix vicar bishop\n") == nothing_said
 
-    for name in ["Ann", "Bob", "Dan"] { _ = send(name, "pass\n") }
-    pass_rounds(2)
+    pass_until(:guesses_on("Ann"))
     expect send("Ann", "fix goat pig\n") == nothing_said
-    expect reveal_after_guesses().contains("=== The truth about")
+    expect pass_to_anns_reveal().contains("=== The truth about")
     expect send("Ann", "fix goat pig\n") == nothing_said
   })
 }
@@ -1160,14 +1164,14 @@ test "a player can fix a word after a rejoin, but not after time is up" with sce
   with_known_deal(["--seconds", "20"], () => {
     rejoin = start_with_keys("Elm")[1]
     _ = send("Ann", "say the mayor keeps a goat\n")
-    finish_writing()
+    play_round(after_anns_rumor)
     _ = send("Bob", "say the mayor keeps a sogy goat\n")
     close("Bob")
     _ = send("Bob", rejoin)
     expect send("Bob", "fix sogy soggy\n")
       == "You whisper: the mayor keeps a soggy goat\nWaiting for Ann, Cat, Dan.\n"
 
-    for name in four[2..] { _ = send(name, "pass\n") }
+    each_passes(four[2..])
     _ = read_until("Ann", "Time's up.")
     wait(1s)
     _ = receive("Bob")
@@ -1185,7 +1189,7 @@ test "a fix has to fit the allowance, counted from the version that was handed o
     expect send("Bob", "fix goat pig,hen\n") == not_one_word
     expect send("Bob", "fix mayor vicar\n")
       == "! That's 3 edits, and you may make 2: the [mayor -> old] [+vicar] keeps a [+soggy] goat\n"
-    for name in ["Ann", "Cat", "Dan"] { _ = send(name, "pass\n") }
+    each_passes(["Ann", "Cat", "Dan"])
     expect heard_by("Cat") == "the old mayor keeps a soggy goat"
   })
 }
@@ -1195,8 +1199,7 @@ test "fixing a slip in somebody else's word gives it back to them" with scenario
     _ = write_known_rumors()
     play_round([("Bob", "say the mayor keeps a soggy goat")])
     play_round([("Cat", "say the mayor keeps a sogy goat"), ("Cat", "fix sogy soggy")])
-    pass_rounds(1)
-    screen = reveal_after_guesses()
+    screen = pass_to_anns_reveal()
     expect screen.contains("\n  Cat  (passed it on)\n")
     expect screen.contains("\nScores: Bob 5, Ann 0, Cat 0, Dan 0\n")
   })
@@ -1205,6 +1208,7 @@ test "fixing a slip in somebody else's word gives it back to them" with scenario
 test "if a fix races the end of the round, the last whisper is what goes next door" with scenarios {
   with_known_deal(() => {
     fix_bobs_slip()
+    _ = send("Bob", "done\n")
     lines = [("Ann", "pass\n"), ("Cat", "pass\n"), ("Bob", "fix soggy damp\n"), ("Dan", "pass\n")]
     replies = simulate(only: [], () => tasks.map(lines, ((name, line)) => send(name, line)))
     is_fixed = replies[2].starts_with("You whisper: the old mayor keeps a damp goat\n")
@@ -1267,7 +1271,7 @@ test "with another edit beside it, undoubling a word keeps the earlier copy" wit
     bring_home(doubled_peacock + ["the mayor keeps a very peacock old goat"])
     is_caught = each(false, true)
     if is_caught { _ = send("Cat", "guess peacock Bob\n") }
-    screen = reveal_after_guesses()
+    screen = pass_to_anns_reveal()
     expect screen.contains("\n  Dan  the mayor keeps a [+very] peacock [peacock -> old] goat\n")
     expect screen.contains("\n  Cat  +2  rightly suspected Bob of \"peacock\"\n") == is_caught
     scores = if is_caught { "Cat 2, Dan 2, Ann 0, Bob 0" } else { "Bob 5, Dan 2, Ann 0, Cat 0" }
@@ -1278,7 +1282,7 @@ test "with another edit beside it, undoubling a word keeps the earlier copy" wit
 test "the later copy of a word is kept if that takes fewer edits" with scenarios {
   with_known_deal(() => {
     bring_home(doubled_peacock + ["the mayor keeps a very peacock goat"])
-    screen = reveal_after_guesses()
+    screen = pass_to_anns_reveal()
     expect screen.contains("\n  Dan  the mayor keeps a [peacock -> very] peacock goat\n")
     expect screen.contains("\nScores: Cat 1, Dan 1, Ann 0, Bob 0\n")
   })
@@ -1291,7 +1295,7 @@ test "with another edit beside it, doubling a word adds the later copy" with sce
       "the mayor keeps peacock peacock goat",
       "the mayor keeps peacock goat",
     ])
-    screen = reveal_after_guesses()
+    screen = pass_to_anns_reveal()
     expect screen.contains("\n  Cat  the mayor keeps [-a] peacock [old -> peacock] goat\n")
     expect screen.contains("\nScores: Bob 5, Ann 0, Cat 0, Dan 0\n")
   })
@@ -1349,11 +1353,10 @@ test "money and percentages keep their signs, and can be typed back" with scenar
     start_game(four)
     expect send("Ann", "say He won (£500), and 10% off: 20€ & $$5 at -5 ❤ $ %!\n")
       .starts_with("You whisper: {shown}\n")
-    finish_writing()
+    play_round(after_anns_rumor)
     expect heard_by("Bob") == shown
     play_round([("Bob", "say {shown}")])
-    pass_rounds(2)
-    expect reveal_after_guesses().contains("\n  Ann  {shown}\n  Bob  (passed it on)\n")
+    expect pass_to_anns_reveal().contains("\n  Ann  {shown}\n  Bob  (passed it on)\n")
   })
 }
 
@@ -1361,11 +1364,10 @@ test "a sign is part of its word in every command" with scenarios {
   with_known_deal(() => {
     start_game(four)
     _ = send("Ann", "say the mayor owes £500\n")
-    finish_writing()
+    play_round(after_anns_rumor)
     _ = send("Bob", "say the mayor owes 500\n")
     expect send("Bob", "fix 500 $500\n").starts_with("You whisper: the mayor owes $500\n")
-    play_round([("Bob", "done")])
-    pass_rounds(2)
+    pass_until(:guesses_on("Ann"))
 
     expect send("Cat", "guess 500 Bob\n")
       == "! That word isn't in the rumor. Type: guess WORD NAME\n"
@@ -1373,7 +1375,7 @@ test "a sign is part of its word in every command" with scenarios {
     expect send("Ann", "dropped £500 Zed\n")
       == "! Nobody here has that name. Type: dropped WORD NAME\n"
     expect send("Ann", "dropped £500 Bob\n") == "You suspect Bob of dropping \"£500\".\n"
-    screen = reveal_after_guesses()
+    screen = pass_to_anns_reveal()
     expect screen.contains("\n  Bob  the mayor owes [£500 -> $500]\n")
     expect screen.contains("\nScores: Ann 2, Cat 2, Bob 0, Dan 0\n")
   })
@@ -1386,7 +1388,7 @@ test "after a turn at a door, look and rejoin show what was said, and invite no 
   with_known_deal(() => {
     rejoin = start_with_keys("Elm")[1]
     _ = send("Ann", "say the mayor keeps a goat\n")
-    finish_writing()
+    play_round(after_anns_rumor)
     secrets = secrets_of("Bob").join(", ")
     _ = send("Bob", "say the mayor keeps a sogy goat\nfix sogy soggy\n")
     screen = """
@@ -1459,7 +1461,7 @@ test "the players are told the time limit and the allowance that were chosen" wi
     _ = receive("Ann")
     expect send("Ann", "start\n")
       .starts_with("Ann starts the game. A round lasts 1800 seconds at most.\n")
-    pass_rounds(1)
+    pass_until(:door(1))
     expect send("Ann", "look\n").contains("\nYou may add, drop or replace 1 word in all.\n")
   })
 }
@@ -1524,7 +1526,7 @@ test "a guess's word isn't split, and a name is checked before the turn is" with
     expect send("Dan", "done\n") == "Waiting for Ann, Bob, Cat.\n"
     expect send("Dan", "guess mayor Zed\n") == no_such_planter
     expect send("Dan", "guess mayor Bob\n") == had_your_turn
-    screen = reveal_after_guesses(already_done: ["Dan"])
+    screen = pass_to_anns_reveal()
     _ = send("Ann", "done\n")
     (history, _) = screen.cut_text("Scores: ")
     expect history.contains("\n  Ann  the mayor keeps a goat\n  Bob  (passed it on)\n")
