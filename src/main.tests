@@ -17,21 +17,34 @@ fn send(connection: Str, text: Str) -> Text {
 
 fn receive(connection: Str) -> Text { send(connection, "") }
 
-// Joins Elm on a new connection that's named after the player, and returns the answer.
-fn join(name: Str) -> Text { send(name, "join Elm {name}\n").trim_prefix(screens.welcome) }
-
-fn start_game(players: [Text]) {
-  for name in players { _ = join(name) }
-  _ = send(players[0], "start\n")
-  for name in players { _ = receive(name) }
+// A connection is named after its player, and after its street too unless that's Elm.
+fn connection_of(name: Str, street: Str) -> Text {
+  if street == "Elm" { name } else { "{street}-{name}" }
 }
 
-// Starts a game of four, and plays up to the first door. Ann's rumor is "Ann has a goat", and so
-// on.
-fn reach_first_door() {
-  start_game(four)
-  lines = four.map(name => "say {name} has a goat.")
-  play_round(List.filled_by(4, i => (four[i][..], lines[i][..])))
+// Joins on the player's own connection, and returns the answer.
+fn join(name: Str, street: Str = "Elm") -> Text {
+  send(connection_of(name, street), "join {street} {name}\n").trim_prefix(screens.welcome)
+}
+
+// The players join in this order, and read all their news. Returns each one's `rejoin` line.
+fn fill_lobby(players: [Text] = four, street: Str = "Elm") -> Map<Text, Text> {
+  var rejoins = Map<Text, Text>()
+  for name in players {
+    (_, line) = join(name, street).cut_text("connect again and type: ")
+    rejoins[name] = line else panic("{name} got no key")
+  }
+
+  for name in players { _ = receive(connection_of(name, street)) }
+  rejoins
+}
+
+// Like `fill_lobby`, and then Ann starts the game.
+fn start_game(players: [Text] = four, street: Str = "Elm") -> Map<Text, Text> {
+  rejoins = fill_lobby(players, street)
+  _ = send(connection_of("Ann", street), "start\n")
+  for name in players { _ = receive(connection_of(name, street)) }
+  rejoins
 }
 
 fn skip_unread() {
@@ -156,7 +169,7 @@ test "a game starts with four, and then nobody else can join" with scenarios {
   with_server(() => {
     for name in four[..3] { _ = join(name) }
     expect send("Cat", "start\n") == "! A game takes at least four players.\n"
-    expect send("Cat", "say hello\n").starts_with("! The game hasn't started.")
+    expect send("Cat", "say hello\n") == no_game
     _ = join("Dan")
     expect send("Dan", "start\n").starts_with(
       "Dan starts the game. A round lasts 120 seconds at most.\n\n=== Start a rumor ===\n"
@@ -168,25 +181,24 @@ test "a game starts with four, and then nobody else can join" with scenarios {
 }
 
 test "a revision over the allowance is explained, and can be tried again" with scenarios {
-  with_server(() => {
-    reach_first_door()
-    author = heard_by("Ann").trim_suffix(" has a goat")
-    expect send("Ann", "say {author} had a wet goat suit\n")
-      == "! That's 3 edits, and you may make 2: {author} [has -> had] a [+wet] goat [+suit]\n"
-    expect send("Ann", "say ...\n") == "! A rumor needs at least one word.\n"
-    expect send("Ann", "say {author} HAS a wet goat suit!\n")
-      == "You whisper: {author} has a wet goat suit\nWaiting for Bob, Cat, Dan.\n"
-    expect send("Ann", "say {author} has a goat\n").starts_with("! You've had your turn.")
-    for name in four[1..] { expect receive(name) == "" }
+  with_known_deal(() => {
+    _ = reach_first_door()
+    expect send("Bob", "say the mayor kept a wet goat suit\n")
+      == "! That's 3 edits, and you may make 2: the mayor [keeps -> kept] a [+wet] goat [+suit]\n"
+    expect send("Bob", "say ...\n") == no_words
+    expect send("Bob", "say the mayor KEEPS a wet goat suit!\n")
+      == "You whisper: the mayor keeps a wet goat suit\nWaiting for Ann, Cat, Dan.\n"
+    expect send("Bob", "say the mayor keeps a goat\n") == had_your_turn
+    for name in four { expect receive(name) == "" }
 
-    each_passes(four[1..])
-    expect four.count(name => heard_by(name) == "{author} has a wet goat suit") == 1
+    each_passes(["Ann", "Cat", "Dan"])
+    expect four.filter(name => heard_by(name) == "the mayor keeps a wet goat suit") == ["Cat"]
   })
 }
 
 test "a Turkish capital İ is no edit, and hides no name" with scenarios {
   with_server(() => {
-    start_game(four)
+    _ = start_game()
     for name in four { _ = send(name, "say İyi İnsanlar İzmir'de\n") }
     _ = receive("Ann")
     expect send("Ann", "say iyi insanlar izmir'de\n").starts_with("You whisper: ")
@@ -198,7 +210,7 @@ test "a Turkish capital İ is no edit, and hides no name" with scenarios {
 
 test "a blank that isn't a space can't pass one word off as several" with scenarios {
   with_server(() => {
-    reach_first_door()
+    _ = reach_first_door()
     heard = heard_by("Ann")
     expect send("Ann", "say {heard} and\u{2800}two\u{2800}wet\u{2800}hats\n")
       .starts_with("You whisper: {heard} andtwowethats\n")
@@ -208,7 +220,7 @@ test "a blank that isn't a space can't pass one word off as several" with scenar
 
 test "commas can't pass several words off as one edit" with scenarios {
   with_server(() => {
-    start_game(four)
+    _ = start_game()
     for name in four { _ = send(name, "say the mayor keeps a goat\n") }
     _ = receive("Ann")
     expect send("Ann", "say the mayor keeps a goat,and,it,was,stolen\n")
@@ -221,9 +233,9 @@ test "a space after a comma is no edit" with scenarios {
     typed =
       "She ate the cake,and ran—yes...twice--at 10:30,for 1,000 of her mother-in-law's U.S. coins"
     shown = "she ate the cake and ran yes twice at 10:30 for 1,000 of her mother-in-law's u.s coins"
-    start_game(four)
+    _ = start_game()
     expect send("Ann", "say {typed}\n").starts_with("You whisper: {shown}\n")
-    play_round(after_anns_rumor)
+    play_round(others_rumors)
     holder = four.first_where(name => heard_by(name) == shown) else panic("it's lost")
     expect send(holder, "say {typed.replace("cake,and", "cake, and")}\n")
       .starts_with("You whisper: {shown}\n")
@@ -233,7 +245,7 @@ test "a space after a comma is no edit" with scenarios {
 
 test "--edits sets the allowance" with scenarios {
   with_server(["--edits", "1"], () => {
-    reach_first_door()
+    _ = reach_first_door()
     expect send("Ann", "say {heard_by("Ann")} or two\n")
       .starts_with("! That's 2 edits, and you may make 1")
   })
@@ -241,7 +253,7 @@ test "--edits sets the allowance" with scenarios {
 
 test "players who answer at once all move on by one door" with scenarios {
   with_server(() => {
-    reach_first_door()
+    _ = reach_first_door()
     heard = four.map(name => heard_by(name))
     _ = simulate(only: [], () => tasks.map_index(4, i => send(four[i], "say {heard[i]} too\n")))
     expect four.map(name => heard_by(name)).sorted() == heard.map(text => "{text} too").sorted()
@@ -251,7 +263,7 @@ test "players who answer at once all move on by one door" with scenarios {
 
 test "nobody waits for a player who has left" with scenarios {
   with_server(() => {
-    reach_first_door()
+    _ = reach_first_door()
     each_passes(four[..3])
     _ = send("Dan", "quit\n")
     screen = receive("Ann")
@@ -262,17 +274,18 @@ test "nobody waits for a player who has left" with scenarios {
 
 test "the table guesses about each rumor in turn" with scenarios {
   with_server(() => {
-    reach_first_door()
+    _ = reach_first_door()
     pass_until(:guesses_on("Ann"))
-    for name in four { expect heard_by(name) == "ann has a goat" }
-    expect send("Bob", "guess goat Eve\n") == "! Nobody here has that name. Type: guess WORD NAME\n"
+    for name in four { expect heard_by(name) == "the mayor keeps a goat" }
+    expect send("Bob", "guess goat Eve\n") == no_such_planter
     expect send("Bob", "guess Goat! cat\n") == "You suspect Cat of \"goat\".\n"
-    expect send("Bob", "guess has Dan\n")
-      == "You suspect Dan of \"has\".\nWaiting for Ann, Cat, Dan.\n"
+    expect send("Bob", "guess keeps Dan\n")
+      == "You suspect Dan of \"keeps\".\nWaiting for Ann, Cat, Dan.\n"
     expect receive("Cat") == ""
 
     for name in ["Ann", "Cat", "Dan"] { _ = send(name, "done\n") }
-    expect receive("Bob").contains("=== Bob's rumor comes home (2 of 4) ===\n    bob has a goat\n")
+    expect receive("Bob")
+      .contains("=== Bob's rumor comes home (2 of 4) ===\n    the vicar won a prize\n")
   })
 }
 
@@ -282,63 +295,62 @@ fn secrets_of(name: Str) -> List<Text> {
   (rest else panic("{name} sees no secrets")).lines()[0].split_text(", ").map(word => copy word)
 }
 
-// Has whoever holds Ann's rumor revise it, while the others pass. Returns that player's name.
-fn revise_anns_rumor(revision: fn(Str) -> Text) -> Text {
-  holder = four.first_where(name => heard_by(name).starts_with("ann ")) else panic("it's lost")
-  line = "say {revision(holder)}"
-  play_round([(holder, line)])
-  holder
-}
-
 test "a whole game ends with each history, the scores and a new lobby" with scenarios {
-  with_server(() => {
-    reach_first_door()
-    var secret = ""
-    first = revise_anns_rumor(holder => {
-      secret = secrets_of(holder)[0]
-      "ann has a {secret} goat"
-    })
-
-    second = revise_anns_rumor(_ => "ann has a {secret} goat")
-    third = revise_anns_rumor(_ => "ann stole {secret} goat")
-    _ = send("Ann", "guess stole {third}\nguess {secret} {second}\n")
+  with_known_deal(() => {
+    bring_home([
+      "the mayor keeps a soggy goat",
+      "the mayor keeps a soggy goat",
+      "the mayor stole soggy goat",
+    ])
+    _ = send("Ann", "guess stole Dan\nguess soggy Cat\n")
     pass_until(:reveal_of("Ann"))
-
     expect send("Bob", "look\n") == """
 
       === The truth about Ann's rumor (1 of 4) ===
-        Ann  ann has a goat
-        {first}  ann has a [+{secret}] goat
-        {second}  (passed it on)
-        {third}  ann [has -> stole] [-a] {secret} goat
+        Ann  the mayor keeps a goat
+        Bob  the mayor keeps a [+soggy] goat
+        Cat  (passed it on)
+        Dan  the mayor [keeps -> stole] [-a] soggy goat
       Who gets the credit:
-        Ann      ann
-        {third}  +0  stole  (caught by Ann!)
-        {first}  +5  {secret}  (a secret word, and it got past 2 doors!)
+        Ann      the mayor
+        Dan  +0  stole  (caught by Ann!)
+        Bob  +5  soggy  (a secret word, and it got past 2 doors!)
         Ann      goat
       Guesses:
-        Ann  +2  rightly suspected {third} of "stole"
-        Ann      wrongly suspected {second} of "{secret}"
-      Scores: {first} 5, Ann 2, {[second, third].sorted().join(" 0, ")} 0
+        Ann  +2  rightly suspected Dan of "stole"
+        Ann      wrongly suspected Cat of "soggy"
+      Scores: Bob 5, Ann 2, Cat 0, Dan 0
       When you've read it, type: done
       Waiting for Ann, Bob, Cat, Dan.
 
       """
 
-    pass_until(:reveal_of("Dan"))
-    for name in four[1..] { _ = send(name, "done\n") }
-    ending = send("Ann", "done\n")
-    expect ending.contains("=== Final scores ===\n  {first}  5  (secret words: {secret}, ")
-    expect ending.contains("\n{first} is the talk of the street!\n\nOn Elm: Ann, Bob, Cat, Dan.")
+    (_, secrets) = send("Bob", "notes\n").cut_text("Secret words: ")
+    hand = (secrets else panic("Bob has no secrets")).lines()[0]
+    ending = pass_to_final_scores()
+    expect ending.contains("=== Final scores ===\n  Bob  5  (secret words: {hand})\n")
+    expect ending.contains("\nBob is the talk of the street!\n\nOn Elm: Ann, Bob, Cat, Dan.")
 
     _ = join("Eve")
     expect send("Eve", "start\n").contains("=== Start a rumor ===")
   })
 }
 
+// The four pass until the game is over, and this returns what Ann reads as it ends.
+fn pass_to_final_scores() -> Text {
+  pass_until(:reveal_of("Dan"))
+  each_passes(four[1..])
+  send("Ann", "done\n")
+}
+
+// The name and the score on each row of the final scores.
+fn standings(ending: Str) -> List<Text> {
+  ending.lines().filter(line => line.contains("(secret words: ")).map(line => copy line[..8])
+}
+
 test "a slow player is warned, and then the rumor goes on without them" with scenarios {
   with_server(["--seconds", "60"], () => {
-    reach_first_door()
+    _ = reach_first_door()
     held = heard_by("Dan")
     each_passes(four[..3])
     wait(40s)
@@ -371,8 +383,8 @@ fn read_until(name: Str, text: Str) -> Text {
 
 test "an opening sentence that's too late replaces nobody's rumor" with scenarios {
   with_server(["--seconds", "20", "--edits", "10"], () => {
-    start_game(four)
-    for name in four[1..] { _ = send(name, "say {name} has a goat\n") }
+    _ = start_game()
+    for (name, line) in others_rumors { _ = send(name, "{line}\n") }
     _ = read_until("Ann", "Time's up.")
     wait(1s)
     expect send("Ann", "say my neighbor has a secret twin\n") == too_late
@@ -390,7 +402,7 @@ test "an opening sentence that's too late replaces nobody's rumor" with scenario
 
 test "a pass that's too late uses up no turn, and moves no deadline" with scenarios {
   with_server(["--seconds", "20"], () => {
-    reach_first_door()
+    _ = reach_first_door()
     each_passes(four[1..])
     _ = read_until("Ann", "Time's up.")
     began = checkpoint()
@@ -409,11 +421,11 @@ test "a pass that's too late uses up no turn, and moves no deadline" with scenar
 
 test "a line that's too late for the last reveal doesn't count in the next game" with scenarios {
   with_server(["--seconds", "20"], () => {
-    start_game(four)
+    _ = start_game()
     pass_until(:reveal_of("Dan"))
     for name in four[1..] { _ = send(name, "done\n") }
     _ = read_until("Ann", "=== Final scores ===")
-    expect send("Ann", "done\n").starts_with("! The game hasn't started.")
+    expect send("Ann", "done\n") == no_game
     _ = send("Bob", "start\n")
     expect send("Bob", "pass\n") == "Waiting for Ann, Cat, Dan.\n"
     _ = receive("Ann")
@@ -425,7 +437,7 @@ test "a line that's too late for the last reveal doesn't count in the next game"
 
 test "a game in which nobody types anything still ends" with scenarios {
   with_server(["--seconds", "20"], () => {
-    start_game(four)
+    _ = start_game()
     wait(5m)
     transcript = receive("Ann")
     expect transcript.count("Time's up.") == 12
@@ -435,18 +447,6 @@ test "a game in which nobody types anything still ends" with scenarios {
   })
 }
 
-// Has four players join a street and start a game. Returns the lines that take their seats. Their
-// connections are named after them, behind `prefix`.
-fn start_with_keys(street: Str, prefix: Str = "") -> List<Text> {
-  lines = four.map(name => {
-    (_, line) = send(prefix + name, "join {street} {name}\n").cut_text("connect again and type: ")
-    copy (line else panic("{name} got no key"))
-  })
-
-  _ = send(prefix + "Ann", "start\n")
-  lines
-}
-
 const ann_is_cut_off = "Ann is cut off. We'll wait a minute for them.\n"
 const ann_is_away = "Ann is away. We'll play on without them.\n"
 const no_door = "! That key opens no door there. Goodbye.\n"
@@ -454,7 +454,7 @@ const no_door = "! That key opens no door there. Goodbye.\n"
 // Plays until ten seconds into the first door, where all but Ann have passed. Returns her key's
 // line.
 fn wait_for_ann() -> Text {
-  rejoin = start_with_keys("Elm")[0]
+  rejoin = start_game()["Ann"]
   pass_until(:door(1))
   each_passes(four[1..])
   wait(10s)
@@ -513,33 +513,33 @@ test "a round's deadline isn't put off for a player who's cut off" with scenario
 
 test "a game outlasts a short loss of every connection" with scenarios {
   with_server(() => {
-    rejoins = start_with_keys("Elm")
+    rejoins = start_game()
     pass_until(:door(2))
     screen = send("Bob", "look\n")
     for name in four { close(name) }
     wait(30s)
     expect join("Eve").starts_with("! A game is under way")
     expect screen.contains("=== Door 2 of 3 ===")
-    expect send("Bob", rejoins[1]) == "{screens.welcome}Bob is back.\n{screen}"
+    expect send("Bob", rejoins["Bob"]) == "{screens.welcome}Bob is back.\n{screen}"
   })
 }
 
 test "a street that nobody comes back to within a minute is free again" with scenarios {
   with_server(() => {
-    rejoins = start_with_keys("Elm")
+    rejoins = start_game()
     pass_until(:door(2))
     for name in four { close(name) }
     wait(65s)
-    expect send("Bob", rejoins[1]).ends_with(no_door)
+    expect send("Bob", rejoins["Bob"]).ends_with(no_door)
     expect join("Eve").starts_with("Eve moves in. On Elm: Eve.")
   })
 }
 
 test "a hundred streets are kept with nobody connected, and no more" with scenarios {
   with_server(() => {
-    rejoins = tasks.map_index(101, i => start_with_keys("Street{i}", "{i}-")[0])
+    rejoins = tasks.map_index(101, i => start_game(street: "Street{i}")["Ann"])
     for i in 0..101 {
-      for name in four { close("{i}-{name}") }
+      for name in four { close(connection_of(name, "Street{i}")) }
       wait(100ms)
     }
 
@@ -557,12 +557,12 @@ test "a hundred streets are kept with nobody connected, and no more" with scenar
 
 test "players who are all cut off and all rejoin at once keep their game" with scenarios {
   with_server(() => {
-    rejoins = start_with_keys("Elm")
+    rejoins = start_game()
     pass_until(:door(1))
     heard = four.map(name => heard_by(name))
     _ = simulate(only: [], () => tasks.map_index(4, i => {
       close(four[i])
-      send("new-{i}", rejoins[i])
+      send("new-{i}", rejoins[four[i]])
     }))
 
     expect List.filled_by(4, i => heard_by("new-{i}")) == heard
@@ -570,17 +570,9 @@ test "players who are all cut off and all rejoin at once keep their game" with s
   })
 }
 
-// Starts a game of four, and returns the line that takes Dan's seat.
-fn start_with_dans_key() -> Text {
-  (_, line) = join("Dan").cut_text("connect again and type: ")
-  start_game(four[..3])
-  _ = receive("Dan")
-  line else panic("Dan got no key")
-}
-
 test "a player who was cut off comes back to the same door and secrets" with scenarios {
   with_server(() => {
-    rejoin = start_with_dans_key()
+    rejoin = start_game(["Dan", "Ann", "Bob", "Cat"])["Dan"]
     pass_until(:door(1))
     screen = send("Dan", "look\n")
     close("Dan")
@@ -593,12 +585,12 @@ test "a player who was cut off comes back to the same door and secrets" with sce
 
 test "a wrong key takes no seat, and closes the connection" with scenarios {
   with_server(() => {
-    rejoin = start_with_dans_key()
+    rejoin = start_game()["Dan"]
     key = rejoin.trim().trim_prefix("rejoin Elm ")
     expect send("Ann", rejoin) == "! You're on a street already.\n"
     for line in ["rejoin Elm {"0".repeat(32)}", "rejoin Elm {key[..31]}", "rejoin Oak {key}"] {
       reply = write_bytes(line, "{line}\nlook\n", 1s)
-      expect reply.bytes() == screens.welcome + "! That key opens no door there. Goodbye.\n"
+      expect reply.bytes() == screens.welcome + no_door
       expect reply.is_closed()
     }
 
@@ -608,7 +600,7 @@ test "a wrong key takes no seat, and closes the connection" with scenarios {
 
 test "of several connections with one key, just one keeps the seat" with scenarios {
   with_server(() => {
-    rejoin = start_with_dans_key()
+    rejoin = start_game()["Dan"]
     replies = simulate(only: [], () => tasks.map_index(3, i => write_bytes("new-{i}", rejoin, 1s)))
     expect replies.count(reply => not reply.is_closed()) == 1
     reply = write_bytes("Dan", "", 1s)
@@ -619,7 +611,7 @@ test "of several connections with one key, just one keeps the seat" with scenari
 
 test "two connections that each repeat a key don't both lose the seat" with scenarios {
   with_server(() => {
-    lines = start_with_dans_key().repeat(each(2, 3, 10))
+    lines = start_game()["Dan"].repeat(each(2, 3, 10))
     replies = simulate(only: [], () => tasks.map_index(2, i => write_bytes("new-{i}", lines, 1s)))
     expect replies.count(reply => not reply.is_closed()) == 1
     news = receive("Ann")
@@ -629,17 +621,17 @@ test "two connections that each repeat a key don't both lose the seat" with scen
 
 test "a player who's still away at the end moves out" with scenarios {
   with_server(["--seconds", "20"], () => {
-    rejoin = start_with_dans_key()
+    rejoin = start_game()["Dan"]
     close("Dan")
     wait(5m)
     expect receive("Ann").ends_with("On Elm: Ann, Bob, Cat. We need 1 more.\n")
-    expect send("Dan", rejoin).ends_with("! That key opens no door there. Goodbye.\n")
+    expect send("Dan", rejoin).ends_with(no_door)
   })
 }
 
 test "a player whose minute isn't over at the end moves out too" with scenarios {
   with_server(() => {
-    rejoin = start_with_keys("Elm")[0]
+    rejoin = start_game()["Ann"]
     pass_until(:reveal_of("Dan"))
     _ = send("Ann", "done\n")
     close("Ann")
@@ -653,7 +645,7 @@ test "a player whose minute isn't over at the end moves out too" with scenarios 
 
 test "a line that's too long closes only its own connection" with scenarios {
   with_server(() => {
-    reach_first_door()
+    _ = reach_first_door()
     reply = write_bytes("Dan", "say {"a".repeat(5000)}\n", 1s)
     expect reply.bytes() == "! That line is too long. Goodbye.\n" and reply.is_closed()
     expect receive("Ann").starts_with("Dan is cut off.")
@@ -662,7 +654,7 @@ test "a line that's too long closes only its own connection" with scenarios {
 
 test "scores add up over the reveals, and a guess counts for one rumor only" with scenarios {
   with_server(() => {
-    reach_first_door()
+    _ = reach_first_door()
     for _ in 0..3 {
       line = "say {heard_by("Dan")} too"
       play_round([("Dan", line)])
@@ -683,9 +675,7 @@ test "scores add up over the reveals, and a guess counts for one rumor only" wit
       play_round()
     }
 
-    for name in four[1..] { _ = send(name, "done\n") }
-    standings = send("Ann", "done\n").lines().filter(line => line.contains("(secret words: "))
-    expect standings.map(line => copy line[..8]) == ["  Ann  2", "  Bob  2", "  Dan  1", "  Cat  0"]
+    expect standings(pass_to_final_scores()) == ["  Ann  2", "  Bob  2", "  Dan  1", "  Cat  0"]
   })
 }
 
@@ -701,15 +691,12 @@ fn deal_next_game() -> (List<List<Text>>, List<Text>) {
 
 test "the next game has other secrets and spare rumors, even after a restart" with scenarios {
   with_server(() => {
-    for name in four { _ = join(name) }
+    _ = fill_lobby()
     var deals: List<(List<List<Text>>, List<Text>)> = [deal_next_game(), deal_next_game()]
     scenarios.kill()
     scenarios.start([])
-    for name in four {
-      close(name)
-      _ = join(name)
-    }
-
+    for name in four { close(name) }
+    _ = fill_lobby()
     deals.push(deal_next_game())
     expect Set.of(deals.map(deal => deal.0)).size == 3
     expect Set.of(deals.map(deal => deal.1)).size == 3
@@ -719,15 +706,13 @@ test "the next game has other secrets and spare rumors, even after a restart" wi
 test "streets whose time is up together each move on by one round" with scenarios {
   with_server(["--seconds", "20"], () => {
     streets = List.filled_by(5, i => "Street{i}")
-    for street in streets {
-      for name in four { _ = send("{street}-{name}", "join {street} {name}\n") }
-    }
-
-    _ = simulate(only: [], () => tasks.map(streets, street => send("{street}-Ann", "start\n")))
-    for street in streets { _ = receive("{street}-Bob") }
+    for street in streets { _ = fill_lobby(street: street) }
+    anns = streets.map(street => connection_of("Ann", street))
+    bobs = streets.map(street => connection_of("Bob", street))
+    _ = simulate(only: [], () => tasks.map(anns, ann => send(ann, "start\n")))
+    for bob in bobs { _ = receive(bob) }
     wait(21s)
-    screens_read = tasks.map(streets, street => receive("{street}-Bob"))
-    for screen in screens_read {
+    for screen in tasks.map(bobs, bob => receive(bob)) {
       expect screen.starts_with("15 seconds left.\nTime's up.\n\n=== Door 1 of 3 ===")
       expect screen.count("=== Door") == 1
     }
@@ -736,29 +721,26 @@ test "streets whose time is up together each move on by one round" with scenario
 
 test "a street that everybody quits during a game is free again" with scenarios {
   with_server(() => {
-    rejoin = start_with_dans_key()
+    rejoin = start_game()["Dan"]
     for name in four {
       _ = send(name, "quit\n")
       close(name)
     }
 
     expect join("Eve").starts_with("Eve moves in. On Elm: Eve.")
-    expect send("Dan", rejoin).ends_with("! That key opens no door there. Goodbye.\n")
+    expect send("Dan", rejoin).ends_with(no_door)
   })
 }
 
 test "a key opens only its own seat, on its own street however that's spelled" with scenarios {
   with_server(() => {
-    lines = ["Zoë", "Bob"].map(name => {
-      (_, line) = send(name, "join Château {name}\n").cut_text("type: rejoin Château ")
-      copy (line else panic("{name} got no key"))
-    })
-
+    rejoins = fill_lobby(["Zoë", "Bob"], "Château")
+    keys = rejoins.values().map(line => copy line.trim_prefix("rejoin Château "))
     expect send("new", "join château ZOË\n").ends_with("has that name already.\n")
-    expect send("new", "rejoin CHÂTEAU {lines[1]}").starts_with("Bob is back.\n")
-    expect receive("Zoë").ends_with("Bob is back.\n")
+    expect send("new", "rejoin CHÂTEAU {keys[1]}").starts_with("Bob is back.\n")
+    expect receive(connection_of("Zoë", "Château")).ends_with("Bob is back.\n")
     _ = join("Ann")
-    expect send("other", "rejoin Elm {lines[0]}").ends_with("opens no door there. Goodbye.\n")
+    expect send("other", "rejoin Elm {keys[0]}").ends_with(no_door)
   })
 }
 
@@ -779,23 +761,32 @@ fn with_known_deal(flags: [Str] = [], scenario: fn()) {
   with Random = FakeRandom { seed: 5929 } { with_server(flags, scenario) }
 }
 
-// Plays the known deal up to the first door, and returns the line that takes Ann's seat.
-fn write_known_rumors() -> Text {
-  rejoin = start_with_keys("Elm")[0]
-  play_round([
-    ("Ann", "say the mayor keeps a goat"),
-    ("Bob", "say the vicar won a prize"),
-    ("Cat", "say the baker sold his van"),
-    ("Dan", "say our postman reads the cards"),
-  ])
-  expect heard_by("Bob") == "the mayor keeps a goat" and heard_by("Cat") == "the vicar won a prize"
-  expect secrets_of("Bob").has("soggy") and secrets_of("Bob").has("peacock")
-  rejoin
+const others_rumors: [(Str, Str); 3] = [
+  ("Bob", "say the vicar won a prize"),
+  ("Cat", "say the baker sold his van"),
+  ("Dan", "say our postman reads the cards"),
+]
+
+// Starts a game in which the four write their rumors. Returns each one's `rejoin` line.
+fn reach_first_door(anns_rumor: Str = "the mayor keeps a goat") -> Map<Text, Text> {
+  rejoins = start_game()
+  _ = send("Ann", "say {anns_rumor}\n")
+  play_round(others_rumors)
+  rejoins
+}
+
+test "the known deal is the one that the scenes count on" with scenarios {
+  with_known_deal(() => {
+    _ = reach_first_door()
+    expect heard_by("Bob") == "the mayor keeps a goat"
+    expect heard_by("Cat") == "the vicar won a prize"
+    expect secrets_of("Bob").has("soggy") and secrets_of("Bob").has("peacock")
+  })
 }
 
 // Plays the known deal until Ann's rumor comes home. Bob, Cat and Dan say these versions of it.
 fn bring_home(versions: [Str]) {
-  _ = write_known_rumors()
+  _ = reach_first_door()
   for at, version in versions { play_round([(four[at + 1], "say {version}")]) }
   pass_until(:guesses_on("Ann"))
 }
@@ -844,7 +835,7 @@ test "players who catch a word at once are named in the order that they joined" 
 
 test "a catch covers the planter's copies in that rumor, and no others" with scenarios {
   with_known_deal(() => {
-    _ = write_known_rumors()
+    _ = reach_first_door()
     play_round([("Bob", "say the soggy mayor keeps a soggy goat")])
     play_round([
       ("Cat", "say soggy the soggy mayor keeps a soggy goat"),
@@ -865,9 +856,7 @@ test "a catch covers the planter's copies in that rumor, and no others" with sce
     pass_until(:reveal_of("Dan"))
     screen = send("Ann", "look\n")
     expect screen.contains("\n  Bob  +4  soggy  (a secret word, and it got past 1 door!)\n")
-    for name in four[1..] { _ = send(name, "done\n") }
-    standings = send("Ann", "done\n").lines().filter(line => line.contains("(secret words: "))
-    expect standings.map(line => copy line[..8]) == ["  Bob  4", "  Dan  2", "  Cat  1", "  Ann  0"]
+    expect standings(pass_to_final_scores()) == ["  Bob  4", "  Dan  2", "  Cat  1", "  Ann  0"]
   })
 }
 
@@ -876,7 +865,7 @@ const no_game = "! The game hasn't started. Type start when everyone's here.\n"
 
 test "notes show a player's own game so far, and nobody else hears of them" with scenarios {
   with_known_deal(() => {
-    rejoin = write_known_rumors()
+    rejoin = reach_first_door()["Ann"]
     secrets = secrets_of("Ann").join(", ")
     play_round([("Ann", "say our postman burns the old cards")])
     pass_until(:door(3))
@@ -913,22 +902,22 @@ test "notes show a player's own game so far, and nobody else hears of them" with
 test "a ready-made rumor is in a player's notes once they've passed" with scenarios {
   with_server(() => {
     expect send("Ann", "notes\n").ends_with("! First type: join STREET YOURNAME\n")
-    start_game(four)
+    _ = start_game()
     expect send("Ann", "notes\n") == "{notes_heading}Nothing yet.\n"
     _ = send("Ann", "pass\n")
     notes = send("Ann", "notes\n")
     spare = notes.trim_prefix("{notes_heading}You started: ").trim()
     expect notes == "{notes_heading}You started: {spare}\n"
 
-    play_round(after_anns_rumor)
-    expect send("Ann", "dropped postman Bob\n") == "! There's no rumor to guess about just now.\n"
+    play_round(others_rumors)
+    expect send("Ann", "dropped postman Bob\n") == nothing_to_guess
     expect pass_to_anns_reveal().contains("Ann's rumor (1 of 4) ===\n  Ann  {spare}\n")
   })
 }
 
 test "notes have the doors that a player was away for, and their edits at once" with scenarios {
   with_known_deal(() => {
-    rejoin = write_known_rumors()
+    rejoin = reach_first_door()["Ann"]
     _ = send("Ann", "quit\n")
     for _ in 0..2 { each_passes(four[1..]) }
 
@@ -953,7 +942,7 @@ test "saying who dropped a word uses a guess, and costs the dropper nothing" wit
     expect send("Bob", "dropped Soggy! cat\n") == "You suspect Cat of dropping \"soggy\".\n"
     _ = send("Ann", "dropped goat Dan\n")
     expect send("Ann", "guess mayor Bob\n").ends_with("Waiting for Bob, Cat, Dan.\n")
-    expect send("Ann", "dropped goat Cat\n").starts_with("! You've had your turn.")
+    expect send("Ann", "dropped goat Cat\n") == had_your_turn
     expect pass_to_anns_reveal().contains("""
         Cat  +1  pig
       Guesses:
@@ -984,7 +973,7 @@ test "a dropped word has to be in the guesser's notes, from any rumor" with scen
 
 test "secret words, refused sentences and homecomings put no word in the notes" with scenarios {
   with_known_deal(() => {
-    _ = write_known_rumors()
+    _ = reach_first_door()
     expect send("Bob", "say a zebra\n").starts_with("! That's ")
     pass_until(:door(3))
     play_round([("Dan", "say the mayor keeps a pig")])
@@ -1024,7 +1013,7 @@ test "if several players dropped a word, any of them is right" with scenarios {
 
 test "a late player can read their notes, but can't yet say who dropped a word" with scenarios {
   with_known_deal(["--seconds", "20"], () => {
-    _ = write_known_rumors()
+    _ = reach_first_door()
     pass_until(:door(2))
     play_round([("Cat", "say the mayor keeps a pig")])
     each_passes(four[1..])
@@ -1055,7 +1044,7 @@ const not_one_word = "! Give one word to put in its place.\n"
 
 // Plays the known deal until Bob, who is first to move at door 1, has fixed a slip there.
 fn fix_bobs_slip() {
-  _ = write_known_rumors()
+  _ = reach_first_door()
   _ = send("Bob", "say the old mayor keeps a sogy goat\n")
   expect send("Bob", "fix sogy soggy\n")
     == "You whisper: the old mayor keeps a soggy goat\nWaiting for Ann, Cat, Dan.\n"
@@ -1084,22 +1073,16 @@ test "a slip isn't in the notes, and the word that fixed it can be caught" with 
   })
 }
 
-const after_anns_rumor: [(Str, Str); 3] = [
-  ("Bob", "say the vicar won a prize"),
-  ("Cat", "say the baker sold his van"),
-  ("Dan", "say our postman reads the cards"),
-]
-
 test "a player's own rumor can be fixed again and again, in every copy of a word" with scenarios {
   with_known_deal(() => {
-    start_game(four)
+    _ = start_game()
     _ = send("Ann", "say teh mayor keeps teh gaot\n")
     expect send("Ann", "fix Teh the\n")
       == "You whisper: the mayor keeps the gaot\nWaiting for Bob, Cat, Dan.\n"
     expect send("Ann", "fix gaot Goat!\n")
       == "You whisper: the mayor keeps the goat\nWaiting for Bob, Cat, Dan.\n"
     expect send("Ann", "notes\n").ends_with("\nYou started: the mayor keeps the goat\n")
-    play_round(after_anns_rumor)
+    play_round(others_rumors)
     expect heard_by("Bob") == "the mayor keeps the goat"
     expect pass_to_anns_reveal().contains("rumor (1 of 4) ===\n  Ann  the mayor keeps the goat\n")
   })
@@ -1107,8 +1090,7 @@ test "a player's own rumor can be fixed again and again, in every copy of a word
 
 test "a fix's refusals come in order, and change nothing" with scenarios {
   with_known_deal(() => {
-    for name in four { _ = join(name) }
-    _ = receive("Ann")
+    _ = fill_lobby()
     expect send("Ann", "fix goat pig\n") == no_game
     expect send("Ann", "fix goat ...\n") == no_game
     _ = send("Ann", "start\n")
@@ -1125,18 +1107,17 @@ test "a fix's refusals come in order, and change nothing" with scenarios {
 
     expect send("Ann", "fix goat goat\n")
       == "You whisper: the mayor keeps a goat\nWaiting for Bob, Cat, Dan.\n"
-    expect send("Ann", "say the mayor keeps a pig\n")
-      == "! You've had your turn. Type look to see who we're waiting for.\n"
-    play_round(after_anns_rumor)
+    expect send("Ann", "say the mayor keeps a pig\n") == had_your_turn
+    play_round(others_rumors)
     expect heard_by("Bob") == "the mayor keeps a goat"
   })
 }
 
 test "there's nothing to fix after a round, after a pass, or once rumors are home" with scenarios {
   with_known_deal(() => {
-    start_game(four)
+    _ = start_game()
     _ = send("Ann", "say the mayor keeps a goat\n")
-    for (name, line) in after_anns_rumor[..2] { _ = send(name, "{line}\n") }
+    for (name, line) in others_rumors[..2] { _ = send(name, "{line}\n") }
     expect send("Dan", "say our postman raeds the cards\n").contains("=== Door 1 of 3 ===")
     expect send("Dan", "fix raeds reads\n") == nothing_said
     expect heard_by("Ann") == "our postman raeds the cards"
@@ -1153,7 +1134,7 @@ test "there's nothing to fix after a round, after a pass, or once rumors are hom
 
 test "a ready-made rumor can't be fixed" with scenarios {
   with_server(() => {
-    start_game(four)
+    _ = start_game()
     _ = send("Ann", "pass\n")
     spare = send("Ann", "notes\n").trim_prefix("{notes_heading}You started: ")
     for word in spare.words() { expect send("Ann", "fix {word} pig\n") == nothing_said }
@@ -1162,9 +1143,7 @@ test "a ready-made rumor can't be fixed" with scenarios {
 
 test "a player can fix a word after a rejoin, but not after time is up" with scenarios {
   with_known_deal(["--seconds", "20"], () => {
-    rejoin = start_with_keys("Elm")[1]
-    _ = send("Ann", "say the mayor keeps a goat\n")
-    play_round(after_anns_rumor)
+    rejoin = reach_first_door()["Bob"]
     _ = send("Bob", "say the mayor keeps a sogy goat\n")
     close("Bob")
     _ = send("Bob", rejoin)
@@ -1184,7 +1163,7 @@ test "a player can fix a word after a rejoin, but not after time is up" with sce
 test "a fix has to fit the allowance, counted from the version that was handed over"
     with scenarios {
   with_known_deal(() => {
-    _ = write_known_rumors()
+    _ = reach_first_door()
     _ = send("Bob", "say the old mayor keeps a soggy goat\n")
     expect send("Bob", "fix goat pig,hen\n") == not_one_word
     expect send("Bob", "fix mayor vicar\n")
@@ -1196,7 +1175,7 @@ test "a fix has to fit the allowance, counted from the version that was handed o
 
 test "fixing a slip in somebody else's word gives it back to them" with scenarios {
   with_known_deal(() => {
-    _ = write_known_rumors()
+    _ = reach_first_door()
     play_round([("Bob", "say the mayor keeps a soggy goat")])
     play_round([("Cat", "say the mayor keeps a sogy goat"), ("Cat", "fix sogy soggy")])
     screen = pass_to_anns_reveal()
@@ -1240,7 +1219,7 @@ test "a spare done after a second guess is refused, and costs no guess" with sce
 test "a spare done is refused once, and only within 5 seconds of a sentence" with scenarios {
   with_known_deal(() => {
     // Each line takes a tenth of a second, so these four write 2 seconds apart.
-    start_game(four)
+    _ = start_game()
     _ = send("Ann", "say the mayor keeps a goat\n")
     wait(1900ms)
     _ = send("Bob", "say the vicar won a prize\n")
@@ -1318,7 +1297,7 @@ test "ten games of ten have a hundred ready-made rumors, and an eleventh starts 
     with scenarios {
   with_server(() => {
     var players = List.filled_by(10, i => "P{i}"), openings = Set<Text>()
-    for name in players { _ = join(name) }
+    _ = fill_lobby(players)
     for game in 1..=10 {
       openings.extend(pass_whole_game(players))
       if game == 5 {
@@ -1336,9 +1315,10 @@ test "ten games of ten have a hundred ready-made rumors, and an eleventh starts 
 test "twenty new streets don't all get the same ready-made rumors" with scenarios {
   with_server(() => {
     deals = List.filled_by(20, i => {
-      _ = start_with_keys("Street{i}", "{i}-")
+      _ = start_game(street: "Street{i}")
       four.map(name => {
-        notes = send("{i}-{name}", "pass\nnotes\n").lines().map(line => copy line)
+        page = send(connection_of(name, "Street{i}"), "pass\nnotes\n")
+        notes = page.lines().map(line => copy line)
         notes.first_where(line => line.starts_with("You started: ")) else panic("no rumor")
       })
     })
@@ -1350,10 +1330,10 @@ test "twenty new streets don't all get the same ready-made rumors" with scenario
 test "money and percentages keep their signs, and can be typed back" with scenarios {
   with_known_deal(() => {
     shown = "he won £500 and 10% off 20€ $5 at 5"
-    start_game(four)
+    _ = start_game()
     expect send("Ann", "say He won (£500), and 10% off: 20€ & $$5 at -5 ❤ $ %!\n")
       .starts_with("You whisper: {shown}\n")
-    play_round(after_anns_rumor)
+    play_round(others_rumors)
     expect heard_by("Bob") == shown
     play_round([("Bob", "say {shown}")])
     expect pass_to_anns_reveal().contains("\n  Ann  {shown}\n  Bob  (passed it on)\n")
@@ -1362,9 +1342,7 @@ test "money and percentages keep their signs, and can be typed back" with scenar
 
 test "a sign is part of its word in every command" with scenarios {
   with_known_deal(() => {
-    start_game(four)
-    _ = send("Ann", "say the mayor owes £500\n")
-    play_round(after_anns_rumor)
+    _ = reach_first_door(anns_rumor: "the mayor owes £500")
     _ = send("Bob", "say the mayor owes 500\n")
     expect send("Bob", "fix 500 $500\n").starts_with("You whisper: the mayor owes $500\n")
     pass_until(:guesses_on("Ann"))
@@ -1386,9 +1364,7 @@ expect screens.help.contains("£500, $500") and screens.help.contains("minus sig
 test "after a turn at a door, look and rejoin show what was said, and invite no move"
     with scenarios {
   with_known_deal(() => {
-    rejoin = start_with_keys("Elm")[1]
-    _ = send("Ann", "say the mayor keeps a goat\n")
-    play_round(after_anns_rumor)
+    rejoin = reach_first_door()["Bob"]
     secrets = secrets_of("Bob").join(", ")
     _ = send("Bob", "say the mayor keeps a sogy goat\nfix sogy soggy\n")
     screen = """
@@ -1457,8 +1433,7 @@ test "a server whose port is in use exits with code 1" with scenarios {
 
 test "the players are told the time limit and the allowance that were chosen" with scenarios {
   with_server(["--edits", "1", "--seconds", "1800"], () => {
-    for name in four { _ = join(name) }
-    _ = receive("Ann")
+    _ = fill_lobby()
     expect send("Ann", "start\n")
       .starts_with("Ann starts the game. A round lasts 1800 seconds at most.\n")
     pass_until(:door(1))
@@ -1468,10 +1443,8 @@ test "the players are told the time limit and the allowance that were chosen" wi
 
 test "in a lobby, a key takes a seat from a connection that's still open" with scenarios {
   with_server(() => {
-    (_, rejoin) = join("Ann").cut_text("connect again and type: ")
-    for name in four[1..] { _ = join(name) }
-    for name in four { _ = receive(name) }
-    expect send("new", rejoin else panic("Ann got no key")).trim_prefix(screens.welcome)
+    rejoin = fill_lobby()["Ann"]
+    expect send("new", rejoin).trim_prefix(screens.welcome)
       == "Ann is back.\nOn Elm: Ann, Bob, Cat, Dan. Type start when everyone's here.\n"
     reply = write_bytes("Ann", "", 1s)
     expect reply.bytes() == "You've rejoined from somewhere else. Goodbye.\n" and reply.is_closed()
@@ -1487,8 +1460,7 @@ const had_your_turn = "! You've had your turn. Type look to see who we're waitin
 
 test "in a lobby, a sentence is read before it's refused, and a name isn't" with scenarios {
   with_server(() => {
-    for name in four { _ = join(name) }
-    _ = receive("Ann")
+    _ = fill_lobby()
     for line in ["say ...", "say"] { expect send("Ann", "{line}\n") == no_words }
     for line in ["guess goat Zed", "dropped goat Zed", "done"] {
       expect send("Ann", "{line}\n") == no_game
@@ -1499,7 +1471,7 @@ test "in a lobby, a sentence is read before it's refused, and a name isn't" with
 test "while the four write, a bad name or sentence is refused before a move out of turn"
     with scenarios {
   with_server(() => {
-    start_game(four)
+    _ = start_game()
     expect send("Ann", "guess goat Zed\n") == no_such_planter
     expect send("Ann", "guess goat Bob\n") == nothing_to_guess
     _ = send("Ann", "say the mayor keeps a goat\n")
