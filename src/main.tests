@@ -1,113 +1,27 @@
-// These tests run the real main on a simulated network and clock.
+// Runs the real main on a simulated network and clock. The tests here are of its options and its
+// connections, and those in scenes/ play the game on it.
 import clock { FakeRandom }
 import tasks
 import server/scenarios { checkpoint, close, send_sigterm, wait, write_bytes }
+import ./scenes/answers {
+  had_your_turn, no_door, no_game, no_such_planter, no_words, not_in_notes, not_one_word,
+  nothing_said, nothing_to_guess, round_had_ended, too_late, word_not_said,
+}
+import ./scenes/players {
+  anns_screen, bring_home, connection_of, each_passes, fill_lobby, four, heard_by, join,
+  others_rumors, pass_to_anns_reveal, pass_to_final_scores, pass_until, play_round,
+  reach_first_door, read_until, receive, secrets_of, send, stages, start_game,
+}
 import ./screens
 
-const four: List<Text> = ["Ann", "Bob", "Cat", "Dan"]
-
-fn with_server(flags: [Str] = [], scenario: fn()) {
+pub fn with_server(flags: [Str] = [], scenario: fn()) {
   scenarios.run(main, settings: flags + ["--listen", "127.0.0.1:8090"], scenario)
 }
 
-// Sends text on the named connection, which stays open, and returns what arrives at once.
-fn send(connection: Str, text: Str) -> Text {
-  write_bytes(connection, text, 100ms).bytes().utf8_lossy()
-}
-
-fn receive(connection: Str) -> Text { send(connection, "") }
-
-// A connection is named after its player, and after its street too unless that's Elm.
-fn connection_of(name: Str, street: Str) -> Text {
-  if street == "Elm" { name } else { "{street}-{name}" }
-}
-
-// Joins on the player's own connection, and returns the answer.
-fn join(name: Str, street: Str = "Elm") -> Text {
-  send(connection_of(name, street), "join {street} {name}\n").trim_prefix(screens.welcome)
-}
-
-// The players join in this order, and read all their news. Returns each one's `rejoin` line.
-fn fill_lobby(players: [Text] = four, street: Str = "Elm") -> Map<Text, Text> {
-  var rejoins = Map<Text, Text>()
-  for name in players {
-    (_, line) = join(name, street).cut_text("connect again and type: ")
-    rejoins[name] = line else panic("{name} got no key")
-  }
-
-  for name in players { _ = receive(connection_of(name, street)) }
-  rejoins
-}
-
-// Like `fill_lobby`, and then Ann starts the game.
-fn start_game(players: [Text] = four, street: Str = "Elm") -> Map<Text, Text> {
-  rejoins = fill_lobby(players, street)
-  _ = send(connection_of("Ann", street), "start\n")
-  for name in players { _ = receive(connection_of(name, street)) }
-  rejoins
-}
-
-fn skip_unread() {
-  for name in four { _ = receive(name) }
-}
-
-fn each_passes(players: [Text]) {
-  for name in players { _ = send(name, "pass\n") }
-}
-
-// Plays out the round that the four are in. Each types their own `lines`, if they have any, and
-// then `done`. Those who have had their turn already go first. So nobody is left with a spare
-// `done` to be forgiven, and a `pass` counts at once in the next round.
-fn play_round(lines: [(Str, Str)] = []) {
-  waiting = look().lines().last() else panic("Ann sees nothing")
-  for name in four.sorted_by(name => waiting.contains(name)) {
-    for (mover, line) in lines {
-      if mover == name { expect not send(name, "{line}\n").contains("! ") }
-    }
-
-    _ = send(name, "done\n")
-  }
-
-  skip_unread()
-}
-
-// Where a game of four has got to. A rumor goes by its author's name.
-type Stage = writing | door(Int) | guesses_on(Text) | reveal_of(Text) | lobby
-
-const stages: List<Stage> = [Stage.writing, :door(1), :door(2), :door(3)]
-  + four.map(author => Stage.guesses_on(author))
-  + four.map(author => Stage.reveal_of(author))
-  + [Stage.lobby]
-
-fn Stage.heading(self) -> Text {
-  match self {
-    :writing => "=== Start a rumor"
-    :door(door) => "=== Door {door} of 3"
-    :guesses_on(author) => "=== {author}'s rumor comes home"
-    :reveal_of(author) => "=== The truth about {author}'s rumor"
-    :lobby => "On Elm: "
-  }
-}
-
-// What Ann's `look` shows, without anything that she hadn't read before it.
-fn look() -> Text {
-  _ = receive("Ann")
-  send("Ann", "look\n")
-}
-
-// The four pass every turn from here to the start of `goal`, which has to take one round a stage.
-fn pass_until(goal: Stage) {
-  screen = look()
-  from = stages.find_where(stage => screen.contains(stage.heading())) else panic("Ann is lost")
-  to = stages.find(goal) else panic("a game of four has no such stage")
-  for _ in from..to { play_round() }
-  expect look().contains(goal.heading())
-}
-
-// The rumor that the player's screen shows.
-fn heard_by(name: Str) -> Text {
-  line = send(name, "look\n").lines().last_where(line => line.starts_with("    "))
-  (line else panic("{name} sees no rumor")).trim()
+// With this seed, the first game's rumors go from Ann to Bob to Cat to Dan, and "soggy" and
+// "peacock" are among Bob's secret words.
+pub fn with_known_deal(flags: [Str] = [], scenario: fn()) {
+  with Random = FakeRandom { seed: 5929 } { with_server(flags, scenario) }
 }
 
 test "neighbors see each other move in and out" with scenarios {
@@ -289,12 +203,6 @@ test "the table guesses about each rumor in turn" with scenarios {
   })
 }
 
-// The secret words on the player's screen.
-fn secrets_of(name: Str) -> List<Text> {
-  (_, rest) = send(name, "look\n").cut_text("Secret words to slip in: ")
-  (rest else panic("{name} sees no secrets")).lines()[0].split_text(", ").map(word => copy word)
-}
-
 test "a whole game ends with each history, the scores and a new lobby" with scenarios {
   with_known_deal(() => {
     bring_home([
@@ -336,13 +244,6 @@ test "a whole game ends with each history, the scores and a new lobby" with scen
   })
 }
 
-// The four pass until the game is over, and this returns what Ann reads as it ends.
-fn pass_to_final_scores() -> Text {
-  pass_until(:reveal_of("Dan"))
-  each_passes(four[1..])
-  send("Ann", "done\n")
-}
-
 // The name and the score on each row of the final scores.
 fn standings(ending: Str) -> List<Text> {
   ending.lines().filter(line => line.contains("(secret words: ")).map(line => copy line[..8])
@@ -368,19 +269,6 @@ test "a slow player is warned, and then the rumor goes on without them" with sce
   })
 }
 
-const too_late = "! Time ran out on the last round. Read this one, and try again in a moment.\n"
-
-// Waits for the player to read `text`, and returns what they read up to then. That's just after it.
-fn read_until(name: Str, text: Str) -> Text {
-  var page = ""
-  for _ in 0..1000 {
-    page.add(write_bytes(name, "", 1s).bytes().utf8_lossy())
-    if page.contains(text) { return page }
-  }
-
-  panic("{name} never read {text}")
-}
-
 test "an opening sentence that's too late replaces nobody's rumor" with scenarios {
   with_server(["--seconds", "20", "--edits", "10"], () => {
     _ = start_game()
@@ -394,7 +282,7 @@ test "an opening sentence that's too late replaces nobody's rumor" with scenario
 
     for author in four {
       pass_until(:reveal_of(author))
-      screen = look()
+      screen = anns_screen()
       expect screen.contains("The truth about {author}'s") and not screen.contains("twin")
     }
   })
@@ -449,7 +337,6 @@ test "a game in which nobody types anything still ends" with scenarios {
 
 const ann_is_cut_off = "Ann is cut off. We'll wait a minute for them.\n"
 const ann_is_away = "Ann is away. We'll play on without them.\n"
-const no_door = "! That key opens no door there. Goodbye.\n"
 
 // Plays until ten seconds into the first door, where all but Ann have passed. Returns her key's
 // line.
@@ -755,26 +642,6 @@ test "a line may have 4096 bytes, and a connection may be quiet for an hour" wit
   })
 }
 
-// With this seed, the first game's rumors go from Ann to Bob to Cat to Dan, and "soggy" and
-// "peacock" are among Bob's secret words.
-fn with_known_deal(flags: [Str] = [], scenario: fn()) {
-  with Random = FakeRandom { seed: 5929 } { with_server(flags, scenario) }
-}
-
-const others_rumors: [(Str, Str); 3] = [
-  ("Bob", "say the vicar won a prize"),
-  ("Cat", "say the baker sold his van"),
-  ("Dan", "say our postman reads the cards"),
-]
-
-// Starts a game in which the four write their rumors. Returns each one's `rejoin` line.
-fn reach_first_door(anns_rumor: Str = "the mayor keeps a goat") -> Map<Text, Text> {
-  rejoins = start_game()
-  _ = send("Ann", "say {anns_rumor}\n")
-  play_round(others_rumors)
-  rejoins
-}
-
 test "the known deal is the one that the scenes count on" with scenarios {
   with_known_deal(() => {
     _ = reach_first_door()
@@ -782,19 +649,6 @@ test "the known deal is the one that the scenes count on" with scenarios {
     expect heard_by("Cat") == "the vicar won a prize"
     expect secrets_of("Bob").has("soggy") and secrets_of("Bob").has("peacock")
   })
-}
-
-// Plays the known deal until Ann's rumor comes home. Bob, Cat and Dan say these versions of it.
-fn bring_home(versions: [Str]) {
-  _ = reach_first_door()
-  for at, version in versions { play_round([(four[at + 1], "say {version}")]) }
-  pass_until(:guesses_on("Ann"))
-}
-
-// The four pass until the reveal of Ann's rumor, and this returns its screen.
-fn pass_to_anns_reveal() -> Text {
-  pass_until(:reveal_of("Ann"))
-  look()
 }
 
 test "a caught word scores nothing, and the reveal says who caught it" with scenarios {
@@ -861,7 +715,6 @@ test "a catch covers the planter's copies in that rumor, and no others" with sce
 }
 
 const notes_heading = "\n=== Your notes ===\n"
-const no_game = "! The game hasn't started. Type start when everyone's here.\n"
 
 test "notes show a player's own game so far, and nobody else hears of them" with scenarios {
   with_known_deal(() => {
@@ -934,7 +787,6 @@ test "notes have the doors that a player was away for, and their edits at once" 
 }
 
 const goat_to_pig: [Str; 2] = ["the mayor keeps a soggy goat", "the mayor keeps a pig"]
-const not_in_notes = "! That word isn't in your notes. Type notes to see them.\n"
 
 test "saying who dropped a word uses a guess, and costs the dropper nothing" with scenarios {
   with_known_deal(() => {
@@ -1037,10 +889,6 @@ test "the help and the screen for guessing explain notes, drops and catches" wit
     }
   })
 }
-
-const nothing_said = "! You haven't said anything in this round.\n"
-const word_not_said = "! That word isn't in what you said.\n"
-const not_one_word = "! Give one word to put in its place.\n"
 
 // Plays the known deal until Bob, who is first to move at door 1, has fixed a slip there.
 fn fix_bobs_slip() {
@@ -1197,8 +1045,6 @@ test "if a fix races the end of the round, the last whisper is what goes next do
 }
 
 expect screens.help.contains("fix WRONG RIGHT") and screens.help.contains("too late once the round")
-
-const round_had_ended = "! That round had ended. Type done again to end your turn in this one.\n"
 
 test "a spare done after a second guess is refused, and costs no guess" with scenarios {
   with_known_deal(() => {
@@ -1452,11 +1298,6 @@ test "in a lobby, a key takes a seat from a connection that's still open" with s
     expect send("new", "start\n").starts_with("Ann starts the game.")
   })
 }
-
-const no_words = "! A rumor needs at least one word.\n"
-const no_such_planter = "! Nobody here has that name. Type: guess WORD NAME\n"
-const nothing_to_guess = "! There's no rumor to guess about just now.\n"
-const had_your_turn = "! You've had your turn. Type look to see who we're waiting for.\n"
 
 test "in a lobby, a sentence is read before it's refused, and a name isn't" with scenarios {
   with_server(() => {
