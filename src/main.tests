@@ -4,13 +4,13 @@ import clock { FakeRandom }
 import tasks
 import server/scenarios { checkpoint, close, send_sigterm, wait, write_bytes }
 import ./scenes/answers {
-  had_your_turn, no_door, no_game, no_such_planter, no_words, not_in_notes, not_one_word,
-  nothing_said, nothing_to_guess, round_had_ended, too_late, word_not_said,
+  ann_is_cut_off, had_your_turn, no_game, no_such_planter, no_such_word, no_words, not_in_notes,
+  not_one_word, nothing_said, nothing_to_guess, too_late, word_not_said,
 }
 import ./scenes/players {
-  anns_screen, bring_home, connection_of, each_passes, fill_lobby, four, heard_by, join,
-  others_rumors, pass_to_anns_reveal, pass_to_final_scores, pass_until, play_round,
-  reach_first_door, read_until, receive, secrets_of, send, stages, start_game,
+  bring_home, each_passes, fill_lobby, four, heard_by, join, others_rumors, pass_to_anns_reveal,
+  pass_to_final_scores, pass_until, play_round, reach_first_door, read_until, receive, secrets_of,
+  send, stages, start_game,
 }
 import ./screens
 
@@ -24,50 +24,6 @@ pub fn with_known_deal(flags: [Str] = [], scenario: fn()) {
   with Random = FakeRandom { seed: 5929 } { with_server(flags, scenario) }
 }
 
-test "neighbors see each other move in and out" with scenarios {
-  with_server(() => {
-    expect receive("Ann") == screens.welcome
-    expect join("Ann").starts_with("Ann moves in. On Elm: Ann.")
-    expect send("Bob", "join ELM Bob\r\n").contains("Bob moves in. On Elm: Ann, Bob.")
-    expect receive("Ann").starts_with("Bob moves in. On Elm: Ann, Bob.")
-    expect send("Cat", "join Oak Cat\n").contains("On Oak: Cat.")
-    expect receive("Ann") == ""
-
-    close("Bob")
-    expect receive("Ann").starts_with("Bob moves out. On Elm: Ann.")
-    expect send("Ann", "look\n").starts_with("On Elm: Ann.")
-
-    reply = write_bytes("Ann", "quit\nlook\n", 1s)
-    expect reply.bytes() == "Goodbye.\n" and reply.is_closed()
-
-    // The empty street is gone, so its next resident chooses how it's spelled.
-    expect send("Dan", "join elm Dan\n").contains("On elm: Dan.")
-  })
-}
-
-test "a mistake is explained, and the connection stays open" with scenarios {
-  with_server(() => {
-    _ = join("Ann")
-    _ = receive("new")
-    expect send("new", "look\n") == "! First type: join STREET YOURNAME\n"
-    expect send("new", "join Elm ann\n") == "! Someone on that street has that name already.\n"
-    expect send("new", "join Elm Ann:\n").starts_with("! A name is")
-    expect send("new", "join E.m Bob\n").starts_with("! A name is")
-    expect send("new", "dance\n").starts_with("! I didn't catch that.")
-    expect write_bytes("new", [255, '\n'], 1s).bytes() == "! That line isn't UTF-8.\n"
-    expect send("new", "\nhelp\n") == screens.help
-    expect send("Ann", "join Oak Ann\n") == "! You're on a street already.\n"
-  })
-}
-
-test "of twelve who join at once, ten get in" with scenarios {
-  with_server(() => {
-    replies = simulate(only: [], () => tasks.map_index(12, i => join("P{i}")))
-    expect replies.count(reply => reply.contains("moves in")) == 10
-    expect replies.count(reply => reply.starts_with("! That street is full.")) == 2
-  })
-}
-
 test "a shutdown says goodbye, and doesn't wait for an idle player" with scenarios {
   with_server(() => {
     _ = join("Ann")
@@ -76,21 +32,6 @@ test "a shutdown says goodbye, and doesn't wait for an idle player" with scenari
     expect since.exit_codes() == [0]
     expect checkpoint().at - since.at < 1000
     expect receive("Ann") == "! The server is shutting down. Goodbye.\n"
-  })
-}
-
-test "a game starts with four, and then nobody else can join" with scenarios {
-  with_server(() => {
-    for name in four[..3] { _ = join(name) }
-    expect send("Cat", "start\n") == "! A game takes at least four players.\n"
-    expect send("Cat", "say hello\n") == no_game
-    _ = join("Dan")
-    expect send("Dan", "start\n").starts_with(
-      "Dan starts the game. A round lasts 120 seconds at most.\n\n=== Start a rumor ===\n"
-    )
-    expect receive("Ann").contains("=== Start a rumor ===")
-    expect send("Ann", "start\n").starts_with("! A game is under way")
-    expect join("Eve").starts_with("! A game is under way")
   })
 }
 
@@ -175,17 +116,6 @@ test "players who answer at once all move on by one door" with scenarios {
   })
 }
 
-test "nobody waits for a player who has left" with scenarios {
-  with_server(() => {
-    _ = reach_first_door()
-    each_passes(four[..3])
-    _ = send("Dan", "quit\n")
-    screen = receive("Ann")
-    expect screen.starts_with("Dan is away.") and screen.contains("=== Door 2 of 3 ===")
-    expect send("Ann", "pass\n") == "Waiting for Bob, Cat.\n"
-  })
-}
-
 test "the table guesses about each rumor in turn" with scenarios {
   with_server(() => {
     _ = reach_first_door()
@@ -249,287 +179,6 @@ fn standings(ending: Str) -> List<Text> {
   ending.lines().filter(line => line.contains("(secret words: ")).map(line => copy line[..8])
 }
 
-test "a slow player is warned, and then the rumor goes on without them" with scenarios {
-  with_server(["--seconds", "60"], () => {
-    _ = reach_first_door()
-    held = heard_by("Dan")
-    each_passes(four[..3])
-    wait(40s)
-    expect receive("Dan") == ""
-    wait(10s)
-    expect receive("Dan") == "15 seconds left.\n" and receive("Ann") == ""
-    wait(5s)
-    expect receive("Dan") == ""
-    wait(7s)
-    for name in four {
-      expect receive(name).starts_with("Time's up.\n\n=== Door 2 of 3 ===")
-    }
-
-    expect four.count(name => heard_by(name) == held) == 1
-  })
-}
-
-test "an opening sentence that's too late replaces nobody's rumor" with scenarios {
-  with_server(["--seconds", "20", "--edits", "10"], () => {
-    _ = start_game()
-    for (name, line) in others_rumors { _ = send(name, "{line}\n") }
-    _ = read_until("Ann", "Time's up.")
-    wait(1s)
-    expect send("Ann", "say my neighbor has a secret twin\n") == too_late
-    expect send("Bob", "pass\n").ends_with("Waiting for Ann, Cat, Dan.\n")
-    wait(5s)
-    expect send("Ann", "pass\n") == "15 seconds left.\nWaiting for Cat, Dan.\n"
-
-    for author in four {
-      pass_until(:reveal_of(author))
-      screen = anns_screen()
-      expect screen.contains("The truth about {author}'s") and not screen.contains("twin")
-    }
-  })
-}
-
-test "a pass that's too late uses up no turn, and moves no deadline" with scenarios {
-  with_server(["--seconds", "20"], () => {
-    _ = reach_first_door()
-    each_passes(four[1..])
-    _ = read_until("Ann", "Time's up.")
-    began = checkpoint()
-    wait(1s)
-    expect send("Ann", "pass\n") == too_late
-    screen = send("Ann", "look\n")
-    expect screen.contains("=== Door 2 of 3 ===")
-    expect screen.ends_with("Waiting for Ann, Bob, Cat, Dan.\n")
-    wait(5s)
-    expect send("Ann", "say {heard_by("Ann")} too\n").starts_with("You whisper: ")
-
-    expect read_until("Ann", "Time's up.").contains("=== Door 3 of 3 ===")
-    expect (checkpoint().at - began.at - 20_000).abs() < 500
-  })
-}
-
-test "a line that's too late for the last reveal doesn't count in the next game" with scenarios {
-  with_server(["--seconds", "20"], () => {
-    _ = start_game()
-    pass_until(:reveal_of("Dan"))
-    for name in four[1..] { _ = send(name, "done\n") }
-    _ = read_until("Ann", "=== Final scores ===")
-    expect send("Ann", "done\n") == no_game
-    _ = send("Bob", "start\n")
-    expect send("Bob", "pass\n") == "Waiting for Ann, Cat, Dan.\n"
-    _ = receive("Ann")
-    expect send("Ann", "done\n") == too_late
-    wait(5s)
-    expect send("Ann", "done\n") == "Waiting for Cat, Dan.\n"
-  })
-}
-
-test "a game in which nobody types anything still ends" with scenarios {
-  with_server(["--seconds", "20"], () => {
-    _ = start_game()
-    wait(5m)
-    transcript = receive("Ann")
-    expect transcript.count("Time's up.") == 12
-    expect transcript.contains("It's a tie! Ann, Bob, Cat and Dan are")
-    wait(5m)
-    expect receive("Ann") == ""
-  })
-}
-
-const ann_is_cut_off = "Ann is cut off. We'll wait a minute for them.\n"
-const ann_is_away = "Ann is away. We'll play on without them.\n"
-
-// Plays until ten seconds into the first door, where all but Ann have passed. Returns her key's
-// line.
-fn wait_for_ann() -> Text {
-  rejoin = start_game()["Ann"]
-  pass_until(:door(1))
-  each_passes(four[1..])
-  wait(10s)
-  rejoin
-}
-
-test "a round waits for a player who's cut off, and they still have their turn" with scenarios {
-  with_server(() => {
-    rejoin = wait_for_ann()
-    (heard, screen) = (heard_by("Ann"), send("Ann", "look\n"))
-    close("Ann")
-    for name in four[1..] { expect receive(name) == ann_is_cut_off }
-    waiting = send("Bob", "look\n")
-    expect waiting.contains("=== Door 1 of 3 ===") and waiting.ends_with("Waiting for Ann.\n")
-    wait(30s)
-    expect send("Ann", rejoin) == "{screens.welcome}Ann is back.\n{screen}"
-    expect send("Ann", "say {heard} too\n")
-      .starts_with("You whisper: {heard} too\n\n=== Door 2 of 3 ===")
-  })
-}
-
-test "after a minute, the street plays on without a player who was cut off" with scenarios {
-  with_server(() => {
-    _ = wait_for_ann()
-    close("Ann")
-    wait(59s)
-    expect receive("Bob") == ann_is_cut_off
-    wait(2s)
-    expect receive("Bob").starts_with("{ann_is_away}\n=== Door 2 of 3 ===")
-    expect send("Bob", "pass\n") == "Waiting for Cat, Dan.\n"
-  })
-}
-
-test "nobody waits for a player who quits" with scenarios {
-  with_server(() => {
-    _ = wait_for_ann()
-    reply = write_bytes("Ann", "quit\n", 1s)
-    expect reply.bytes() == "Goodbye.\n" and reply.is_closed()
-    expect receive("Bob").starts_with("{ann_is_away}\n=== Door 2 of 3 ===")
-    expect send("Bob", "pass\n") == "Waiting for Cat, Dan.\n"
-  })
-}
-
-test "a round's deadline isn't put off for a player who's cut off" with scenarios {
-  with_server(["--seconds", "20"], () => {
-    rejoin = wait_for_ann()
-    close("Ann")
-    wait(8s)
-    expect receive("Bob") == ann_is_cut_off
-    wait(3s)
-    expect receive("Bob").starts_with("Time's up.\n\n=== Door 2 of 3 ===")
-    _ = send("Ann", rejoin)
-    expect send("Ann", "pass\n") == too_late
-  })
-}
-
-test "a game outlasts a short loss of every connection" with scenarios {
-  with_server(() => {
-    rejoins = start_game()
-    pass_until(:door(2))
-    screen = send("Bob", "look\n")
-    for name in four { close(name) }
-    wait(30s)
-    expect join("Eve").starts_with("! A game is under way")
-    expect screen.contains("=== Door 2 of 3 ===")
-    expect send("Bob", rejoins["Bob"]) == "{screens.welcome}Bob is back.\n{screen}"
-  })
-}
-
-test "a street that nobody comes back to within a minute is free again" with scenarios {
-  with_server(() => {
-    rejoins = start_game()
-    pass_until(:door(2))
-    for name in four { close(name) }
-    wait(65s)
-    expect send("Bob", rejoins["Bob"]).ends_with(no_door)
-    expect join("Eve").starts_with("Eve moves in. On Elm: Eve.")
-  })
-}
-
-test "a hundred streets are kept with nobody connected, and no more" with scenarios {
-  with_server(() => {
-    rejoins = tasks.map_index(101, i => start_game(street: "Street{i}")["Ann"])
-    for i in 0..101 {
-      for name in four { close(connection_of(name, "Street{i}")) }
-      wait(100ms)
-    }
-
-    reply = write_bytes("last", rejoins[100], 1s)
-    expect reply.bytes() == screens.welcome + no_door and reply.is_closed()
-    expect send("first", rejoins[0]).contains("Ann is back.")
-    expect send("hundredth", rejoins[99]).contains("Ann is back.")
-
-    // Those two no longer count, so there's room to keep the first again.
-    close("first")
-    wait(1s)
-    expect send("first", rejoins[0]).contains("Ann is back.")
-  })
-}
-
-test "players who are all cut off and all rejoin at once keep their game" with scenarios {
-  with_server(() => {
-    rejoins = start_game()
-    pass_until(:door(1))
-    heard = four.map(name => heard_by(name))
-    _ = simulate(only: [], () => tasks.map_index(4, i => {
-      close(four[i])
-      send("new-{i}", rejoins[four[i]])
-    }))
-
-    expect List.filled_by(4, i => heard_by("new-{i}")) == heard
-    expect send("new-0", "look\n").ends_with("Waiting for Ann, Bob, Cat, Dan.\n")
-  })
-}
-
-test "a player who was cut off comes back to the same door and secrets" with scenarios {
-  with_server(() => {
-    rejoin = start_game(["Dan", "Ann", "Bob", "Cat"])["Dan"]
-    pass_until(:door(1))
-    screen = send("Dan", "look\n")
-    close("Dan")
-    expect receive("Ann").starts_with("Dan is cut off.")
-    expect join("Dan").starts_with("! A game is under way")
-    expect send("Dan", rejoin) == "Dan is back.\n{screen}"
-    expect send("Ann", "pass\n") == "Dan is back.\nWaiting for Dan, Bob, Cat.\n"
-  })
-}
-
-test "a wrong key takes no seat, and closes the connection" with scenarios {
-  with_server(() => {
-    rejoin = start_game()["Dan"]
-    key = rejoin.trim().trim_prefix("rejoin Elm ")
-    expect send("Ann", rejoin) == "! You're on a street already.\n"
-    for line in ["rejoin Elm {"0".repeat(32)}", "rejoin Elm {key[..31]}", "rejoin Oak {key}"] {
-      reply = write_bytes(line, "{line}\nlook\n", 1s)
-      expect reply.bytes() == screens.welcome + no_door
-      expect reply.is_closed()
-    }
-
-    expect receive("Dan") == ""
-  })
-}
-
-test "of several connections with one key, just one keeps the seat" with scenarios {
-  with_server(() => {
-    rejoin = start_game()["Dan"]
-    replies = simulate(only: [], () => tasks.map_index(3, i => write_bytes("new-{i}", rejoin, 1s)))
-    expect replies.count(reply => not reply.is_closed()) == 1
-    reply = write_bytes("Dan", "", 1s)
-    expect reply.bytes() == "You've rejoined from somewhere else. Goodbye.\n" and reply.is_closed()
-    expect receive("Ann") == "Dan is back.\n".repeat(3)
-  })
-}
-
-test "two connections that each repeat a key don't both lose the seat" with scenarios {
-  with_server(() => {
-    lines = start_game()["Dan"].repeat(each(2, 3, 10))
-    replies = simulate(only: [], () => tasks.map_index(2, i => write_bytes("new-{i}", lines, 1s)))
-    expect replies.count(reply => not reply.is_closed()) == 1
-    news = receive("Ann")
-    expect not news.contains("Dan is cut off.") and not news.contains("Dan is away.")
-  })
-}
-
-test "a player who's still away at the end moves out" with scenarios {
-  with_server(["--seconds", "20"], () => {
-    rejoin = start_game()["Dan"]
-    close("Dan")
-    wait(5m)
-    expect receive("Ann").ends_with("On Elm: Ann, Bob, Cat. We need 1 more.\n")
-    expect send("Dan", rejoin).ends_with(no_door)
-  })
-}
-
-test "a player whose minute isn't over at the end moves out too" with scenarios {
-  with_server(() => {
-    rejoin = start_game()["Ann"]
-    pass_until(:reveal_of("Dan"))
-    _ = send("Ann", "done\n")
-    close("Ann")
-    for name in four[1..] { _ = send(name, "done\n") }
-    expect receive("Bob").ends_with("On Elm: Bob, Cat, Dan. We need 1 more.\n")
-    expect send("Ann", rejoin).ends_with(no_door)
-    wait(2m)
-    expect receive("Bob") == ""
-  })
-}
-
 test "a line that's too long closes only its own connection" with scenarios {
   with_server(() => {
     _ = reach_first_door()
@@ -566,71 +215,6 @@ test "scores add up over the reveals, and a guess counts for one rumor only" wit
   })
 }
 
-// Returns what a game of four deals: each player's secret words, and the spare rumor that each is
-// handed at the first door. Then it plays that game to its end.
-fn deal_next_game() -> (List<List<Text>>, List<Text>) {
-  _ = send("Ann", "start\n")
-  pass_until(:door(1))
-  dealt = (four.map(name => secrets_of(name)), four.map(name => heard_by(name)))
-  pass_until(:lobby)
-  dealt
-}
-
-test "the next game has other secrets and spare rumors, even after a restart" with scenarios {
-  with_server(() => {
-    _ = fill_lobby()
-    var deals: List<(List<List<Text>>, List<Text>)> = [deal_next_game(), deal_next_game()]
-    scenarios.kill()
-    scenarios.start([])
-    for name in four { close(name) }
-    _ = fill_lobby()
-    deals.push(deal_next_game())
-    expect Set.of(deals.map(deal => deal.0)).size == 3
-    expect Set.of(deals.map(deal => deal.1)).size == 3
-  })
-}
-
-test "streets whose time is up together each move on by one round" with scenarios {
-  with_server(["--seconds", "20"], () => {
-    streets = List.filled_by(5, i => "Street{i}")
-    for street in streets { _ = fill_lobby(street: street) }
-    anns = streets.map(street => connection_of("Ann", street))
-    bobs = streets.map(street => connection_of("Bob", street))
-    _ = simulate(only: [], () => tasks.map(anns, ann => send(ann, "start\n")))
-    for bob in bobs { _ = receive(bob) }
-    wait(21s)
-    for screen in tasks.map(bobs, bob => receive(bob)) {
-      expect screen.starts_with("15 seconds left.\nTime's up.\n\n=== Door 1 of 3 ===")
-      expect screen.count("=== Door") == 1
-    }
-  })
-}
-
-test "a street that everybody quits during a game is free again" with scenarios {
-  with_server(() => {
-    rejoin = start_game()["Dan"]
-    for name in four {
-      _ = send(name, "quit\n")
-      close(name)
-    }
-
-    expect join("Eve").starts_with("Eve moves in. On Elm: Eve.")
-    expect send("Dan", rejoin).ends_with(no_door)
-  })
-}
-
-test "a key opens only its own seat, on its own street however that's spelled" with scenarios {
-  with_server(() => {
-    rejoins = fill_lobby(["Zoë", "Bob"], "Château")
-    keys = rejoins.values().map(line => copy line.trim_prefix("rejoin Château "))
-    expect send("new", "join château ZOË\n").ends_with("has that name already.\n")
-    expect send("new", "rejoin CHÂTEAU {keys[1]}").starts_with("Bob is back.\n")
-    expect receive(connection_of("Zoë", "Château")).ends_with("Bob is back.\n")
-    _ = join("Ann")
-    expect send("other", "rejoin Elm {keys[0]}").ends_with(no_door)
-  })
-}
-
 test "a line may have 4096 bytes, and a connection may be quiet for an hour" with scenarios {
   with_server(() => {
     _ = join("Ann")
@@ -639,15 +223,6 @@ test "a line may have 4096 bytes, and a connection may be quiet for an hour" wit
     expect receive("Ann") == ""
     wait(2m, jumps: 5)
     expect receive("Ann") == "! You've been quiet for too long. Goodbye.\n"
-  })
-}
-
-test "the known deal is the one that the scenes count on" with scenarios {
-  with_known_deal(() => {
-    _ = reach_first_door()
-    expect heard_by("Bob") == "the mayor keeps a goat"
-    expect heard_by("Cat") == "the vicar won a prize"
-    expect secrets_of("Bob").has("soggy") and secrets_of("Bob").has("peacock")
   })
 }
 
@@ -863,23 +438,6 @@ test "if several players dropped a word, any of them is right" with scenarios {
   })
 }
 
-test "a late player can read their notes, but can't yet say who dropped a word" with scenarios {
-  with_known_deal(["--seconds", "20"], () => {
-    _ = reach_first_door()
-    pass_until(:door(2))
-    play_round([("Cat", "say the mayor keeps a pig")])
-    each_passes(four[1..])
-    _ = read_until("Ann", "Time's up.")
-    wait(1s)
-    expect send("Ann", "dropped goat Cat\n") == too_late
-    expect send("Ann", "notes\n").ends_with("\nDoor 3: the vicar won a prize\n")
-    wait(5s)
-    expect send("Ann", "dropped goat Cat\n")
-      == "15 seconds left.\nYou suspect Cat of dropping \"goat\".\n"
-    expect pass_to_anns_reveal().contains("\nScores: Ann 2, Cat 1, Bob 0, Dan 0\n")
-  })
-}
-
 test "the help and the screen for guessing explain notes, drops and catches" with scenarios {
   with_known_deal(() => {
     bring_home([])
@@ -1046,46 +604,6 @@ test "if a fix races the end of the round, the last whisper is what goes next do
 
 expect screens.help.contains("fix WRONG RIGHT") and screens.help.contains("too late once the round")
 
-test "a spare done after a second guess is refused, and costs no guess" with scenarios {
-  with_known_deal(() => {
-    bring_home([])
-    for name in four[..3] { _ = send(name, "done\n") }
-    _ = send("Dan", "guess goat Cat\n")
-    expect send("Dan", each("guess mayor Bob\n", "dropped vicar Bob\n"))
-      .contains("=== Bob's rumor comes home")
-    for name in four[..3] { _ = receive(name) }
-    wait(600ms)
-    expect send("Dan", "done\n") == round_had_ended
-    for name in four[..3] { expect receive(name) == "" }
-    expect send("Dan", "guess prize Cat\n") == "You suspect Cat of \"prize\".\n"
-    expect send("Dan", "done\n") == "Waiting for Ann, Bob, Cat.\n"
-  })
-}
-
-test "a spare done is refused once, and only within 5 seconds of a sentence" with scenarios {
-  with_known_deal(() => {
-    // Each line takes a tenth of a second, so these four write 2 seconds apart.
-    _ = start_game()
-    _ = send("Ann", "say the mayor keeps a goat\n")
-    wait(1900ms)
-    _ = send("Bob", "say the vicar won a prize\n")
-    wait(1900ms)
-    _ = send("Cat", "say the baker sold his van\n")
-    expect send("Cat", "done\n") == "Waiting for Dan.\n"
-    wait(1800ms)
-    _ = send("Dan", "say our postman reads the cards\n")
-    for name in four[..3] { expect receive(name).contains("=== Door 1 of 3 ===") }
-
-    expect send("Dan", "pass\n") == round_had_ended
-    expect send("Dan", "say the baker sold his old van\n")
-      == "You whisper: the baker sold his old van\nWaiting for Ann, Bob, Cat.\n"
-    expect send("Bob", "done\n") == round_had_ended
-    expect send("Bob", "done\n") == "Waiting for Ann, Cat.\n"
-    expect send("Cat", "done\n") == "Waiting for Ann.\n"
-    expect send("Ann", "done\n").starts_with("\n=== Door 2 of 3 ===")
-  })
-}
-
 const doubled_peacock: [Str; 2] = [
   "the mayor keeps a peacock goat",
   "the mayor keeps a peacock peacock goat",
@@ -1126,53 +644,6 @@ test "with another edit beside it, doubling a word adds the later copy" with sce
   })
 }
 
-// Plays a game in which everyone passes every turn, and returns the rumors that its reveals open
-// with.
-fn pass_whole_game(players: [Text]) -> List<Text> {
-  var page = send(players[0], "start\n")
-  for _ in 0..3 * players.size {
-    for name in players[1..] { _ = send(name, "pass\n") }
-    page.add(send(players[0], "pass\n"))
-  }
-
-  reveals = page.split_text("=== The truth about").list()[1..]
-  reveals.map(screen => screen.lines()[1].words().list()[1..].join(" "))
-}
-
-test "ten games of ten have a hundred ready-made rumors, and an eleventh starts as usual"
-    with scenarios {
-  with_server(() => {
-    var players = List.filled_by(10, i => "P{i}"), openings = Set<Text>()
-    _ = fill_lobby(players)
-    for game in 1..=10 {
-      openings.extend(pass_whole_game(players))
-      if game == 5 {
-        _ = send(players[3], "quit\n")
-        players[3] = "Eve"
-        _ = join("Eve")
-      }
-    }
-
-    expect openings.size == 100
-    expect Set.of(pass_whole_game(players)).size == 10
-  })
-}
-
-test "twenty new streets don't all get the same ready-made rumors" with scenarios {
-  with_server(() => {
-    deals = List.filled_by(20, i => {
-      _ = start_game(street: "Street{i}")
-      four.map(name => {
-        page = send(connection_of(name, "Street{i}"), "pass\nnotes\n")
-        notes = page.lines().map(line => copy line)
-        notes.first_where(line => line.starts_with("You started: ")) else panic("no rumor")
-      })
-    })
-
-    expect Set.of(deals.map(deal => deal.sorted())).size == 20
-  })
-}
-
 test "money and percentages keep their signs, and can be typed back" with scenarios {
   with_known_deal(() => {
     shown = "he won £500 and 10% off 20€ $5 at 5"
@@ -1193,8 +664,7 @@ test "a sign is part of its word in every command" with scenarios {
     expect send("Bob", "fix 500 $500\n").starts_with("You whisper: the mayor owes $500\n")
     pass_until(:guesses_on("Ann"))
 
-    expect send("Cat", "guess 500 Bob\n")
-      == "! That word isn't in the rumor. Type: guess WORD NAME\n"
+    expect send("Cat", "guess 500 Bob\n") == no_such_word
     expect send("Cat", "guess $500 Bob\n") == "You suspect Bob of \"$500\".\n"
     expect send("Ann", "dropped £500 Zed\n")
       == "! Nobody here has that name. Type: dropped WORD NAME\n"
@@ -1287,28 +757,6 @@ test "the players are told the time limit and the allowance that were chosen" wi
   })
 }
 
-test "in a lobby, a key takes a seat from a connection that's still open" with scenarios {
-  with_server(() => {
-    rejoin = fill_lobby()["Ann"]
-    expect send("new", rejoin).trim_prefix(screens.welcome)
-      == "Ann is back.\nOn Elm: Ann, Bob, Cat, Dan. Type start when everyone's here.\n"
-    reply = write_bytes("Ann", "", 1s)
-    expect reply.bytes() == "You've rejoined from somewhere else. Goodbye.\n" and reply.is_closed()
-    expect receive("Bob") == "Ann is back.\n"
-    expect send("new", "start\n").starts_with("Ann starts the game.")
-  })
-}
-
-test "in a lobby, a sentence is read before it's refused, and a name isn't" with scenarios {
-  with_server(() => {
-    _ = fill_lobby()
-    for line in ["say ...", "say"] { expect send("Ann", "{line}\n") == no_words }
-    for line in ["guess goat Zed", "dropped goat Zed", "done"] {
-      expect send("Ann", "{line}\n") == no_game
-    }
-  })
-}
-
 test "while the four write, a bad name or sentence is refused before a move out of turn"
     with scenarios {
   with_server(() => {
@@ -1329,8 +777,7 @@ test "a guess's word isn't split, and a name is checked before the turn is" with
     bring_home([])
     expect send("Dan", "say a pig\n") == "! There's no rumor at your door just now.\n"
     for word in ["a,goat", "...", "a".repeat(65)] {
-      expect send("Dan", "guess {word} Bob\n")
-        == "! That word isn't in the rumor. Type: guess WORD NAME\n"
+      expect send("Dan", "guess {word} Bob\n") == no_such_word
     }
 
     expect send("Dan", "dropped a,goat Bob\n") == not_in_notes

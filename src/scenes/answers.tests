@@ -11,8 +11,12 @@ pub const round_had_ended =
 pub const no_words = "! A rumor needs at least one word.\n"
 pub const no_such_planter = "! Nobody here has that name. Type: guess WORD NAME\n"
 pub const nothing_to_guess = "! There's no rumor to guess about just now.\n"
+pub const no_such_word = "! That word isn't in the rumor. Type: guess WORD NAME\n"
 pub const not_in_notes = "! That word isn't in your notes. Type notes to see them.\n"
 pub const nothing_said = "! You haven't said anything in this round.\n"
 pub const word_not_said = "! That word isn't in what you said.\n"
 pub const not_one_word = "! Give one word to put in its place.\n"
 pub const no_door = "! That key opens no door there. Goodbye.\n"
+
+pub const ann_is_cut_off = "Ann is cut off. We'll wait a minute for them.\n"
+pub const ann_is_away = "Ann is away. We'll play on without them.\n"
