@@ -20,3 +20,4 @@ pub const no_door = "! That key opens no door there. Goodbye.\n"
 
 pub const ann_is_cut_off = "Ann is cut off. We'll wait a minute for them.\n"
 pub const ann_is_away = "Ann is away. We'll play on without them.\n"
+pub const notes_heading = "\n=== Your notes ===\n"
