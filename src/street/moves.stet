@@ -1,0 +1,151 @@
+// The moves that a player makes in a round. `Game` judges them, once they're known to be in time.
+part of street
+
+// For this long after a sentence or a second guess has ended a player's turn, one `done` is taken
+// to be for that same turn.
+// The claims write the number out, so that a slip here doesn't change them too.
+const spare_done_time = 5s
+
+spec fn Street.is_late(self, client: ClientId, now: MonotonicTime) -> Bool {
+  @game is not none
+    and @residents.first_where(resident => resident.client() == client) is some(mover)
+    and mover.late_until is some(until)
+    and now < until
+}
+
+spec fn Street.player_at(self, client: ClientId) -> Size? {
+  @residents.find_where(resident => resident.client() == client)
+}
+
+// The client still has their turn in this round.
+spec fn Street.has_turn(self, client: ClientId) -> Bool {
+  @game is some(playing)
+    and @player_at(client) is some(player)
+    and playing.is_done.get(player) == false
+}
+
+spec fn Street.is_spare_done(self, client: ClientId, now: MonotonicTime) -> Bool {
+  @has_turn(client)
+    and @player_at(client) is some(player)
+    and @residents.get(player)?.spare_done_until is some(until)
+    and now < until
+}
+
+// If the game goes on, the client's move has set their `spare_done_until`, and nobody else's.
+spec fn Street.has_set_spare_done(
+  self,
+  was: Street,
+  client: ClientId,
+  until: MonotonicTime?,
+) -> Bool {
+  @game is none or every player, resident in @residents {
+    resident.spare_done_until
+      == if was.player_at(client) == player {
+        until
+      } else {
+        was.residents.get(player)?.spare_done_until
+      }
+  }
+}
+
+pub fn Street.say(edit self, client: ClientId, text: Str, now: MonotonicTime) {
+  claim (old self).is_late(client, now) == fails Refusal.too_late
+  claim if fails { identical(self, old self) }
+  claim if succeeds { @has_set_spare_done(old self, client, now + 5s) }
+
+  player = @mover_at(client, now)
+  words = sentence.parse(text)
+  edit playing = @game else fail Refusal.no_game
+  playing.say(player, words)
+  @residents[player].spare_done_until = now + spare_done_time
+  @tell(player, screens.said(words))
+  @after_turn(player)
+}
+
+pub fn Street.fix(edit self, client: ClientId, wrong: Str, right: Str, now: MonotonicTime) {
+  claim (old self).is_late(client, now) == fails Refusal.too_late
+  claim if fails { identical(self, old self) }
+
+  // It ends no round, and nobody else hears of it.
+  claim @game?.round == (old @game)?.round
+  claim identical(self, Street { ..old self, game: @game, mail: @mail })
+  claim (old @mail).is_prefix_of(@mail)
+    and every at in old @mail.size..@mail.size { @mail[at].to == client }
+
+  player = @mover_at(client, now)
+  edit playing = @game else fail Refusal.no_game
+  words = playing.fix(player, sentence.one_word(wrong), sentence.one_word(right))
+  @tell(player, screens.said(words))
+  @tell(player, @waiting_line())
+}
+
+pub fn Street.guess(
+  edit self,
+  client: ClientId,
+  deed: Deed,
+  word: Str,
+  name: Str,
+  now: MonotonicTime,
+) {
+  claim (old self).is_late(client, now) == fails Refusal.too_late
+  claim if fails { identical(self, old self) }
+
+  // A guess that ends the turn starts the wait for a spare `done`, and any other ends it.
+  claim if succeeds {
+    is_first = @game?.round == (old @game)?.round and @has_turn(client)
+    @has_set_spare_done(old self, client, if is_first { none } else { some(now + 5s) })
+  }
+
+  (player, named) = (@mover_at(client, now), @resident_named(name))
+  edit playing = @game else fail Refusal.no_game
+  suspect = named else fail match deed {
+    :planted => Refusal.no_such_planter
+    :dropped => Refusal.no_such_dropper
+  }
+
+  playing.guess(player, deed, word, suspect)
+  is_done = playing.is_done[player]
+  @residents[player].spare_done_until = if is_done { now + spare_done_time } else { none }
+  @tell(player, screens.guessed(deed, word, @residents[suspect].name))
+  if is_done { @after_turn(player) }
+}
+
+pub fn Street.pass(edit self, client: ClientId, now: MonotonicTime) {
+  claim (old self).is_late(client, now) == fails Refusal.too_late
+  claim if fails { identical(self, old self) }
+
+  // A spare `done` changes nothing in the game, and nobody else hears of it. Any other ends the
+  // turn. Either way, the next one isn't a spare.
+  claim if (old self).is_spare_done(client, now) {
+    identical(@game, old @game)
+      and every at in old @mail.size..@mail.size { @mail[at].to == client }
+  } else {
+    fails or @game?.round != (old @game)?.round or not @has_turn(client)
+  }
+
+  claim if succeeds { @has_set_spare_done(old self, client, none) }
+
+  player = @mover_at(client, now)
+  edit playing = @game else fail Refusal.no_game
+  is_spare = @residents[player].spare_done_until.take() is some(until) and now < until
+
+  // They have a turn again only if a new round has begun. This refusal isn't a failure, since that
+  // would undo the change above, and their next `done` would be refused too.
+  if is_spare and not playing.is_done[player] { return @tell(player, screens.round_had_ended) }
+  playing.pass(player)
+  @after_turn(player)
+}
+
+// Finds the player who is making a move, and refuses the move if it may be for the last round.
+fn Street.mover_at(self, client: ClientId, now: MonotonicTime) -> Size {
+  player = @resident_at(client)
+  if @game is not none and @residents[player].late_until is some(until) and now < until {
+    fail Refusal.too_late
+  }
+
+  player
+}
+
+fn Street.after_turn(edit self, player: Size) {
+  if @awaited().is_empty() { @end_round() } else { @tell(player, @waiting_line()) }
+}
