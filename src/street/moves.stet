@@ -147,5 +147,5 @@ fn Street.mover_at(self, client: ClientId, now: MonotonicTime) -> Size {
 }
 
 fn Street.after_turn(edit self, player: Size) {
-  if @awaited().is_empty() { @end_round() } else { @tell(player, @waiting_line()) }
+  if not @end_round_if_all_are_done() { @tell(player, @waiting_line()) }
 }

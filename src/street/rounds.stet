@@ -69,6 +69,14 @@ pub fn Street.check_alarm(edit self, now: MonotonicTime) {
   }
 }
 
+// Only this ends a round before its deadline. Call it whenever a player stops being waited for.
+// Returns whether the round has ended.
+fn Street.end_round_if_all_are_done(edit self) -> Bool {
+  if not @awaited().is_empty() { return false }
+  @end_round()
+  true
+}
+
 // The players who aren't away, and haven't finished the round.
 fn Street.awaited(self) -> List<Size> {
   claim if @game is not none { result.is_empty() == @has_heard_from_everyone() }

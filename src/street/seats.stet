@@ -87,7 +87,7 @@ pub fn Street.leave(edit self, client: ClientId) {
   }
 
   @mark_away(player)
-  if @awaited().is_empty() { @end_round() }
+  _ = @end_round_if_all_are_done()
 }
 
 // The client's connection has ended, though they didn't ask to leave.
@@ -131,7 +131,7 @@ pub fn Street.give_up_on_overdue(edit self, now: MonotonicTime) {
     if @residents[player].is_overdue(now) { @mark_away(player) }
   }
 
-  if @awaited().is_empty() { @end_round() }
+  _ = @end_round_if_all_are_done()
 }
 
 fn Street.mark_away(edit self, player: Size) {
