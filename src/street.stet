@@ -1,6 +1,6 @@
 // One table of players: who lives on the street, and what each of them is told. This file has the
 // state, and the rules that all of its methods keep. The methods are in its parts.
-part street/seats, street/rounds, street/moves, street/mail
+part street/seats, street/rounds, street/moves, street/spare_done, street/mail
 
 import codec
 import random

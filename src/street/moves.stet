@@ -1,11 +1,6 @@
 // The moves that a player makes in a round. `Game` judges them, once they're known to be in time.
 part of street
 
-// For this long after a sentence or a second guess has ended a player's turn, one `done` is taken
-// to be for that same turn.
-// The claims write the number out, so that a slip here doesn't change them too.
-const spare_done_time = 5s
-
 spec fn Street.is_late(self, client: ClientId, now: MonotonicTime) -> Bool {
   @game is not none
     and @residents.first_where(resident => resident.client() == client) is some(mover)
@@ -24,30 +19,6 @@ spec fn Street.has_turn(self, client: ClientId) -> Bool {
     and playing.is_done.get(player) == false
 }
 
-spec fn Street.is_spare_done(self, client: ClientId, now: MonotonicTime) -> Bool {
-  @has_turn(client)
-    and @player_at(client) is some(player)
-    and @residents.get(player)?.spare_done_until is some(until)
-    and now < until
-}
-
-// If the game goes on, the client's move has set their `spare_done_until`, and nobody else's.
-spec fn Street.has_set_spare_done(
-  self,
-  was: Street,
-  client: ClientId,
-  until: MonotonicTime?,
-) -> Bool {
-  @game is none or every player, resident in @residents {
-    resident.spare_done_until
-      == if was.player_at(client) == player {
-        until
-      } else {
-        was.residents.get(player)?.spare_done_until
-      }
-  }
-}
-
 pub fn Street.say(edit self, client: ClientId, text: Str, now: MonotonicTime) {
   claim (old self).is_late(client, now) == fails Refusal.too_late
   claim if fails { identical(self, old self) }
@@ -57,7 +28,7 @@ pub fn Street.say(edit self, client: ClientId, text: Str, now: MonotonicTime) {
   words = sentence.parse(text)
   edit playing = @game else fail Refusal.no_game
   playing.say(player, words)
-  @residents[player].spare_done_until = now + spare_done_time
+  @residents[player].record_move(is_turn_over: true, now: now)
   @tell(player, screens.said(words))
   @after_turn(player)
 }
@@ -104,10 +75,10 @@ pub fn Street.guess(
   }
 
   playing.guess(player, deed, word, suspect)
-  is_done = playing.is_done[player]
-  @residents[player].spare_done_until = if is_done { now + spare_done_time } else { none }
+  is_turn_over = playing.is_done[player]
+  @residents[player].record_move(is_turn_over, now)
   @tell(player, screens.guessed(deed, word, @residents[suspect].name))
-  if is_done { @after_turn(player) }
+  if is_turn_over { @after_turn(player) }
 }
 
 pub fn Street.pass(edit self, client: ClientId, now: MonotonicTime) {
@@ -127,11 +98,11 @@ pub fn Street.pass(edit self, client: ClientId, now: MonotonicTime) {
 
   player = @mover_at(client, now)
   edit playing = @game else fail Refusal.no_game
-  is_spare = @residents[player].spare_done_until.take() is some(until) and now < until
+  is_spare = @residents[player].record_done(playing.is_done[player], now)
 
-  // They have a turn again only if a new round has begun. This refusal isn't a failure, since that
-  // would undo the change above, and their next `done` would be refused too.
-  if is_spare and not playing.is_done[player] { return @tell(player, screens.round_had_ended) }
+  // This refusal isn't a failure, since that would undo the record, and their next `done` would be
+  // refused too.
+  if is_spare { return @tell(player, screens.round_had_ended) }
   playing.pass(player)
   @after_turn(player)
 }
