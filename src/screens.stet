@@ -1,4 +1,6 @@
 // The text that players read. Each screen ends with a newline.
+part screens/news
+
 import unicode
 import ./align { Step }
 import ./game { Notes, Story, Turn, View, min_players }
@@ -52,16 +54,6 @@ pub const help = """
     quit               leave
 
   """
-
-pub fn lobby(street: Str, names: [Text]) -> Text {
-  missing = min_players - names.size
-  advice = if missing > 0 { "We need {missing} more." } else { "Type start when everyone's here." }
-  "On {street}: {names.join(", ")}. {advice}\n"
-}
-
-pub fn door_key(street: Str, key: Str) -> Text {
-  "If you're cut off during a game, connect again and type: rejoin {street} {key}\n"
-}
 
 // A prompt invites a move, or counts edits or guesses, so it's left out once the turn is over.
 type Line = fact(Text) | prompt(Text)
@@ -236,12 +228,6 @@ fn columns(rows: [List<Text>]) -> Text {
 
 fn heading(title: Str) -> Text { "\n=== {title} ===" }
 
-pub fn said(words: [Text]) -> Text { "You whisper: {words.join(" ")}\n" }
-
-pub fn guessed(deed: Deed, word: Str, name: Str) -> Text {
-  "You suspect {name} of {charge(deed, word)}.\n"
-}
-
 fn charge(deed: Deed, word: Str) -> Text {
   match deed {
     :planted => "\"{word}\""
@@ -251,8 +237,6 @@ fn charge(deed: Deed, word: Str) -> Text {
 
 pub const round_had_ended =
   "! That round had ended. Type done again to end your turn in this one.\n"
-
-pub fn waiting_for(names: [Text]) -> Text { "Waiting for {names.join(", ")}.\n" }
 
 pub fn too_many_edits(steps: [Step], allowance: Size) -> Text {
   "That's {edit_count(steps)} edits, and you may make {allowance}: {marked_up(steps)}"

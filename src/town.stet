@@ -122,13 +122,13 @@ fn Town.rejoin(edit self, edit tx: Tx, client: ClientId, street_name: Str, key: 
   @clients.at_to_edit(client).address = address
   if displaced is some(other) {
     @clients.at_to_edit(other).address = none
-    @dismiss(edit tx, other, "You've rejoined from somewhere else. Goodbye.\n")
+    @dismiss(edit tx, other, screens.rejoined_elsewhere)
   }
 }
 
 // The client leaves its street before its connection ends, so it isn't taken to be cut off.
 fn Town.quit(edit self, edit tx: Tx, client: ClientId) {
-  @dismiss(edit tx, client, "Goodbye.\n")
+  @dismiss(edit tx, client, screens.goodbye)
   if @clients.at_to_edit(client).address.take() is some(address) {
     @change_street(edit tx, address, street => street.leave(client))
   }
@@ -190,7 +190,7 @@ fn Town.tell(edit self, edit tx: Tx, client: ClientId, text: Str) {
   edit outbox = @clients.at_to_edit(client).outbox
   if outbox.is_last { return }
   outbox.is_last = outbox.text.size + text.size > max_outbox_size
-  outbox.text.add(if outbox.is_last { "You fell too far behind.\n" } else { text })
+  outbox.text.add(if outbox.is_last { screens.fell_behind } else { text })
   tx.wake_all(output_for(client))
 }
 

@@ -29,9 +29,7 @@ pub fn Street.start(edit self, client: ClientId, edit rng: random.Rng) {
   if @game is not none { fail Refusal.game_under_way }
   @game = Game.new(@residents.size, @rules.allowance, edit @spares, edit rng)
   starter = @residents[@resident_at(client)].name
-  @tell_everyone(
-    "{starter} starts the game. A round lasts {@rules.round_time.seconds()} seconds at most.\n"
-  )
+  @tell_everyone(screens.game_started(starter, @rules.round_time))
   @begin_round()
 }
 
@@ -62,9 +60,9 @@ pub fn Street.check_alarm(edit self, now: MonotonicTime) {
   if not @is_alarm_due(now) { return }
   if @alarm is some(:warn(at)) {
     @alarm = :end_round(at + warning_time)
-    for player in @awaited() { @tell(player, "{warning_time.seconds()} seconds left.\n") }
+    for player in @awaited() { @tell(player, screens.time_left(warning_time)) }
   } else {
-    @tell_everyone("Time's up.\n")
+    @tell_everyone(screens.time_is_up)
     @end_round(late_until: now + late_time)
   }
 }

@@ -43,7 +43,7 @@ pub fn Street.join(edit self, client: ClientId, name: Str) {
   if @residents.size >= max_players { fail Refusal.street_full }
   key = codec.hex(Random.bytes(16))
   @residents.push(Resident { name, key, presence: :connected(client) })
-  @tell_everyone("{name} moves in. {@lobby()}")
+  @tell_everyone(screens.moved_in(name, @name, @names()))
   @tell(@resident_at(client), screens.door_key(@name, key))
 }
 
@@ -63,7 +63,7 @@ pub fn Street.rejoin(edit self, client: ClientId, key: Str) -> ClientId? {
   player = @resident_with_key(key) else panic("the key wasn't checked")
   displaced = @residents[player].client()
   @residents[player].presence = :connected(client)
-  @tell_everyone("{@residents[player].name} is back.\n")
+  @tell_everyone(screens.came_back(@residents[player].name))
   @look(client)
   displaced
 }
@@ -83,7 +83,7 @@ pub fn Street.leave(edit self, client: ClientId) {
   player = @resident_at(client)
   if @game is none {
     gone = @residents.remove(player)
-    return @tell_everyone("{gone.name} moves out. {@lobby()}")
+    return @tell_everyone(screens.moved_out(gone.name, @name, @names()))
   }
 
   @mark_away(player)
@@ -110,7 +110,7 @@ pub fn Street.cut_off(edit self, client: ClientId, now: MonotonicTime) {
   if @game is none { return @leave(client) }
   player = @resident_at(client)
   @residents[player].presence = :cut_off(now + grace_time)
-  @tell_everyone("{@residents[player].name} is cut off. We'll wait a minute for them.\n")
+  @tell_everyone(screens.was_cut_off(@residents[player].name))
 }
 
 pub fn Street.is_anyone_overdue(self, now: MonotonicTime) -> Bool {
@@ -136,7 +136,7 @@ pub fn Street.give_up_on_overdue(edit self, now: MonotonicTime) {
 
 fn Street.mark_away(edit self, player: Size) {
   @residents[player].presence = :away
-  @tell_everyone("{@residents[player].name} is away. We'll play on without them.\n")
+  @tell_everyone(screens.went_away(@residents[player].name))
 }
 
 fn Street.resident_named(self, name: Str) -> Size? {
