@@ -1,11 +1,14 @@
-// The text that players read. Each screen ends with a newline.
-part screens/news
+// All of the wording that players read. Whatever is public here ends with a newline,
+// and is sent as it is.
+part screens/news, screens/refusals
 
 import unicode
 import ./align { Step }
 import ./game { Notes, Story, Turn, View, min_players }
+import ./refusal { Refusal }
 import ./rumor { edit_count }
 import ./scoring { Deed, Survivor, Verdict, points_for_guess }
+import ./sentence { SentenceError }
 
 pub const welcome = """
   HEARD IT NEXT DOOR
@@ -233,13 +236,6 @@ fn charge(deed: Deed, word: Str) -> Text {
     :planted => "\"{word}\""
     :dropped => "dropping \"{word}\""
   }
-}
-
-pub const round_had_ended =
-  "! That round had ended. Type done again to end your turn in this one.\n"
-
-pub fn too_many_edits(steps: [Step], allowance: Size) -> Text {
-  "That's {edit_count(steps)} edits, and you may make {allowance}: {marked_up(steps)}"
 }
 
 // A word never begins or ends with a bracket, so these marks can't be forged.

@@ -6,12 +6,7 @@ import ./letters
 pub const max_words = 60
 pub const max_word_size = 64
 
-pub table SentenceError | message: Str {
-  no_words              | "A rumor needs at least one word."
-  too_many_words        | "A rumor can have at most 60 words."
-  word_too_long         | "One of those words is too long."
-  unprintable           | "That has a character that can't be shown. Type it without the arrow keys."
-}
+pub type SentenceError = no_words | too_many_words | word_too_long | unprintable
 
 pub fn parse(text: Str) -> List<Text> fails SentenceError {
   claim if succeeds { 1 <= result.size <= max_words }

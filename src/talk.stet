@@ -43,19 +43,19 @@ pub fn handle_connection(edit connection: listener.Connection) {
       () => shared_state.read(Shared, state => state.has_output(guest.client)),
     ) else continue
 
-    if run_line(guest.client, line) is some(complaint) { connection.send("! {complaint}\n") }
+    if run_line(guest.client, line) is some(complaint) { connection.send(complaint) }
   }
 }
 
-// Returns what was wrong with the line, if anything was.
+// If the line is refused, this returns what to tell the player.
 fn run_line(client: ClientId, line: [u8]) -> Text? {
-  text = line.utf8() else return "That line isn't UTF-8."
+  text = line.utf8() else return screens.not_utf8
   if text.is_blank() { return none }
-  order = command.parse(text) else return "I didn't catch that. Type help for the commands."
+  order = command.parse(text) else return screens.not_a_command
   shared_state.change(Shared, (state, tx) => state.obey(edit tx, client, order)) catch failure {
     return match failure {
-      Refusal(reason) => reason.message
-      SentenceError(reason) => reason.message
+      Refusal(reason) => screens.refused(reason)
+      SentenceError(error) => screens.bad_sentence(error)
       TooManyEdits(revision) => screens.too_many_edits(revision.steps, revision.allowance)
     }
   }
@@ -65,10 +65,10 @@ fn run_line(client: ClientId, line: [u8]) -> Text? {
 
 pub fn send_goodbye(socket: net.Conn, reason: listener.EndReason) {
   goodbye = match reason {
-    :full => "! The server is full. Try again later.\n"
-    :idle => "! You've been quiet for too long. Goodbye.\n"
-    :draining => "! The server is shutting down. Goodbye.\n"
-    :too_long => "! That line is too long. Goodbye.\n"
+    :full => screens.server_full
+    :idle => screens.quiet_too_long
+    :draining => screens.shutting_down
+    :too_long => screens.line_too_long
     :stopped(_) | :closed | :aborted => return
   }
 

@@ -34,7 +34,7 @@ fn Party.read(edit self, player: Size) {
 fn Party.send(edit self, player: Size, line: Str) -> Bool {
   complaint = run_line(@clients[player], line)
   @read(player)
-  if complaint is some(text) { @pages[player].add("! {text}\n") }
+  if complaint is some(text) { @pages[player].add(text) }
   complaint is none
 }
 
@@ -430,11 +430,11 @@ fn Model.guess_dropper(edit self, player: Size, author: Size) -> Bool {
   (word, lead) = leads[@rng.below(leads.size)]
   suspect = if @rng.chance(0.7) { lead } else { @rng.below(@size()) }
   refusal: Text? = if @tales[author].texts().has(word) {
-    "That word came home. Type: guess WORD NAME"
+    "! That word came home. Type: guess WORD NAME\n"
   } else if not @has_noted(player, word) {
-    "That word isn't in your notes. Type notes to see them."
+    "! That word isn't in your notes. Type notes to see them.\n"
   } else if suspect == player or suspect == author {
-    "Name someone other than yourself and the rumor's author."
+    "! Name someone other than yourself and the rumor's author.\n"
   } else {
     none
   }
@@ -581,7 +581,7 @@ type Timetable {
   seats: List<Seat> = List.filled(4, Seat {}),
 }
 
-const too_late = "Time ran out on the last round. Read this one, and try again in a moment."
+const too_late = "! Time ran out on the last round. Read this one, and try again in a moment.\n"
 const round_had_ended = "! That round had ended. Type done again to end your turn in this one.\n"
 
 fn Timetable.start(round_time: Int) -> Timetable {
@@ -653,9 +653,9 @@ fn Timetable.move(edit self, player: Size, verb: Verb) {
   if verb is :fix and not is_late {
     expect complaint
       == if @seats[player].said is not none {
-        "That word isn't in what you said."
+        "! That word isn't in what you said.\n"
       } else {
-        "You haven't said anything in this round."
+        "! You haven't said anything in this round.\n"
       }
   }
 

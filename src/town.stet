@@ -114,7 +114,7 @@ fn Town.rejoin(edit self, edit tx: Tx, client: ClientId, street_name: Str, key: 
   if @clients.at(client).address is not none { fail Refusal.already_joined }
   address = name_key(street_name)
   if not (@streets.get(address) is some(found) and found.has_key(key)) {
-    return @dismiss(edit tx, client, "! That key opens no door there. Goodbye.\n")
+    return @dismiss(edit tx, client, screens.wrong_key)
   }
 
   var displaced: ClientId? = none
