@@ -13,6 +13,10 @@ expect parse("two\u{a0}words") == ["two", "words"]
 // NFC spells each of these symbols in several parts, and none may stay behind on the word.
 expect parse(each("\u{2adc}0\u{2adc}", "\u{1d160}0\u{1d160}")) == ["0"]
 
+// A stray accent outside a bracket keeps that bracket in the word.
+expect parse("[+soggy]") == ["soggy"]
+expect parse("\u{301}[+soggy]\u{301}") == ["\u{301}[+soggy]\u{301}"]
+
 expect parse(each("", "  ", "?! ...")) fails :no_words
 expect parse(each("up \u{1b}[A arrow", "back \u{8} space")) fails :unprintable
 expect parse("a ".repeat(60)).size == 60
