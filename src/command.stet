@@ -5,6 +5,12 @@ import ./scoring { Deed }
 pub type Command =
   | join(street: Text, name: Text)
   | rejoin(street: Text, key: Text)
+  | help
+  | quit
+  | on_street(StreetCommand)
+
+// These are for the street that the player has joined. Their words are still as they were typed.
+pub type StreetCommand =
   | start
   | say(Text)
   | fix(wrong: Text, right: Text)
@@ -12,8 +18,6 @@ pub type Command =
   | done
   | look
   | notes
-  | help
-  | quit
 
 pub fn parse(line: Str) -> Command? {
   words = unicode.words(line)
@@ -21,21 +25,21 @@ pub fn parse(line: Str) -> Command? {
   match (verb[..], words[1..]) {
     ("join", [street, name]) => :join(street, name)
     ("rejoin", [street, key]) => :rejoin(street, key)
-    ("start", []) => :start
-    ("say", rest) => :say(rest.join(" "))
-    ("fix", [wrong, ..]) => :fix(wrong, words[2..].join(" "))
-    ("guess", [word, name]) => :guess(:planted, word, name)
-    ("dropped", [word, name]) => :guess(:dropped, word, name)
-    ("done" | "pass", []) => :done
-    ("look", []) => :look
-    ("notes", []) => :notes
     ("help", []) => :help
     ("quit", []) => :quit
+    ("start", []) => :on_street(:start)
+    ("say", rest) => :on_street(:say(rest.join(" ")))
+    ("fix", [wrong, ..]) => :on_street(:fix(wrong, words[2..].join(" ")))
+    ("guess", [word, name]) => :on_street(:guess(:planted, word, name))
+    ("dropped", [word, name]) => :on_street(:guess(:dropped, word, name))
+    ("done" | "pass", []) => :on_street(:done)
+    ("look", []) => :on_street(:look)
+    ("notes", []) => :on_street(:notes)
     else => none
   }
 }
 
 expect parse("  JOIN Elm  Ann ") == :join("Elm", "Ann")
-expect parse("say It's  true!") == :say("It's true!")
-expect parse("Fix goat big  pig") == :fix("goat", "big pig")
+expect parse("say It's  true!") == :on_street(:say("It's true!"))
+expect parse("Fix goat big  pig") == :on_street(:fix("goat", "big pig"))
 expect parse(each("", "join Elm", "join Elm Ann Lee", "look out", "fix", "dance")) is none

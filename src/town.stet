@@ -4,11 +4,10 @@ import clock { random_id }
 import random
 import shared_state { SharedState, Table, Tx, Visitor }
 import tasks
-import ./command { Command }
+import ./command { Command, StreetCommand }
 import ./names { name_key }
 import ./refusal { Refusal }
 import ./screens
-import ./sentence
 import ./street { ClientId, HouseRules, Street }
 
 // A client that falls further behind than this is disconnected.
@@ -74,31 +73,31 @@ pub fn Town.obey(edit self, edit tx: Tx, client: ClientId, command: Command) {
 
   // A connection may read one more line before it finds its goodbye in the outbox.
   if @clients.at(client).outbox.is_last { return }
-  now = Clock.monotonic()
   match command {
     :join(street_name, name) => @join(edit tx, client, street_name, name)
     :rejoin(street_name, key) => @rejoin(edit tx, client, street_name, key)
-    :start => {
-      var rng = random.new(random_id(Int.max_value()))
-      @change_street(edit tx, @address_of(client), street => street.start(client, edit rng))
-    }
-    :say(text) =>
-      @change_street(edit tx, @address_of(client), street => street.say(client, text, now))
-    :fix(wrong, right) =>
-      @change_street(edit tx, @address_of(client), street => street.fix(client, wrong, right, now))
-    :guess(deed, typed, name) => {
-      word = sentence.spoken(typed)
-      @change_street(
-        edit tx,
-        @address_of(client),
-        street => street.guess(client, deed, word, name, now),
-      )
-    }
-    :done => @change_street(edit tx, @address_of(client), street => street.pass(client, now))
-    :look => @change_street(edit tx, @address_of(client), street => street.look(client))
-    :notes => @change_street(edit tx, @address_of(client), street => street.show_notes(client))
     :help => @tell(edit tx, client, screens.help)
     :quit => @quit(edit tx, client)
+    :on_street(order) => {
+      address = @clients.at(client).address else fail Refusal.not_joined
+      @change_street(edit tx, address, street => obey_on_street(edit street, client, order))
+    }
+  }
+}
+
+fn obey_on_street(edit street: Street, client: ClientId, order: StreetCommand) {
+  now = Clock.monotonic()
+  match order {
+    :start => {
+      var rng = random.new(random_id(Int.max_value()))
+      street.start(client, edit rng)
+    }
+    :say(text) => street.say(client, text, now)
+    :fix(wrong, right) => street.fix(client, wrong, right, now)
+    :guess(deed, word, name) => street.guess(client, deed, word, name, now)
+    :done => street.pass(client, now)
+    :look => street.look(client)
+    :notes => street.show_notes(client)
   }
 }
 
@@ -163,10 +162,6 @@ fn Town.check_alarm(edit self, edit tx: Tx, address: Str, now: MonotonicTime) {
       street.give_up_on_overdue(now)
     })
   }
-}
-
-fn Town.address_of(self, client: ClientId) -> Text {
-  @clients.at(client).address else fail Refusal.not_joined
 }
 
 // Every change to a street goes through here, so that its mail is delivered.

@@ -45,6 +45,8 @@ pub fn Street.fix(edit self, client: ClientId, wrong: Str, right: Str, now: Mono
 
   player = @mover_at(client, now)
   edit playing = @game else fail Refusal.no_game
+
+  // A fix edits a sentence, so its words are read as `say` reads them, with the same limits.
   words = playing.fix(player, sentence.one_word(wrong), sentence.one_word(right))
   @tell(player, screens.said(words))
   @tell(player, @waiting_line())
@@ -54,7 +56,7 @@ pub fn Street.guess(
   edit self,
   client: ClientId,
   deed: Deed,
-  word: Str,
+  typed: Str,
   name: Str,
   now: MonotonicTime,
 ) {
@@ -74,6 +76,9 @@ pub fn Street.guess(
     :dropped => Refusal.no_such_dropper
   }
 
+  // A guess only looks a word up, so it needs no splitting and no limits. Whatever isn't a word
+  // matches none, and is refused for that.
+  word = sentence.spoken(typed)
   playing.guess(player, deed, word, suspect)
   is_turn_over = playing.is_done[player]
   @residents[player].record_move(is_turn_over, now)
