@@ -13,6 +13,15 @@ table is_blank(char: Char) -> Bool {
 
 pub fn is_invisible(char: Char) -> Bool { unicode.is_default_ignorable(char) or is_blank(char) }
 
+pub fn without_invisibles(text: Str) -> Text {
+  var visible = ""
+  for char in text.chars {
+    if not is_invisible(char) { visible.push_char(char) }
+  }
+
+  visible
+}
+
 // This is false for empty text, and for accents that have no letter under them.
 pub fn takes_up_room(text: Str) -> Bool { unicode.display_width(text) > 0 }
 

@@ -11,9 +11,12 @@ pub type SentenceError = no_words | too_many_words | word_too_long | unprintable
 pub fn parse(text: Str) -> List<Text> fails SentenceError {
   claim if succeeds { 1 <= result.size <= max_words }
 
+  // Invisible characters go first, or one could hide a run of marks that the next player then sees,
+  // and types back.
+  visible = letters.without_invisibles(text)
   var words = List<Text>()
-  for typed in unicode.words(spaced_out(text)) {
-    word = spoken(typed)
+  for typed in unicode.words(spaced_out(visible)) {
+    word = plain_form(typed)
     if not word.char_list().all(unicode.is_printable) { fail SentenceError.unprintable }
     if word.size > max_word_size { fail SentenceError.word_too_long }
     if letters.takes_up_room(word) { words.push(word) }
@@ -30,10 +33,9 @@ pub fn one_word(text: Str) -> Text? {
   if words is [word] { word } else { none }
 }
 
-// Puts a space in place of each mark that separates words. Invisible characters go first, or one
-// could hide a run of marks that the next player then sees, and types back.
-fn spaced_out(text: Str) -> Text {
-  chars = text.char_list().filter(char => not letters.is_invisible(char))
+// Puts a space in place of each mark that separates words.
+fn spaced_out(visible: Str) -> Text {
+  chars = visible.char_list()
   var spaced = ""
   for at, char in chars {
     is_gap = separates(chars.get(at - 1) else ' ', char, chars.get(at + 1) else ' ')
@@ -54,12 +56,10 @@ fn separates(before: Char, mark: Char, after: Char) -> Bool {
 }
 
 // Returns the form in which a word is kept, shown and compared. It's empty for bare punctuation.
-pub fn spoken(typed: Str) -> Text {
-  var visible = ""
-  for char in typed.chars {
-    if not letters.is_invisible(char) { visible.push_char(char) }
-  }
+// Unlike `one_word`, it doesn't split the text or check any limit.
+pub fn spoken(typed: Str) -> Text { plain_form(letters.without_invisibles(typed)) }
 
+fn plain_form(visible: Str) -> Text {
   folded = letters.without_extra_dots(unicode.lower(visible.replace("’", "'")))
   trimmed(folded.char_list())
 }
