@@ -146,7 +146,7 @@ pub fn keep_time() {
     for address in due {
       // A panic on one street mustn't end every other street's game.
       tasks.isolated(() => {
-        shared_state.change(Shared, (town, tx) => town.check_alarm(edit tx, address, now))
+        shared_state.change(Shared, (town, tx) => town.enforce_time_limits(edit tx, address, now))
       }) catch why {
         Log.line("a street's clock failed: {why}")
       }
@@ -154,8 +154,10 @@ pub fn keep_time() {
   }
 }
 
-fn Town.check_alarm(edit self, edit tx: Tx, address: Str, now: MonotonicTime) {
-  // Its last resident may have left since the alarm was found to be due.
+// Acts on the round's clock, and then gives up on the players whose minute is over. In that order,
+// a round that reaches its deadline at the same moment ends as timed out.
+fn Town.enforce_time_limits(edit self, edit tx: Tx, address: Str, now: MonotonicTime) {
+  // The street's last resident may have left since it was found to be due.
   if @streets.has(address) {
     @change_street(edit tx, address, street => {
       street.check_alarm(now)
