@@ -1,6 +1,6 @@
-fn steps(before: Str, after: Str) -> List<Step> {
-  align(before.words().map(word => copy word), after.words().map(word => copy word))
-}
+import ./helpers { words }
+
+fn steps(before: Str, after: Str) -> List<Step> { align(words(before), words(after)) }
 
 expect steps("", "").is_empty()
 expect steps("a goat", "a goat") == [:keep("a"), :keep("goat")]
@@ -59,8 +59,8 @@ fn rank(way: [Step]) -> (Int, Int, List<(Int, Int)>) {
 fn short_sentences() -> List<List<Text>> {
   var found: List<List<Text>> = [[]]
   for size in 0..4 {
-    shorter = found.filter(words => words.size == size)
-    for word in "a b c".words() { found += shorter.map(words => words + [copy word]) }
+    shorter = found.filter(sentence => sentence.size == size)
+    for word in words("a b c") { found += shorter.map(sentence => sentence + [word]) }
   }
 
   found

@@ -1,6 +1,5 @@
+import ./helpers { words }
 import ./rumor { TooManyEdits }
-
-fn words(text: Str) -> List<Text> { text.words().map(word => copy word) }
 
 fn new_game(player_count: Size) -> Game {
   var rng = random.new(7), spares = deck.Spares.new()

@@ -1,4 +1,4 @@
-fn words(text: Str) -> List<Text> { text.words().map(word => copy word) }
+import ./helpers { words }
 
 // Passes a rumor through the versions, and returns each final word with its door.
 fn credited(versions: [Str]) -> Text {

@@ -1,4 +1,4 @@
-fn words(text: Str) -> List<Text> { text.words().map(word => copy word) }
+import ./helpers { words }
 
 // Each player's points for a rumor that player 0 started, and that went on to 3, then 1, then 2.
 fn points(versions: [Str], guesses: [(Size, Str, Size)] = [], deed: Deed = :planted) -> List<Int> {
