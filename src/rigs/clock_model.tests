@@ -1,12 +1,11 @@
 // Compares generated moves, pauses and losses of connection with a plain model of the clock.
 import tasks
+import ../scenes/answers { nothing_said, round_had_ended, too_late, word_not_said }
 import ../sentence
 import ../street { HouseRules }
 import ../talk { Party, rules }
 import ../town { Shared }
 
-// A plain model of the clock in a game of four. Its times are in milliseconds. The server looks at
-// its clock on each whole second and the players act halfway between, so there are no ties.
 type Player = Int where 0 <= it < 4
 type Pause = Int where 1 <= it <= 7
 type RoundCount = Int where 0 <= it <= 8
@@ -41,6 +40,8 @@ data Seat {
 
 fn Seat.is_here(self) -> Bool { @is_connected or @minute_ends is not none }
 
+// A plain model of the clock in a game of four. Its times are in milliseconds. The server looks at
+// its clock on each whole second and the players act halfway between, so there are no ties.
 type Timetable {
   party: Party,
   keys: List<Text>,
@@ -50,9 +51,6 @@ type Timetable {
   round: Size = 0,
   seats: List<Seat> = List.filled(4, Seat {}),
 }
-
-const too_late = "! Time ran out on the last round. Read this one, and try again in a moment.\n"
-const round_had_ended = "! That round had ended. Type done again to end your turn in this one.\n"
 
 fn Timetable.start(round_time: Int) -> Timetable {
   var party = Party.start(4), keys = List<Text>()
@@ -107,45 +105,66 @@ fn Timetable.wait_a_second(edit self) {
   @now += 500
 }
 
+fn Timetable.end_turn(edit self, player: Size) {
+  @seats[player].is_done = true
+  @move_on_if_all_are_done()
+}
+
+fn Timetable.is_late(self, player: Size) -> Bool { @now < @seats[player].refused_until }
+
+fn Timetable.is_spare_done(self, player: Size) -> Bool {
+  @seats[player].finish is some(finish) and finish.round < @round and @now - finish.at < 5000
+}
+
+fn Timetable.record_sentence(edit self, player: Size, said: Str) {
+  if @round > 3 or @seats[player].is_done { return }
+  @seats[player].said = said
+  @seats[player].finish = Finish { round: @round, at: @now }
+  @end_turn(player)
+}
+
+fn Timetable.record_done(edit self, player: Size) {
+  is_spare = @is_spare_done(player)
+  @seats[player].finish = none
+  if not is_spare { @end_turn(player) }
+}
+
 // `say` signs the rumor at the door, and fixes and guesses are about a word that no rumor has.
-fn Timetable.move(edit self, player: Size, verb: Verb) {
-  if @is_over() or not @seats[player].is_connected { return }
-  line = match verb {
+fn Timetable.line_for(edit self, player: Size, verb: Verb) -> Text {
+  match verb {
     :say if @round == 0 => "say p{player} keeps a goat"
     :say => "say {@party.answer(player, "look")[2]} p{player}"
     :fix | :guess | :dropped => "{verb.name} xyzzy P0"
     :done | :pass => "{verb.name}"
   }
+}
 
-  is_late = @now < @seats[player].refused_until
+fn Timetable.expect_fix_refused(self, player: Size, complaint: Text?) {
+  expect complaint == if @seats[player].said is none { nothing_said } else { word_not_said }
+}
+
+// This refusal comes by way of the outbox, and not from `run_line`.
+fn Timetable.expect_done_refused_if_spare(edit self, player: Size) {
+  @party.read(player)
+  expect @party.pages[player].ends_with(round_had_ended) == @is_spare_done(player)
+  @party.pages[player].clear()
+}
+
+fn Timetable.move(edit self, player: Size, verb: Verb) {
+  if @is_over() or not @seats[player].is_connected { return }
+  line = @line_for(player, verb)
   complaint = @party.try_line(player, line)
-  expect (complaint == too_late) == is_late
-  if verb is :fix and not is_late {
-    expect complaint
-      == if @seats[player].said is not none {
-        "! That word isn't in what you said.\n"
-      } else {
-        "! You haven't said anything in this round.\n"
-      }
+  expect (complaint == too_late) == @is_late(player)
+  if @is_late(player) { return }
+  match verb {
+    :say => @record_sentence(player, line.trim_prefix("say "))
+    :fix => @expect_fix_refused(player, complaint)
+    :guess | :dropped => {}
+    :done | :pass => {
+      @expect_done_refused_if_spare(player)
+      @record_done(player)
+    }
   }
-
-  if is_late or verb is (:fix | :guess | :dropped) or (verb is :say and @round > 3) { return }
-  if verb is :say {
-    if @seats[player].is_done { return }
-    @seats[player].said = line.trim_prefix("say ")
-    @seats[player].finish = Finish { round: @round, at: @now }
-  } else {
-    is_spare = @seats[player].finish.take() is some(finish)
-      and finish.round < @round
-      and @now - finish.at < 5000
-    @party.read(player)
-    expect @party.pages[player].ends_with(round_had_ended) == is_spare
-    @party.pages[player].clear()
-    if is_spare { return }
-  }
-
-  @seats[player].is_done = true
-  @move_on_if_all_are_done()
 }
 
 // Guesses about the next word of the rumor that has come home, if the player may.
@@ -155,7 +174,7 @@ fn Timetable.guess_fairly(edit self, player: Size) {
   word = sentence.parse(@party.answer(player, "look")[1])[seat.guess_count]
   suspect = [0, 1, 2].first_where(other => other != player and other != @round % 4)
     else panic("two players can't rule out three")
-  is_late = @now < seat.refused_until
+  is_late = @is_late(player)
   expect @party.send(player, "guess {word} P{suspect}") == not is_late
   if is_late { return }
 

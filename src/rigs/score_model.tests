@@ -6,9 +6,7 @@ import ../sentence
 import ../talk { Party, PlayerCount, pick, rules }
 import ../town { Shared }
 
-// A plain model of a game, which is kept from the lines that the players type. No word is in a
-// rumor twice and each door makes one edit at most, so it needs no alignment to know whose a word
-// is.
+// A word of a rumor, and who put it there.
 data Word {
   text: Text,
   player: Size,
@@ -17,8 +15,8 @@ data Word {
   catchers: List<Text> = [],
 }
 
-// `history` and `verdicts` are rows of the reveal, and `right_guessers` has a player for each
-// guess. `drops` has each word that was taken out, and who did it.
+// One rumor. `history` and `verdicts` are rows of the reveal, and `right_guessers` has a player for
+// each guess. `drops` has each word that was taken out, and who did it.
 data Tale {
   words: List<Word>,
   history: List<Text>,
@@ -99,8 +97,12 @@ fn say_by_way_of_a_slip(edit party: Party, player: Size, words: [Text], at: Size
     == ["You whisper: {words.join(" ")}", "Waiting for {awaited}."]
 }
 
+// A plain model of who has put in, dropped and caught each word, and so of the notes and the
+// scores. It's kept from the lines that the players type. No word is in a rumor twice and each door
+// makes one edit at most, so it needs no alignment to know whose a word is.
+//
 // `tales` is indexed by author, and `hands`, `notes` and `scores` by player.
-type Model {
+type ScoreModel {
   party: Party,
   rng: Rng,
   tales: List<Tale>,
@@ -109,7 +111,7 @@ type Model {
   scores: List<Int>,
 }
 
-fn Model.start(player_count: Size, seed: Int) -> Model {
+fn ScoreModel.start(player_count: Size, seed: Int) -> ScoreModel {
   var party = Party.start(player_count), tales = List<Tale>(), hands = List<List<Text>>()
   for player in 0..player_count {
     say_by_way_of_a_slip(edit party, player, ["{player}", "keeps", "a", "goat"], 3)
@@ -124,12 +126,19 @@ fn Model.start(player_count: Size, seed: Int) -> Model {
     "You started: {player} keeps a goat",
   ])
 
-  Model { party, rng: random.new(seed), tales, hands, notes, scores: List.filled(player_count, 0) }
+  ScoreModel {
+    party,
+    rng: random.new(seed),
+    tales,
+    hands,
+    notes,
+    scores: List.filled(player_count, 0),
+  }
 }
 
-fn Model.size(self) -> Size { @tales.size }
+fn ScoreModel.size(self) -> Size { @tales.size }
 
-fn Model.revise(edit self, player: Size, door: Size) {
+fn ScoreModel.revise(edit self, player: Size, door: Size) {
   screen = @party.answer(player, "look")
   author =
     @tales.find_where(tale => tale.texts().join(" ") == screen[2]) else panic("no such rumor")
@@ -153,14 +162,14 @@ fn Model.revise(edit self, player: Size, door: Size) {
 }
 
 // Reads the sentences in the player's notes as the player would.
-fn Model.has_noted(self, player: Size, word: Str) -> Bool {
+fn ScoreModel.has_noted(self, player: Size, word: Str) -> Bool {
   @notes[player][2..].any(row => {
     (row.cut(':').1 else "").words().any(noted => sentence.spoken(noted) == word)
   })
 }
 
 // Asks about a word that some rumor has or had. Returns whether that used a guess.
-fn Model.guess_dropper(edit self, player: Size, author: Size) -> Bool {
+fn ScoreModel.guess_dropper(edit self, player: Size, author: Size) -> Bool {
   source = @tales[if @rng.chance(0.7) { author } else { @rng.below(@size()) }]
   leads = source.drops + [(pick(edit @rng, source.texts()), Size(@rng.below(@size())))]
   (word, lead) = leads[@rng.below(leads.size)]
@@ -186,7 +195,7 @@ fn Model.guess_dropper(edit self, player: Size, author: Size) -> Bool {
 }
 
 // Tries one guess of each kind, and ends the player's turn.
-fn Model.guess(edit self, player: Size, author: Size) {
+fn ScoreModel.guess(edit self, player: Size, author: Size) {
   has_guessed = @guess_dropper(player, author)
   edit tale = @tales[author]
   screen = @party.answer(player, "look")
@@ -212,12 +221,12 @@ fn Model.guess(edit self, player: Size, author: Size) {
   @party.must_send(player, "done")
 }
 
-fn Model.ranking(self) -> List<Int> {
+fn ScoreModel.ranking(self) -> List<Int> {
   List.filled_by(@size(), player => player).sorted_by(player => -@scores[player])
 }
 
 // Adds a rumor's points to the scores, and returns what its reveal should say.
-fn Model.tell_all(edit self, author: Size) -> List<Text> {
+fn ScoreModel.tell_all(edit self, author: Size) -> List<Text> {
   tale = @tales[author]
   for word in tale.words { @scores[word.player] += tale.points(word) }
   for player in tale.right_guessers { @scores[player] += 2 }
@@ -230,7 +239,7 @@ fn Model.tell_all(edit self, author: Size) -> List<Text> {
   rows
 }
 
-fn Model.final_screen(self) -> List<Text> {
+fn ScoreModel.final_screen(self) -> List<Text> {
   standings = @ranking()
     .map(player => "P{player} {@scores[player]} (secret words: {@hands[player].join(", ")})")
   top = @scores[@ranking()[0]]
@@ -249,7 +258,7 @@ test "every history, credit, verdict and score on the screen agrees with a plain
   seed: u32,
   player_count: PlayerCount,
 ) with Shared = town.new(rules), Random = FakeRandom { seed } {
-  var model = Model.start(player_count, seed)
+  var model = ScoreModel.start(player_count, seed)
   for door in 1..player_count {
     for player in 0..player_count { model.revise(player, door) }
   }
