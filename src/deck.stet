@@ -21,7 +21,7 @@ const secret_words: List<Text> = sentence_words("""
   """)
 
 // There are enough for ten games of ten players.
-const spare_rumors: List<Text> = [
+const ready_made_rumors: List<Text> = [
   "the mayor keeps a goat in the town hall basement",
   "somebody saw the baker burying a suitcase behind the school",
   "the new neighbors only ever water their garden at night",
@@ -135,38 +135,42 @@ pub fn deal_secrets(player_count: Size, edit rng: random.Rng) -> List<List<Text>
   List.filled_by(player_count, player => copy drawn[player * secrets_each..][..secrets_each])
 }
 
-// The spare rumors that one street has yet to be dealt, by their places in `spare_rumors`.
-pub type Spares { left: List<Size> = [] }
+// The ready-made rumors that one street has yet to be dealt, by their places in
+// `ready_made_rumors`.
+pub type ReadyMades { left: List<Size> = [] }
 
-pub fn Spares.new() -> Spares { Spares {} }
+pub fn ReadyMades.new() -> ReadyMades { ReadyMades {} }
 
 // Draws a rumor for each player. When too few are left, it starts again from all of them.
-pub fn Spares.deal(edit self, player_count: Size, edit rng: random.Rng) -> List<List<Text>> {
-  require player_count <= spare_rumors.size
+pub fn ReadyMades.deal(edit self, player_count: Size, edit rng: random.Rng) -> List<List<Text>> {
+  require player_count <= ready_made_rumors.size
   claim result.size == player_count
 
-  if @left.size < player_count { @left = List.filled_by(spare_rumors.size, at => Size(at)) }
+  if @left.size < player_count {
+    @left = List.filled_by(ready_made_rumors.size, at => Size(at))
+  }
+
   drawn = rng.sample(@left, player_count)
   @left.retain(at => not drawn.has(at))
-  drawn.map(at => sentence_words(spare_rumors[at]))
+  drawn.map(at => sentence_words(ready_made_rumors[at]))
 }
 
 test "a full street gets thirty different secrets and ten different rumors" (seed: Int) {
   var rng = random.new(seed)
   expect Set.of(deal_secrets(10, edit rng).flat_map(hand => copy hand)).size == 30
-  expect Set.of(Spares.new().deal(10, edit rng)).size == 10
+  expect Set.of(ReadyMades.new().deal(10, edit rng)).size == 10
 }
 
-test "a game's rumors still differ from each other once the spares have run out" {
-  var rng = random.new(1), spares = Spares.new()
+test "a game's rumors still differ from each other once the ready-made ones have run out" {
+  var rng = random.new(1), ready_mades = ReadyMades.new()
   player_count = each(4..=10)
   for _ in 0..60 {
-    expect Set.of(spares.deal(player_count, edit rng)).size == player_count
+    expect Set.of(ready_mades.deal(player_count, edit rng)).size == player_count
   }
 }
 
-test "each spare rumor has about ten words, none of them secret, and is unlike the others" {
-  rumors = spare_rumors.map(text => sentence_words(text))
+test "each ready-made rumor has about ten words, none of them secret, and is unlike the others" {
+  rumors = ready_made_rumors.map(text => sentence_words(text))
   for at, words in rumors {
     expect 8 <= words.size <= 13 and not words.any(word => secret_words.has(word))
     for other in rumors[..at] { expect words.count(word => not other.has(word)) >= 5 }
@@ -177,7 +181,7 @@ expect Set.of(secret_words).size == secret_words.size
 
 test "what's dealt can be typed back as it's shown" {
   for word in secret_words { expect sentence.parse(word) == [word] }
-  for words in spare_rumors.map(text => sentence_words(text)) {
+  for words in ready_made_rumors.map(text => sentence_words(text)) {
     expect sentence.parse(words.join(" ")) == words
   }
 }

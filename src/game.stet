@@ -169,7 +169,7 @@ pub spec fn guesses_by(guesses: [Guess], guesser: Int, author: Int) -> [Guess] {
 pub fn Game.new(
   player_count: Size,
   allowance: Size,
-  edit spares: deck.Spares,
+  edit ready_mades: deck.ReadyMades,
   edit rng: random.Rng,
 ) -> Game {
   claim fails == not (min_players <= player_count <= max_players)
@@ -186,7 +186,7 @@ pub fn Game.new(
     round: :writing,
     is_done: List.filled(player_count, false),
     route: Route.new(player_count, edit rng),
-    rumors: spares.deal(player_count, edit rng).map(words => Rumor.new(words, allowance)),
+    rumors: ready_mades.deal(player_count, edit rng).map(words => Rumor.new(words, allowance)),
     before_saying: List.filled(player_count, none),
     secrets: deck.deal_secrets(player_count, edit rng),
   }
@@ -568,7 +568,7 @@ pub fn Game.guess(edit self, guesser: Size, deed: Deed, word: Str, suspect: Size
 }
 
 // Ends the player's turn as things stand. A rumor at their door goes on unchanged, and if they
-// haven't written one, they keep the spare that they were dealt.
+// haven't written one, they keep the ready-made one that they were dealt.
 pub fn Game.pass(edit self, player: Size) {
   require player < @size()
   claim @is_done == (old @is_done).with_item_at(player, true)

@@ -2,8 +2,8 @@ import ./helpers { words }
 import ./rumor { TooManyEdits }
 
 fn new_game(player_count: Size) -> Game {
-  var rng = random.new(7), spares = deck.Spares.new()
-  Game.new(player_count, 2, edit spares, edit rng)
+  var rng = random.new(7), ready_mades = deck.ReadyMades.new()
+  Game.new(player_count, 2, edit ready_mades, edit rng)
 }
 
 // A game at its first door, in which player 2's rumor is "from 2", and so on.
@@ -84,7 +84,7 @@ test "only a sentence that the player said in this round can be fixed" {
   }
 }
 
-test "silent players start spare rumors, and pass them on unchanged" {
+test "silent players start ready-made rumors, and pass them on unchanged" {
   var game = new_game(4)
   for _ in 0..4 { game.end_round() }
   for rumor in game.rumors {

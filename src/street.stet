@@ -5,7 +5,7 @@ part street/seats, street/rounds, street/moves, street/spare_done, street/mail
 import codec
 import random
 import sha256
-import ./deck { Spares }
+import ./deck { ReadyMades }
 import ./game { Game, max_players, rounds_before }
 import ./names { is_name, name_key }
 import ./refusal { Refusal }
@@ -24,7 +24,7 @@ pub type Street {
   name: Text,
   rules: HouseRules,
   residents: List<Resident> = [],
-  spares: Spares = Spares.new(),
+  ready_mades: ReadyMades = ReadyMades.new(),
   game: Game? = none,
   alarm: Alarm? = none,
   mail: List<Letter> = [],

@@ -6,8 +6,8 @@ import ./players {
   start_game,
 }
 
-// Returns what a game of four deals: each player's secret words, and the spare rumor that each is
-// handed at the first door. Then it plays that game to its end.
+// Returns what a game of four deals: each player's secret words, and the ready-made rumor that each
+// is handed at the first door. Then it plays that game to its end.
 fn deal_next_game() -> (List<List<Text>>, List<Text>) {
   _ = send("Ann", "start\n")
   pass_until(:door(1))
@@ -38,7 +38,7 @@ test "the known deal is the one that the scenes count on" with scenarios {
   })
 }
 
-test "the next game has other secrets and spare rumors, even after a restart" with scenarios {
+test "the next game has other secrets and ready-made rumors, even after a restart" with scenarios {
   with_server(() => {
     _ = fill_lobby()
     var deals: List<(List<List<Text>>, List<Text>)> = [deal_next_game(), deal_next_game()]

@@ -115,7 +115,7 @@ test "there's nothing to fix after a round, after a pass, or once rumors are hom
     expect send("Dan", "say our postman raeds the cards\n").contains("=== Door 1 of 3 ===")
     expect send("Dan", "fix raeds reads\n") == nothing_said
     expect heard_by("Ann") == "our postman raeds the cards"
-    wait(5s)  // Any sooner, Cat's pass would be taken for a spare `done`.
+    wait(5s)  // Any sooner, Cat's pass would be taken for a ready_made `done`.
     _ = send("Cat", "pass\n")
     expect send("Cat", "fix vicar bishop\n") == nothing_said
 
@@ -130,8 +130,8 @@ test "a ready-made rumor can't be fixed" with scenarios {
   with_server(() => {
     _ = start_game()
     _ = send("Ann", "pass\n")
-    spare = send("Ann", "notes\n").trim_prefix("{notes_heading}You started: ")
-    for word in spare.words() { expect send("Ann", "fix {word} pig\n") == nothing_said }
+    ready_made = send("Ann", "notes\n").trim_prefix("{notes_heading}You started: ")
+    for word in ready_made.words() { expect send("Ann", "fix {word} pig\n") == nothing_said }
   })
 }
 

@@ -100,12 +100,12 @@ test "a ready-made rumor is in a player's notes once they've passed" with scenar
     expect send("Ann", "notes\n") == "{notes_heading}Nothing yet.\n"
     _ = send("Ann", "pass\n")
     notes = send("Ann", "notes\n")
-    spare = notes.trim_prefix("{notes_heading}You started: ").trim()
-    expect notes == "{notes_heading}You started: {spare}\n"
+    ready_made = notes.trim_prefix("{notes_heading}You started: ").trim()
+    expect notes == "{notes_heading}You started: {ready_made}\n"
 
     play_round(others_rumors)
     expect send("Ann", "dropped postman Bob\n") == nothing_to_guess
-    expect pass_to_anns_reveal().contains("Ann's rumor (1 of 4) ===\n  Ann  {spare}\n")
+    expect pass_to_anns_reveal().contains("Ann's rumor (1 of 4) ===\n  Ann  {ready_made}\n")
   })
 }
 

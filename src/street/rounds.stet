@@ -27,7 +27,7 @@ pub fn Street.start(edit self, client: ClientId, edit rng: random.Rng) {
   claim @residents == old @residents
 
   if @game is not none { fail Refusal.game_under_way }
-  @game = Game.new(@residents.size, @rules.allowance, edit @spares, edit rng)
+  @game = Game.new(@residents.size, @rules.allowance, edit @ready_mades, edit rng)
   starter = @residents[@resident_at(client)].name
   @tell_everyone(screens.game_started(starter, @rules.round_time))
   @begin_round()
