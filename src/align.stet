@@ -100,6 +100,7 @@ fn Cost.with_pair(self, before: [Text], after: [Text], i: Size, j: Size) -> Cost
 // The fewest edits win, then the most words kept, and then the earliest first one. Two best ways
 // that keep the same word first go on alike from there, so there's no need to compare the rest.
 fn better(a: Cost, b: Cost) -> Cost {
+  // Less is better for all but `kept`, so `a.kept` and `b.kept` change sides.
   if (a.edits, b.kept, a.was, a.now) <= (b.edits, a.kept, b.was, b.now) { a } else { b }
 }
 

@@ -56,22 +56,25 @@ pub data Notes { secrets: List<Text> = [], started: List<Text>? = none, visits: 
 // A rumor's stop at a player's door. `passed_on` is set once their turn there is over.
 pub data Visit { handed: List<Text>, passed_on: Frozen<Version>? }
 
-// `rumors` is indexed by author, and `secrets`, `is_done` and `before_saying` by player. If a
-// player has said a sentence in this round, `before_saying` has its rumor as it was until then.
+// Whether a player has said a sentence in this round. If so, `before` is its rumor as it was until
+// then, which a fix starts again from.
+type Speech = silent | spoke(before: Frozen<Rumor>)
+
+// `rumors` is indexed by author, and `secrets`, `is_done` and `speech` by player.
 pub type Game {
   pub readonly allowance: Size,
   pub readonly round: Round,
   pub readonly is_done: List<Bool>,
   route: Route,
   rumors: List<Rumor>,
-  before_saying: List<Frozen<Rumor>?>,
+  speech: List<Speech>,
   secrets: List<List<Text>>,
   guesses: List<Guess> = [],
 }
   claim min_players <= @is_done.size <= max_players
   claim @route.size() == @is_done.size
     and @rumors.size == @is_done.size
-    and @before_saying.size == @is_done.size
+    and @speech.size == @is_done.size
     and @secrets.size == @is_done.size
   claim every rumor in @rumors { rumor.allowance == @allowance }
   claim if @round is :passing(door) { 1 <= door < @is_done.size }
@@ -87,8 +90,8 @@ pub type Game {
   }
 
   // A fix starts from the very history that the player was handed.
-  claim every player, before in @before_saying {
-    if before is some(was) {
+  claim every player, speech in @speech {
+    if speech is :spoke(was) {
       @is_done[player] and was.allowance == @allowance and match @round {
         :writing => true
         :passing(door) => was.versions == @rumors[@route.author_at(player, door)].versions[..door]
@@ -116,7 +119,7 @@ pub type Game {
 
   claim every method except [end_round] { @round == old @round }
   claim every method except [guess] { @guesses == old @guesses }
-  claim every method except [say, end_round] { identical(@before_saying, old @before_saying) }
+  claim every method except [say, end_round] { identical(@speech, old @speech) }
 
   // Only saying or fixing something changes a rumor's words, or who is credited with them.
   claim every method except [say, fix] {
@@ -154,7 +157,7 @@ pub spec fn reads_the_same(a: Rumor, b: Rumor) -> Bool {
 
 // The sentence that the player has said in this round, as it now stands.
 pub spec fn Game.said_by(self, player: Size) -> [Text]? {
-  if player >= @size() or @before_saying[player] is none { return none }
+  if player >= @size() or @speech[player] is :silent { return none }
   match @round {
     :writing => @rumors[player].latest()
     :passing(door) => @rumors[@route.author_at(player, door)].latest()
@@ -187,7 +190,7 @@ pub fn Game.new(
     is_done: List.filled(player_count, false),
     route: Route.new(player_count, edit rng),
     rumors: ready_mades.deal(player_count, edit rng).map(words => Rumor.new(words, allowance)),
-    before_saying: List.filled(player_count, none),
+    speech: List.filled(player_count, Speech.silent),
     secrets: deck.deal_secrets(player_count, edit rng),
   }
 }
@@ -282,11 +285,11 @@ pub fn Game.turn(self, player: Size) -> Turn {
   Turn {
     is_over: @is_done[player],
     guesses_left: if @round is :guessing(author) and not @is_done[player] {
-      guesses_each - @guesses.count(guess => guess.guesser == player and guess.author == author)
+      guesses_each - @guesses_made(player, author).size
     } else {
       0
     },
-    said: if @before_saying[player] is not none and @author_at_door(player) is some(author) {
+    said: if @speech[player] is :spoke(_) and @author_to_retell(player) is some(author) {
       copy @rumors[author].latest()
     } else {
       none
@@ -422,7 +425,7 @@ pub fn Game.say(edit self, player: Size, words: [Text]) {
       if @route.teller(author, door) == player {
         was = (old @rumors)[author]
         rumor.latest() == words
-          and @before_saying[player] == Frozen.of(was)
+          and @speech[player] == :spoke(Frozen.of(was))
           and rumor.versions.size == door + 1
           and follows(rumor.credits, was.credits, align(was.latest(), words), door)
       } else {
@@ -432,9 +435,9 @@ pub fn Game.say(edit self, player: Size, words: [Text]) {
   }
 
   if @is_done[player] { fail Refusal.already_done }
-  author = @author_at_door(player) else fail Refusal.nothing_to_say
+  author = @author_to_retell(player) else fail Refusal.nothing_to_say
   retold = @retold(@rumors[author], words)
-  @before_saying[player] = Frozen.of(replace(edit @rumors[author], retold))
+  @speech[player] = :spoke(Frozen.of(replace(edit @rumors[author], retold)))
   @is_done[player] = true
 }
 
@@ -475,7 +478,7 @@ pub fn Game.fix(edit self, player: Size, wrong: Text?, right: Text?) -> List<Tex
   }
 
   // The credits follow from those that the rumor had before the player spoke.
-  claim if succeeds and @round is :passing(door) and @before_saying[player] is some(was) {
+  claim if succeeds and @round is :passing(door) and @speech[player] is :spoke(was) {
     rumor = @rumors[@route.author_at(player, door)]
     follows(rumor.credits, was.credits, align(was.latest(), result), door)
   }
@@ -486,8 +489,8 @@ pub fn Game.fix(edit self, player: Size, wrong: Text?, right: Text?) -> List<Tex
       or identical(rumor, (old @rumors)[author])
   }
 
-  before = @before_saying[player] else fail Refusal.nothing_said
-  author = @author_at_door(player) else panic("a sentence outlasted its round")
+  :spoke(before) = @speech[player] else fail Refusal.nothing_said
+  author = @author_to_retell(player) else panic("a sentence outlasted its round")
   said = @rumors[author].latest()
   if not said.any(word => word == wrong) { fail Refusal.word_not_said }
   mended = right else fail Refusal.not_one_word
@@ -502,8 +505,9 @@ spec fn corrected(words: [Text], wrong: Text?, right: Text) -> [Text] {
   words.map(word => if word == wrong { right } else { word })
 }
 
-// Whose rumor the player may say in this round.
-fn Game.author_at_door(self, player: Size) -> Size? {
+// Whose rumor the player may say in this round: their own while everyone writes, then the one at
+// their door, and none once the rumors are home.
+fn Game.author_to_retell(self, player: Size) -> Size? {
   match @round {
     :writing => player
     :passing(door) => @route.author_at(player, door)
@@ -561,10 +565,16 @@ pub fn Game.guess(edit self, guesser: Size, deed: Deed, word: Str, suspect: Size
   if suspect == guesser or suspect == author { fail Refusal.not_a_suspect }
 
   // With a second try at one word, a player could just name both suspects in a game of four.
-  earlier = @guesses.filter(guess => guess.guesser == guesser and guess.author == author)
+  earlier = @guesses_made(guesser, author)
   if earlier.any(guess => guess.word == word) { fail Refusal.guessed_already }
   @guesses.push(Guess { guesser, author, deed, word, suspect })
   @is_done[guesser] = earlier.size + 1 >= guesses_each
+}
+
+// The guesses that a player has made about this author's rumor. The claims check this against
+// `guesses_by`, so the two are kept apart.
+fn Game.guesses_made(self, guesser: Size, author: Size) -> List<Guess> {
+  @guesses.filter(guess => guess.guesser == guesser and guess.author == author)
 }
 
 // Ends the player's turn as things stand. A rumor at their door goes on unchanged, and if they
@@ -597,7 +607,7 @@ pub fn Game.end_round(edit self) {
   }
 
   (next, nobody) = (@next_round(), List.filled(@size(), false))
-  @before_saying = List.filled(@size(), none)
+  @speech = List.filled(@size(), Speech.silent)
   @round = next
   @is_done = nobody
 }

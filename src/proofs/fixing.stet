@@ -36,7 +36,7 @@ pub fn no_other_move_changes_a_sentence(
   _ = answer_to(edit game, mover, move)
   proof_only(
     game.said_by(player) == before.said_by(player)
-      and identical(game.before_saying[player], before.before_saying[player])
+      and identical(game.speech[player], before.speech[player])
   )
 }
 
