@@ -6,7 +6,8 @@
    it fit the allowance, and it's never refused for its edits when they do fit. Typing a rumor back
    as it was shown is never an edit.
 2. Every word in a final rumor, caught or not, is credited to exactly one player: the one who put it
-   there last. Nobody takes my word by passing it on.
+   there. Nobody takes my word by passing it on, but one that's moved, or dropped and later put back,
+   goes to whoever put it in last.
 3. If several ways to make a revision have the fewest edits, the one that keeps the most words decides
    the credit. If they still tie, then reading from the left, each kept word is as early as it can be
    in the version handed over, and then in the new one. So the earlier copy of a doubled word is kept,
@@ -53,6 +54,8 @@
 - A refused `say` or `fix` costs nothing.
 - A player can fix any sentence that they said in this round, even a rumor that they said just as they
   heard it, and even after typing `done`. One who passed has said nothing.
+- A fix that puts back a word that the player was handed undoes that edit, so the word keeps its
+  credit, and wasn't dropped.
 - In a lobby, or for a player who's late, `fix` is refused as any move is. WRONG has to be one word to
   match anything. RIGHT is all of the line after it, so `fix goat big pig`, `fix goat` and a RIGHT that
   can't be shown are all told to give one word.
